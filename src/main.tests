@@ -1,0 +1,58 @@
+// These tests run the real main on a simulated network, disk and clock.
+import tasks
+import server/scenarios { checkpoint, power_loss, send_sigterm, start, write_bytes }
+
+with scenarios
+
+fn with_server(scenario: fn()) {
+  scenarios.run(main, settings: ["--listen", "127.0.0.1:8090"], scenario)
+}
+
+// Sends a request on the named connection, which stays open. Returns the reply, which is empty if
+// there wasn't one.
+fn send(connection: Str, request: Str) -> Text {
+  write_bytes(connection, "{request}\n", 10s).bytes().utf8_lossy().trim_end()
+}
+
+// Returns the key for the home's meter.
+fn add_home(connection: Str, home: Str) -> Text {
+  reply = send(connection, "ADD {home}")
+  reply.strip_prefix("OK ") else panic("the home wasn't added")
+}
+
+test "each home gets a key of its own, and survives a power failure" {
+  with_server(() => {
+    expect add_home("ana", "casa-1") != add_home("ana", "casa-2")
+    power_loss()
+    start([])
+    expect send("later", "ADD Casa-1") == "ERR exists"
+  })
+}
+
+test "when two engineers add the same home at once, only one succeeds" {
+  with_server(() => {
+    replies = simulate(only: [], () => tasks.map(["ana", "rui"], name => send(name, "ADD casa")))
+    expect replies.count(reply => reply.starts_with("OK ")) == 1
+    expect replies.has("ERR exists")
+  })
+}
+
+test "a line that isn't a command closes the connection, and a mistyped argument doesn't" {
+  with_server(() => {
+    expect send("ana", "ADD") == "ERR args"
+    expect send("ana", "ADD a/b") == "ERR bad"
+    reply = write_bytes("ana", "{each("HELLO", "x".repeat(2_000))}\nADD casa\n", 1s)
+    expect reply.bytes() == "ERR unknown\n"
+    expect reply.is_closed()
+  })
+}
+
+test "a shutdown doesn't wait for an idle client" {
+  with_server(() => {
+    _ = add_home("ana", "casa")
+    since = checkpoint()
+    send_sigterm()
+    expect since.exit_codes() == [0]
+    expect checkpoint().at - since.at < 1000
+  })
+}

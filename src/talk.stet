@@ -1,0 +1,43 @@
+// Handles one engineer's connection: it reads each line, and sends the reply.
+import error
+import net
+import server/listener
+import ./commands
+import ./protocol
+import ./rejection { Rejection }
+
+const max_line_size = 1_024
+
+pub const options: listener.Options = listener.Options {
+  idle_timeout: 10m,
+  request_read_timeout: 30s,
+  shutdown_timeout: 4s,
+}
+
+pub fn handle_connection(edit connection: listener.Connection) {
+  loop {
+    connection.mark_idle()  // A shutdown doesn't wait for a connection that is between requests.
+    line = connection.read_line(max_line_size)
+    reply = commands.run(protocol.parse(line)) catch e {
+      match e {
+        // The client may be speaking another protocol, so its later lines mustn't run as commands.
+        Rejection(:unknown) => return connection.send("ERR unknown\n")
+        Rejection(reason) => "ERR {reason.name}"
+        error.Error(failure) => {
+          Log.line("can't save a change: {failure}")
+          return connection.send("ERR down\n")
+        }
+      }
+    }
+
+    connection.send("{reply}\n")
+  }
+}
+
+pub fn send_goodbye(socket: net.Conn, reason: listener.EndReason) {
+  match reason {
+    :full => _ = Net.write(socket, "ERR busy\n")
+    :too_long => _ = Net.write(socket, "ERR unknown\n")
+    :draining | :idle | :stopped(_) | :closed | :aborted => {}
+  }
+}
