@@ -1,10 +1,11 @@
-// whichwire --listen HOST:PORT [--data DIR]
+// ENGINEERS=name:token,... whichwire --listen HOST:PORT [--data DIR]
 //
 // Works out which transformer and phase each home is on. README.md has the protocols.
 import cli
 import net
 import system
 import tasks
+import server/config
 import server/listener
 import server/saved_state
 import ./state { database }
@@ -15,13 +16,13 @@ data Options is cli.Cli {
   data: cli.File?,      // the folder that holds what's saved (data by default)
 }
 
-fn serve(options: Options) {
+fn serve(options: Options, engineers: config.Tokens) {
   has_listened = listener.serve(
     options.listen.host,
     options.listen.port,
     talk.options,
     port => Console.line("listening on {options.listen.line_with_port(port)}"),
-    connection => talk.handle_connection(edit connection),
+    connection => talk.handle_connection(edit connection, engineers),
     talk.send_goodbye,
   )
   if not has_listened { tasks.quit(1) }
@@ -32,6 +33,9 @@ fn serve(options: Options) {
 fn main() {
   system.private_file_modes()  // The meters' keys are among what's saved.
   options = cli.read<Options>("whichwire")
+  engineers = config.tokens_from_env("ENGINEERS")
   data: Path = options.data?.path() else "data"
-  with saved_state.Store = database.open_in(data) { database.upkeep().run(() => serve(options)) }
+  with saved_state.Store = database.open_in(data) {
+    database.upkeep().run(() => serve(options, engineers))
+  }
 }

@@ -4,8 +4,20 @@ import server/scenarios { checkpoint, power_loss, send_sigterm, start, write_byt
 
 with scenarios
 
+fn token_of(engineer: Str) -> Text { "a-long-token-for-{engineer}" }
+
+// Starts the server, with Ana signed in on the connection "ana".
 fn with_server(scenario: fn()) {
-  scenarios.run(main, settings: ["--listen", "127.0.0.1:8090"], scenario)
+  engineers = "ENGINEERS=ana:{token_of("ana")},rui:{token_of("rui")}"
+  scenarios.run(main, settings: [engineers, "--listen", "127.0.0.1:8090"], () => {
+    sign_in("ana")
+    scenario()
+  })
+}
+
+// Opens a connection that has the engineer's name.
+fn sign_in(engineer: Str) {
+  expect send(engineer, "AUTH {token_of(engineer)}") == "OK {engineer}"
 }
 
 // Sends a request on the named connection, which stays open. Returns the reply, which is empty if
@@ -25,12 +37,14 @@ test "each home gets a key of its own, and survives a power failure" {
     expect add_home("ana", "casa-1") != add_home("ana", "casa-2")
     power_loss()
     start([])
-    expect send("later", "ADD Casa-1") == "ERR exists"
+    sign_in("rui")
+    expect send("rui", "ADD Casa-1") == "ERR exists"
   })
 }
 
 test "when two engineers add the same home at once, only one succeeds" {
   with_server(() => {
+    sign_in("rui")
     replies = simulate(only: [], () => tasks.map(["ana", "rui"], name => send(name, "ADD casa")))
     expect replies.count(reply => reply.starts_with("OK ")) == 1
     expect replies.has("ERR exists")
@@ -44,6 +58,15 @@ test "a line that isn't a command closes the connection, and a mistyped argument
     reply = write_bytes("ana", "{each("HELLO", "x".repeat(2_000))}\nADD casa\n", 1s)
     expect reply.bytes() == "ERR unknown\n"
     expect reply.is_closed()
+  })
+}
+
+test "a stranger is turned away, and the lines that follow aren't run" {
+  with_server(() => {
+    reply = write_bytes("stranger", "{each("AUTH guess", "AUTH ", "ADD casa")}\nADD casa\n", 5s)
+    expect reply.bytes() == "ERR denied\n"
+    expect reply.is_closed()
+    _ = add_home("ana", "casa")
   })
 }
 

@@ -1,6 +1,8 @@
 // Handles one engineer's connection: it reads each line, and sends the reply.
 import error
 import net
+import server/auth_throttle
+import server/config
 import server/listener
 import ./commands
 import ./protocol
@@ -14,7 +16,25 @@ pub const options: listener.Options = listener.Options {
   shutdown_timeout: 4s,
 }
 
-pub fn handle_connection(edit connection: listener.Connection) {
+// The first line has to be "AUTH token".
+pub fn handle_connection(edit connection: listener.Connection, engineers: config.Tokens) {
+  // Nobody reads or changes anything without an engineer's token.
+  claim before commands.run(_) { auth_throttle.verify_token_text returned :valid(_) }
+
+  connection.mark_idle()
+  line = connection.read_line(max_line_size).utf8_lossy()
+  token = line.strip_prefix("AUTH ") else return connection.send("ERR denied\n")
+  match auth_throttle.verify_token_text(connection.socket, token, engineers) {
+    :valid(engineer) => {
+      connection.send("OK {engineer}\n")
+      answer_requests(edit connection)
+    }
+    :invalid => connection.send("ERR denied\n")
+    :try_later => connection.send("ERR busy\n")
+  }
+}
+
+fn answer_requests(edit connection: listener.Connection) {
   loop {
     connection.mark_idle()  // A shutdown doesn't wait for a connection that is between requests.
     line = connection.read_line(max_line_size)
