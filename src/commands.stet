@@ -2,17 +2,27 @@
 import codec
 import server/rules
 import ./protocol { Request }
-import ./state { database, MeterKey }
+import ./rejection { Rejection }
+import ./state { database, MeterKey, State }
 
 // Returns the reply.
 pub fn run(request: Request) -> Text {
   match request {
-    :add(id) => {
-      key = new_key()
-      database.change(rules.no_caller(), (state, _) => state.add_home(id, key))
-      "OK {key}"
-    }
+    :add(id) => save_with_new_key((state, key) => state.add_home(id, key))
+    :rekey(id) => save_with_new_key((state, key) => state.set_key(id, key))
+    :remove(id) => save(state => state.remove_home(id))
+    :record(id, wire) => save(state => state.set_record(id, wire))
+    :verify(id, wire) => save(state => state.verify(id, wire))
+    :unverify(id) => save(state => state.unverify(id))
   }
 }
 
-fn new_key() -> MeterKey { MeterKey(codec.hex(Random.bytes(16))) }
+fn save(apply: pure fn(edit State) fails Rejection uses nothing) -> Text {
+  database.change(rules.no_caller(), (state, _) => apply(edit state))
+  "OK"
+}
+
+fn save_with_new_key(apply: pure fn(edit State, MeterKey) fails Rejection uses nothing) -> Text {
+  key = MeterKey(codec.hex(Random.bytes(16)))
+  "{save(state => apply(edit state, key))} {key}"
+}

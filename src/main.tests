@@ -51,6 +51,43 @@ test "when two engineers add the same home at once, only one succeeds" {
   })
 }
 
+test "a verification has to be withdrawn before another can replace it" {
+  with_server(() => {
+    _ = add_home("ana", "casa")
+    expect send("ana", "VERIFY casa t1/a") == "OK"
+    expect send("ana", "VERIFY casa T1/A") == "OK"
+    expect send("ana", "RECORD casa t1/b") == "OK"
+    expect send("ana", "REKEY casa").starts_with("OK ")
+    expect send("ana", "VERIFY casa t1/b") == "ERR verified"
+    expect send("ana", "UNVERIFY casa") == "OK"
+    expect send("ana", "VERIFY casa t1/b") == "OK"
+  })
+}
+
+test "when two crews verify a home on different wires at once, one is told" {
+  with_server(() => {
+    _ = add_home("ana", "casa")
+    sign_in("rui")
+    replies = simulate(only: [], () => {
+      tasks.map(["ana", "rui"], name => send(name, "VERIFY casa {name}/a"))
+    })
+
+    expect replies.sorted() == ["ERR verified", "OK"]
+  })
+}
+
+test "a home that was removed can't be changed" {
+  with_server(() => {
+    _ = add_home("ana", "casa")
+    expect send("ana", "REMOVE casa") == "OK"
+    for request in [
+      "REMOVE casa", "REKEY casa", "RECORD casa -", "VERIFY casa t1/a", "UNVERIFY casa",
+    ] {
+      expect send("ana", request) == "ERR missing"
+    }
+  })
+}
+
 test "a line that isn't a command closes the connection, and a mistyped argument doesn't" {
   with_server(() => {
     expect send("ana", "ADD") == "ERR args"

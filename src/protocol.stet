@@ -1,16 +1,33 @@
 // Parses an engineer's line into a request. README.md lists the commands.
-import ./names { HomeId }
+import ./names { HomeId, Wire }
 import ./rejection { Rejection }
 
-pub type Request = | add(HomeId)
+pub type Request =
+  | add(HomeId)
+  | remove(HomeId)
+  | rekey(HomeId)
+  | record(HomeId, Wire?)
+  | verify(HomeId, Wire)
+  | unverify(HomeId)
 
 pub fn parse(line: [u8]) -> Request {
   text = line.utf8() else fail Rejection.unknown
   match text.words().list()[..] {
     ["ADD", home] => :add(parse_home(home))
-    ["ADD", ..] => fail Rejection.args
+    ["REMOVE", home] => :remove(parse_home(home))
+    ["REKEY", home] => :rekey(parse_home(home))
+    ["RECORD", home, "-"] => :record(parse_home(home), none)
+    ["RECORD", home, wire] => :record(parse_home(home), parse_wire(wire))
+    ["VERIFY", home, wire] => :verify(parse_home(home), parse_wire(wire))
+    ["UNVERIFY", home] => :unverify(parse_home(home))
+    [word, ..] if is_command(word) => fail Rejection.args
     else => fail Rejection.unknown
   }
 }
 
+fn is_command(word: Str) -> Bool {
+  word is "ADD" | "REMOVE" | "REKEY" | "RECORD" | "VERIFY" | "UNVERIFY"
+}
+
 fn parse_home(word: Str) -> HomeId { names.parse_home(word) else fail Rejection.bad }
+fn parse_wire(word: Str) -> Wire { names.parse_wire(word) else fail Rejection.bad }
