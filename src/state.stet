@@ -2,6 +2,7 @@
 import server/saved_state
 import server/store
 import ./names { HomeId, Wire }
+import ./readings { Hour, hour_of, Minute, Reading, window_start }
 import ./rejection { Rejection }
 
 const max_homes = 5_000
@@ -15,7 +16,13 @@ pub data Home {
   verified: Wire? = none,  // What a crew found by hand.
 }
 
-pub type State { pub readonly homes: store.Table<HomeId, Home> = store.Table(max_rows: max_homes) }
+// A row for each reading would take too much memory, and a row for each day too long to rewrite.
+data HourOfReadings { in_order: List<Reading> = [] }
+
+pub type State {
+  pub readonly homes: store.Table<HomeId, Home> = store.Table(max_rows: max_homes),
+  hours: store.Table<(HomeId, Hour), HourOfReadings> = store.Table(),
+}
 
 pub State is store.Tables
 
@@ -24,6 +31,8 @@ pub State is saved_state.Stored {
 }
 
 pub const database = saved_state.Database<State>.new()
+
+// ## Homes
 
 pub fn State.add_home(edit self, id: HomeId, key: MeterKey) {
   if @homes.has(id) { fail Rejection.exists }
@@ -34,6 +43,7 @@ pub fn State.add_home(edit self, id: HomeId, key: MeterKey) {
 pub fn State.remove_home(edit self, id: HomeId) {
   if not @homes.has(id) { fail Rejection.missing }
   @homes.remove(id)
+  _ = @hours.remove_range(:under(id))
 }
 
 fn State.home(self, id: HomeId) -> Home { @homes.get(id) else fail Rejection.missing }
@@ -61,4 +71,48 @@ pub fn State.verify(edit self, id: HomeId, wire: Wire) {
 
 pub fn State.unverify(edit self, id: HomeId) {
   @homes.put(id, Home { ..@home(id), verified: none })
+}
+
+// ## Readings
+
+// What became of a batch of readings.
+pub data Tally { added: Size = 0, repeated: Size = 0, untimely: Size = 0 }
+
+// The first reading for a minute is final, so a datagram that's repeated or replayed is harmless.
+pub fn State.add_readings(edit self, id: HomeId, batch: [Reading], now: Minute) -> Tally {
+  // Nothing that a meter sends can change what was verified or recorded.
+  claim identical(@homes, old @homes)
+
+  if not @homes.has(id) { fail Rejection.missing }
+  var tally = Tally {}
+  for reading in batch {
+    if not reading.is_timely(now) {
+      tally.untimely += 1
+    } else if @add_reading(id, reading) {
+      tally.added += 1
+    } else {
+      tally.repeated += 1
+    }
+  }
+
+  tally
+}
+
+// Returns false if the home already has a reading for that minute.
+fn State.add_reading(edit self, id: HomeId, reading: Reading) -> Bool {
+  key = (id, hour_of(reading.minute))
+  var hour = @hours.get(key) else HourOfReadings {}
+  position = hour.in_order.partition_point(earlier => earlier.minute < reading.minute)
+  if hour.in_order.get(position)?.minute == reading.minute { return false }
+  hour.in_order.insert(position, reading)
+  @hours.put(key, hour)
+  true
+}
+
+// Returns the home's readings that are in the window, oldest first.
+pub fn State.recent_readings(self, id: HomeId, now: Minute) -> List<Reading> {
+  var recent = List<Reading>()
+  for row in @hours.all().under(id) { recent.extend(row.value().in_order) }
+  recent.retain(reading => window_start(now) <= reading.minute <= now)
+  recent
 }

@@ -1,0 +1,27 @@
+// What a meter measures, and which readings are recent enough to use.
+
+pub const window_minutes = 24 * 60
+
+// A meter's clock may run this far ahead of the server's.
+const max_minutes_ahead = 2
+
+pub type Minute = Int  // Counted from 1970, in UTC.
+pub type Hour = Int
+
+pub type Hundredths = Decimal(2)
+pub type Volts = Hundredths where 0 <= it <= 1_000
+pub type Watts = Int where -1_000_000 <= it <= 1_000_000  // Negative while a home exports power.
+
+pub data Reading { minute: Minute, volts: Volts, watts: Watts }
+
+pub fn parse_volts(word: Str) -> Volts? { Volts.of(try Hundredths.read(word)) }
+
+pub fn minute_of(moment: Moment) -> Minute { moment.seconds().floor_div(60) }
+pub fn hour_of(minute: Minute) -> Hour { minute.floor_div(60) }
+
+// The window is the day that ends with the current minute.
+pub fn window_start(now: Minute) -> Minute { now - window_minutes + 1 }
+
+pub fn Reading.is_timely(self, now: Minute) -> Bool {
+  window_start(now) <= @minute <= now + max_minutes_ahead
+}
