@@ -1,4 +1,4 @@
-// ENGINEERS=name:token,... whichwire --listen HOST:PORT [--data DIR]
+// ENGINEERS=name:token,... whichwire --listen HOST:PORT --meters HOST:PORT [--data DIR]
 //
 // Works out which transformer and phase each home is on. README.md has the protocols.
 import cli
@@ -8,15 +8,26 @@ import tasks
 import server/config
 import server/listener
 import server/saved_state
+import ./meters
 import ./state { database }
 import ./talk
 
 data Options is cli.Cli {
   listen: net.Address,  // where engineers connect, over TCP
+  meters: net.Address,  // where meters send their readings, over UDP
   data: cli.File?,      // the folder that holds what's saved (data by default)
 }
 
+fn collect_readings(socket: net.Socket) {
+  meters.serve(socket)
+  if not tasks.is_canceled() {
+    Log.line("the meters' socket failed")
+    tasks.quit(1)
+  }
+}
+
 fn serve(options: Options, engineers: config.Tokens) {
+  socket = net.listen_udp(options.meters.host, options.meters.port)
   has_listened = listener.serve(
     options.listen.host,
     options.listen.port,
@@ -24,6 +35,7 @@ fn serve(options: Options, engineers: config.Tokens) {
     port => Console.line("listening on {options.listen.line_with_port(port)}"),
     connection => talk.handle_connection(edit connection, engineers),
     talk.send_goodbye,
+    background: () => collect_readings(socket),
   )
   if not has_listened { tasks.quit(1) }
 }

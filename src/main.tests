@@ -1,15 +1,21 @@
 // These tests run the real main on a simulated network, disk and clock.
+import codec
+import sha256
 import tasks
-import server/scenarios { checkpoint, power_loss, send_sigterm, start, write_bytes }
+import server/scenarios {
+  checkpoint, power_loss, send_sigterm, set_disk_fault, start, udp_connect_to, write_bytes,
+}
 
 with scenarios
+
+const address = "127.0.0.1:8090"
 
 fn token_of(engineer: Str) -> Text { "a-long-token-for-{engineer}" }
 
 // Starts the server, with Ana signed in on the connection "ana".
 fn with_server(scenario: fn()) {
   engineers = "ENGINEERS=ana:{token_of("ana")},rui:{token_of("rui")}"
-  scenarios.run(main, settings: [engineers, "--listen", "127.0.0.1:8090"], () => {
+  scenarios.run(main, settings: [engineers, "--listen", address, "--meters", address], () => {
     sign_in("ana")
     scenario()
   })
@@ -31,6 +37,20 @@ fn add_home(connection: Str, home: Str) -> Text {
   reply = send(connection, "ADD {home}")
   reply.strip_prefix("OK ") else panic("the home wasn't added")
 }
+
+// Sends a signed datagram from the home's meter, and returns the reply without its tag.
+fn report(home: Str, key: Str, readings: Str) -> Text {
+  text = "{home} {readings}"
+  signature = codec.hex(sha256.hmac(key, text).to_send())
+  udp_connect_to(home, 8090)
+  reply = write_bytes(home, "{signature} {text}", 5s).bytes().utf8_lossy()
+  reply.trim_end().replace(" {signature[..8]}", "")
+}
+
+// The server's date, as a meter writes it.
+fn seconds_now() -> Int { checkpoint().at / 1_000 }
+
+// ## Engineers
 
 test "each home gets a key of its own, and survives a power failure" {
   with_server(() => {
@@ -114,5 +134,64 @@ test "a shutdown doesn't wait for an idle client" {
     send_sigterm()
     expect since.exit_codes() == [0]
     expect checkpoint().at - since.at < 1000
+  })
+}
+
+// ## Meters
+
+test "a meter is told how many readings were new, repeated and outside the window" {
+  with_server(() => {
+    key = add_home("ana", "casa")
+    now = seconds_now()
+    expect report("casa", key, "{now} 127.1 300") == "OK 1 0 0"
+    expect report("casa", key, "{now - 60} 126 0 {now} 127.1 300 {now + 3_600} 127 0 0 127 0")
+      == "OK 1 1 2"
+    expect report("casa", key, "{now} high 300") == "ERR bad"
+  })
+}
+
+test "only a home's current key can report for it" {
+  with_server(() => {
+    old_key = add_home("ana", "casa")
+    neighbors_key = add_home("ana", "vizinha")
+    new_key = send("ana", "REKEY casa").strip_prefix("OK ") else panic("there's no new key")
+    reading = "{seconds_now()} 127 300"
+    expect report("casa", old_key, reading) == ""
+    expect report("casa", neighbors_key, reading) == ""
+    expect report("nowhere", new_key, reading) == ""
+    expect report("casa", new_key, reading) == "OK 1 0 0"
+  })
+}
+
+test "a reading that can't be saved isn't acknowledged, and can be sent again" {
+  with_server(() => {
+    key = add_home("ana", "casa")
+    reading = "{seconds_now()} 127 300"
+    set_disk_fault(:full)
+    expect report("casa", key, reading) == "ERR down"
+    set_disk_fault(:ok)
+    expect report("casa", key, reading) == "OK 1 0 0"
+  })
+}
+
+test "a reading that races with its home's removal isn't left for the next home of that name" {
+  with_server(() => {
+    key = add_home("ana", "casa")
+    reading = "{seconds_now()} 127 300"
+    simulate(only: [], () => {
+      _ = tasks.all(() => send("ana", "REMOVE casa"), () => report("casa", key, reading))
+    })
+
+    expect report("casa", add_home("ana", "casa"), reading) == "OK 1 0 0"
+  })
+}
+
+test "whatever fails, a datagram is saved whole or not at all, and an acknowledged one is kept" {
+  with_server(() => {
+    key = add_home("ana", "casa")
+    batch = "{seconds_now() - 3_600} 126 200 {seconds_now()} 127 300"
+    first = simulate(() => report("casa", key, batch))
+    second = report("casa", key, batch)
+    expect second == "OK 0 2 0" or (second == "OK 2 0 0" and not first.starts_with("OK"))
   })
 }

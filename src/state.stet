@@ -5,7 +5,7 @@ import ./names { HomeId, Wire }
 import ./readings { Hour, hour_of, Minute, Reading, window_start }
 import ./rejection { Rejection }
 
-const max_homes = 5_000
+pub const max_homes = 5_000
 
 // The secret with which a home's meter signs its readings.
 pub type MeterKey = Text where it.size == 32
@@ -79,11 +79,20 @@ pub fn State.unverify(edit self, id: HomeId) {
 pub data Tally { added: Size = 0, repeated: Size = 0, untimely: Size = 0 }
 
 // The first reading for a minute is final, so a datagram that's repeated or replayed is harmless.
-pub fn State.add_readings(edit self, id: HomeId, batch: [Reading], now: Minute) -> Tally {
+pub fn State.add_readings(
+  edit self,
+  id: HomeId,
+  signed_with: MeterKey,
+  batch: [Reading],
+  now: Minute,
+) -> Tally {
   // Nothing that a meter sends can change what was verified or recorded.
   claim identical(@homes, old @homes)
 
-  if not @homes.has(id) { fail Rejection.missing }
+  // Only the home's current key will do.
+  claim succeeds == (@homes.row(id) is some(home) and home.key == signed_with)
+
+  if @home(id).key != signed_with { fail Rejection.missing }
   var tally = Tally {}
   for reading in batch {
     if not reading.is_timely(now) {

@@ -10,7 +10,7 @@ TOKEN = "a-long-token-for-the-test"
 
 def start_server():
     server = subprocess.Popen(
-        [os.environ["PROGRAM"], "--listen", f"127.0.0.1:{PORT}"],
+        [os.environ["PROGRAM"], "--listen", f"127.0.0.1:{PORT}", "--meters", f"127.0.0.1:{PORT}"],
         env={**os.environ, "ENGINEERS": f"ana:{TOKEN}"},
         stdout=subprocess.PIPE,
     )
