@@ -8,6 +8,7 @@ import tasks
 import server/config
 import server/listener
 import server/saved_state
+import ./expiry
 import ./meters
 import ./state { database }
 import ./talk
@@ -19,7 +20,7 @@ data Options is cli.Cli {
 }
 
 fn collect_readings(socket: net.Socket) {
-  meters.serve(socket)
+  tasks.cancel_when(() => meters.serve(socket), expiry.run)
   if not tasks.is_canceled() {
     Log.line("the meters' socket failed")
     tasks.quit(1)

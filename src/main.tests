@@ -186,6 +186,20 @@ test "a reading that races with its home's removal isn't left for the next home 
   })
 }
 
+test "old readings are deleted in the background" {
+  with_server(() => {
+    key = add_home("ana", "casa")
+    reading = "{seconds_now()} 127 300"
+    expect report("casa", key, reading) == "OK 1 0 0"
+    scenarios.move_clock(25h)
+    scenarios.wait(11m)
+
+    // Back on the first day, the same reading counts as new.
+    scenarios.move_clock(-25h)
+    expect report("casa", key, reading) == "OK 1 0 0"
+  })
+}
+
 test "whatever fails, a datagram is saved whole or not at all, and an acknowledged one is kept" {
   with_server(() => {
     key = add_home("ana", "casa")

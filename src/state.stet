@@ -125,3 +125,8 @@ pub fn State.recent_readings(self, id: HomeId, now: Minute) -> List<Reading> {
   recent.retain(reading => window_start(now) <= reading.minute <= now)
   recent
 }
+
+pub fn State.remove_old_readings(edit self, id: HomeId, now: Minute) {
+  first_hour = hour_of(window_start(now))
+  for key in @hours.all().under(id).before((id, first_hour)).keys() { @hours.remove(key) }
+}

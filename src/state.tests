@@ -36,6 +36,16 @@ test "a reading is dropped if it's a day old or well ahead, and one just ahead w
   expect state.recent_readings("casa", now + 2) == at([now + 2])
 }
 
+test "an hour's readings are deleted once all of it has left the window" {
+  var state = state_with(["casa", "casa-2"])
+  for id in state.homes.all().keys() { _ = state.add_readings(id, key, at([now - 1, now]), now) }
+  state.remove_old_readings("casa-2", now + 1_438)
+  expect state.recent_readings("casa-2", now) == at([now - 1, now])
+  state.remove_old_readings("casa-2", now + 1_439)
+  expect state.recent_readings("casa-2", now) == at([now])
+  expect state.recent_readings("casa", now) == at([now - 1, now])
+}
+
 test "a home that's removed and added again starts with no readings" {
   var state = state_with(["casa", "casa-2"])
   for id in state.homes.all().keys() { _ = state.add_readings(id, key, at([now - 90, now]), now) }
