@@ -1,0 +1,90 @@
+import random
+import ./readings { Hundredths }
+
+const now = 30_000_000
+
+// One reading a minute, ending now.
+fn series(size: Size, centivolts: fn(Int) -> Int) -> List<Reading> {
+  List.filled_by(size, i => Reading {
+    minute: now - size + 1 + i,
+    volts: Volts(Hundredths.units(centivolts(i))),
+    watts: 0,
+  })
+}
+
+fn dip(minute: Int, period: Int) -> Int {
+  if minute % period == 0 { 100 } else { 0 }
+}
+
+fn apart(a: [Reading], b: [Reading]) -> Distance? { distance(Trace(a, now), Trace(b, now)) }
+
+test "homes that dip together are close, whatever their voltage" {
+  home = series(300, i => 12_700 - dip(i, 7))
+  expect apart(home, series(300, i => 22_000 - 2 * dip(i, 7))) == 0
+  expect apart(home, series(300, i => 12_700 - dip(i, 11))) is some(9_500..=10_500)
+  expect apart(home, series(300, i => 12_700 + dip(i, 7))) == 20_000
+}
+
+test "it takes 60 shared changes to compare two homes" {
+  day = series(window_minutes, i => 12_700 - dip(i, 7))
+  expect apart(day, day[..61]) == 0
+  expect apart(day, day[..60]) is none
+  expect apart(day[..700], day[650..]) is none
+  expect apart(day, []) is none
+}
+
+test "a stuck meter matches nothing, not even another" {
+  expect apart(series(300, _ => 12_700), series(300, _ => 12_700)) is none
+}
+
+test "no change is taken across a gap or a blackout" {
+  expect Trace(series(300, _ => 12_700).filter(each => each.minute % 2 == 0), now).change_count == 0
+  expect Trace(series(10, i => if i == 5 { 0 } else { 12_700 }), now).change_count == 7
+}
+
+test "one great sag doesn't make strangers look alike" {
+  a = series(window_minutes, i => if i == 500 { 7_000 } else { 12_700 - dip(i, 7) })
+  b = series(window_minutes, i => if i == 500 { 7_000 } else { 12_700 - dip(i, 11) })
+  expect apart(a, b) is some(found) and found > 7_500
+}
+
+fn plain_changes(recent: [Reading]) -> Map<Minute, F64> {
+  live = recent.filter(each => each.volts >= 50)
+  volts = Map.of(live, each => (each.minute, F64(each.volts.units)))
+  var changes = Map<Minute, F64>()
+  for minute, after in volts {
+    before = volts.get(minute - 1) else continue
+    changes[minute] = (after / before - 1.0).clamp(-0.05, 0.05)
+  }
+
+  changes
+}
+
+fn plain_distance(a: [Reading], b: [Reading]) -> F64? {
+  b_changes = plain_changes(b)
+  pairs = plain_changes(a).filter_map((minute, x) => b_changes.get(minute).map(y => (x, y)))
+  scale = (pairs.sum(((x, _)) => x * x) * pairs.sum(((_, y)) => y * y)).sqrt()
+  if pairs.size < 60 or scale == 0.0 { return none }
+  10_000.0 * (1.0 - pairs.sum(((x, y)) => x * y) / scale)
+}
+
+fn ragged_day(edit rng: random.Rng, noise: u16, loss: u8) -> List<Reading> {
+  day = series(window_minutes, i => max(12_700 - dip(i, 5) - rng.between(0, noise), 0))
+  var kept = List<Reading>()
+  for reading in day {
+    if rng.below(256) >= loss { kept.push(reading) }
+  }
+
+  kept
+}
+
+test "the vector code agrees with a plain version" (seed: u32, noise: u16, loss: u8) {
+  var rng = random.new(seed)
+  a = ragged_day(edit rng, noise, loss)
+  b = ragged_day(edit rng, noise, loss)
+  expect apart(a, b) == apart(b, a)
+  match plain_distance(a, b) {
+    some(expected) => expect apart(a, b) is some(found) and (F64(found) - expected).abs() < 0.6
+    none => expect apart(a, b) is none
+  }
+}
