@@ -13,7 +13,8 @@ const max_change = 0.05
 
 // One minus the correlation, in ten-thousandths. It's 0 for homes that move as one, about 10,000
 // for unrelated homes, and 20,000 for opposites.
-pub type Distance = u16 where it <= 20_000
+pub type Distance = u16 where it <= max_distance
+pub const max_distance = 20_000
 
 // Each list has an item for every minute of the window. Where the change isn't known, both are 0.
 pub type Trace { changes: List<F32>, weights: List<F32>, pub readonly change_count: Size }

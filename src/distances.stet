@@ -1,0 +1,67 @@
+// The distance between every two homes. A home is known here by its position in the list.
+import ./traces { Distance, Trace }
+
+// This many traces stay in the processor's cache while all the others pass by.
+const block_size = 16
+
+// Each home's row has its distances to the homes before it.
+pub type Distances { rows: List<List<Distance?>> }
+
+pub fn Distances.new(homes: [Trace]) -> Distances {
+  var rows = List.filled_by(homes.size, home => List<Distance?>.filled(home, none))
+  for first in 0..homes.size by block_size {
+    end = min(first + block_size, homes.size)
+    for other in 0..end {
+      for home in max(first, other + 1)..end {
+        rows[home][other] = traces.distance(homes[home], homes[other])
+      }
+    }
+  }
+
+  Distances { rows }
+}
+
+pub fn Distances.home_count(self) -> Size { @rows.size }
+
+// Returns none if the two can't be compared. A home is no evidence about itself, so it isn't
+// compared with itself.
+pub fn Distances.between(self, a: Size, b: Size) -> Distance? {
+  if a == b { none } else { @rows[max(a, b)][min(a, b)] }
+}
+
+// The average over each pair, one from each side, that can be compared.
+pub fn Distances.average(self, these: [Size], those: [Size]) -> Distance? {
+  var total = 0, count = 0
+  for a in these {
+    for b in those {
+      distance = @between(a, b) else continue
+      total += distance
+      count += 1
+    }
+  }
+
+  if count == 0 { none } else { Distance(total / count) }
+}
+
+pub fn Distances.to_nearest(self, home: Size) -> Distance? {
+  List.filled_by(@rows.size, other => @between(home, other)).filter_map(each => each).min()
+}
+
+// The distance that three quarters of all pairs are within.
+pub fn Distances.upper_quartile(self) -> Distance? {
+  var counts = List.filled(traces.max_distance + 1, 0)
+  for row in @rows {
+    for each in row {
+      if each is some(distance) { counts[distance] += 1 }
+    }
+  }
+
+  total = counts.sum()
+  var seen = 0
+  for distance, count in counts {
+    seen += count
+    if 4 * seen > 3 * total { return Distance(distance) }
+  }
+
+  none
+}
