@@ -1,0 +1,72 @@
+// Proposes groups of homes that dip together. This is a heuristic, so matches.stet decides whether
+// each home really belongs in one.
+import ./distances { Distances }
+import ./traces { Distance }
+
+// Homes are never alike below a correlation of 0.6, and always are from 0.999.
+const max_reach = 4_000
+const min_reach = 10
+
+// Returns the greatest distance at which homes count as being on one wire.
+//
+// No fixed number would do, because where the grid itself sways, every home correlates well with
+// every other. So this looks at how close neighbors are, and how far apart strangers are.
+// `phase_gap` is the usual distance between two phases of a transformer, if that's known.
+pub fn reach(distances: Distances, phase_gap: Distance?) -> Distance {
+  nearest = List.filled_by(distances.home_count(), home => distances.to_nearest(home))
+  near: Int = median(nearest.filter_map(each => each)) else return min_reach
+  strangers = distances.upper_quartile() else panic("some pair was compared")
+  far: Int = min(strangers, phase_gap else strangers)
+  Distance(max(near * 3 / 2, near + (far - near) / 4).clamp(min_reach, max_reach))
+}
+
+pub fn median(values: [Distance]) -> Distance? { values.sorted().get(values.size / 2) }
+
+// Returns clusters that between them hold each home once. A home that's like no other is alone.
+//
+// The closest homes are joined first. Two clusters are joined only if they're within reach on
+// average, so that one home that resembles two wires can't pull them together.
+pub fn propose(distances: Distances, limit: Distance) -> List<List<Size>> {
+  var clusters = List.filled_by(distances.home_count(), home => List.filled(1, Size(home)))
+  var cluster_of = List.filled_by(distances.home_count(), home => Size(home))
+  for link in shortest_links(distances).sorted_by(link => link.distance) {
+    kept = cluster_of[link.from]
+    joining = cluster_of[link.to]
+    apart = distances.average(clusters[kept], clusters[joining]) else panic("they have a link")
+    if apart > limit { continue }
+
+    moved = replace(edit clusters[joining], [])
+    for home in moved { cluster_of[home] = kept }
+    clusters[kept].append(moved)
+  }
+
+  clusters.filter(cluster => not cluster.is_empty())
+}
+
+data Link { from: Size, to: Size, distance: Distance }
+
+// A minimum spanning forest, by Prim's algorithm. It has no cycles, so no link is inside a cluster,
+// and `propose` looks at each pair of homes at most once.
+fn shortest_links(distances: Distances) -> List<Link> {
+  var links = List<Link>()
+  var waiting = List.filled_by(distances.home_count(), home => Waiting { home })
+  while waiting.find_min_by(each => each.length()) is some(position) {
+    joined = waiting.swap_remove(position)
+    if joined.link is some(link) { links.push(link) }
+    for edit other in waiting {
+      distance = distances.between(joined.home, other.home) else continue
+      if distance < other.length() {
+        other.link = Link { from: joined.home, to: other.home, distance }
+      }
+    }
+  }
+
+  links
+}
+
+// A home that isn't in the forest yet, and its shortest link to one that is.
+data Waiting { home: Size, link: Link? = none }
+
+fn Waiting.length(self) -> Int {
+  if @link is some(link) { link.distance } else { Int.max_value() }
+}
