@@ -1,0 +1,29 @@
+import ./hillside { Plan }
+
+expect choose(60, [9_000, 500, none], 2_000) == :group(1)
+expect choose(59, [9_000, 500, none], 2_000) == :too_few
+expect choose(60, [2_000], 2_000) == :group(0)
+expect choose(60, [2_001], 2_000) == :no_match
+expect choose(60, [], 2_000) == :no_match
+expect choose(60, [none], 2_000) == :no_match
+
+test "a runner-up has to be clearly behind, even if it's out of reach" {
+  expect choose(60, [500, 500], 2_000) == :tied
+  expect choose(60, [750, 500], 2_000) == :tied
+  expect choose(60, [751, 500], 2_000) == :group(1)
+  expect choose(60, [0, 10], 2_000) == :tied
+  expect choose(60, [1_900, 2_100], 2_000) == :tied
+}
+
+fn matches_of(plan: Plan, across_phases: [(Size, Size)]) -> List<Match> {
+  find(hillside.build(plan).map(house => Trace(house.readings, hillside.now)), across_phases)
+}
+
+test "homes known to be on different phases reveal a gap that a swaying transformer would hide" {
+  plan = Plan { seed: each(1, 2, 3), transformer_sway: 4.0 }
+  found = matches_of(plan, [(3, 9), (3, 15), (9, 15)])
+  for a, first in found {
+    expect first is :group(_)
+    for b, second in found { expect (first == second) == (a / 6 == b / 6) }
+  }
+}
