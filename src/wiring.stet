@@ -1,0 +1,143 @@
+// Names each group from its verified homes, and so places each home on a wire. The utility's
+// records play no part in this, since they're what it's meant to check.
+import ./matches { Match }
+import ./names { HomeId, Wire }
+import ./traces { min_changes, Trace }
+
+// What's known about a home.
+pub data Facts { id: HomeId, recorded: Wire? = none, verified: Wire? = none, trace: Trace }
+
+// A group is disputed if its verified homes are on different wires.
+pub type GroupName = named(Wire) | unnamed | disputed
+pub data Group { number: Size, name: GroupName }
+
+pub type Reason = too_few | no_match | tied | unnamed | disputed
+pub type Placement = verified(Wire) | inferred(Wire) | unassigned(Reason)
+
+pub fn Placement.wire(self) -> Wire? {
+  match self {
+    :verified(wire) | :inferred(wire) => wire
+    :unassigned(_) => none
+  }
+}
+
+// One line of the wiring list.
+pub data Entry { id: HomeId, recorded: Wire? = none, group: Group? = none, placement: Placement }
+
+pub fn work_out(homes: [Facts]) -> List<Entry> {
+  // Each home has exactly one entry, and an entry has room for only one group.
+  claim result.size == homes.size and every i in 0..homes.size { result[i].id == homes[i].id }
+
+  // A connection verified by hand is never overruled, and a guess is never passed off as verified.
+  claim every i in 0..homes.size {
+    match homes[i].verified {
+      some(wire) => result[i].placement == :verified(wire)
+      none => result[i].placement is not :verified(_)
+    }
+  }
+
+  // A home with too few readings stays unassigned.
+  claim every i in 0..homes.size {
+    if homes[i].trace.change_count < 60 and homes[i].verified is none {
+      result[i].placement == :unassigned(:too_few) and result[i].group is none
+    }
+  }
+
+  place_all(homes, matches.find(homes.map(home => home.trace), pairs_across_phases(homes)))
+}
+
+fn place_all(homes: [Facts], found: [Match]) -> List<Entry> {
+  require found.size == homes.size
+  claim result.size == homes.size
+
+  // A home that has no clear match stays unassigned.
+  claim every i in 0..homes.size {
+    if found[i] is not :group(_) and homes[i].verified is none {
+      result[i].placement is :unassigned(_) and result[i].group is none
+    }
+  }
+
+  // A guess is made only if a home in the same group was verified on that wire, and none elsewhere.
+  claim every i in 0..homes.size {
+    if result[i].placement is :inferred(wire) {
+      found[i] is :group(number) and all_agree(homes, found, number, wire)
+    }
+  }
+
+  List.filled_by(homes.size, i => {
+    home = homes[i]
+    (group, guess) = guess_for(found[i], homes, found)
+    placement: Placement = if home.verified is some(wire) { :verified(wire) } else { guess }
+    Entry { id: home.id, recorded: home.recorded, group, placement }
+  })
+}
+
+fn guess_for(own: Match, homes: [Facts], found: [Match]) -> (Group?, Placement) {
+  require found.size == homes.size
+
+  match own {
+    :too_few => (none, :unassigned(:too_few))
+    :no_match => (none, :unassigned(:no_match))
+    :tied => (none, :unassigned(:tied))
+    :group(number) => {
+      group = Group { number, name: name_group(homes, found, number) }
+      match group.name {
+        :named(wire) => (group, :inferred(wire))
+        :unnamed => (group, :unassigned(:unnamed))
+        :disputed => (group, :unassigned(:disputed))
+      }
+    }
+  }
+}
+
+fn name_group(homes: [Facts], found: [Match], number: Size) -> GroupName {
+  require found.size == homes.size
+  claim every wire: Wire {
+    (result == :named(wire)) == all_agree(homes, found, number, wire)
+  }
+
+  var name = GroupName.unnamed
+  for i, home in homes {
+    invariant name is not :disputed
+    invariant every j in 0..i {
+      if found[j] == :group(number) and homes[j].verified is some(seen) { name == :named(seen) }
+    }
+
+    invariant if name is :named(seen) {
+      any j in 0..i { found[j] == :group(number) and homes[j].verified == seen }
+    }
+
+    if found[i] != :group(number) { continue }
+    wire = home.verified else continue
+    if name is :named(earlier) and earlier != wire { return :disputed }
+    name = :named(wire)
+  }
+
+  name
+}
+
+// The group has a verified home, and all its verified homes are on this wire.
+spec fn all_agree(homes: [Facts], found: [Match], number: Size, wire: Wire) -> Bool {
+  found.size == homes.size
+    and (any i in 0..homes.size { found[i] == :group(number) and homes[i].verified == wire })
+    and every i in 0..homes.size {
+      if found[i] == :group(number) and homes[i].verified is some(other) { other == wire }
+    }
+}
+
+// Takes one verified home from each wire, and pairs those that share a transformer. With fewer than
+// three pairs, one crew's mistake could set the scale for the whole hillside, so there are none.
+fn pairs_across_phases(homes: [Facts]) -> List<(Size, Size)> {
+  var chosen = Map<Wire, Size>(), pairs = List<(Size, Size)>()
+  for i, home in homes {
+    wire = home.verified else continue
+    if home.trace.change_count < min_changes or chosen.has(wire) { continue }
+    for other, j in chosen {
+      if other.transformer == wire.transformer { pairs.push((j, i)) }
+    }
+
+    chosen[wire] = i
+  }
+
+  if pairs.size < 3 { [] } else { pairs }
+}

@@ -1,0 +1,100 @@
+import ./hillside { House, now, Plan }
+import ./readings { Reading, Volts }
+
+// The homes at the given positions are verified on their true wires.
+fn facts_of(houses: [House], verified: [Int]) -> List<Facts> {
+  List.filled_by(houses.size, i => Facts {
+    id: HomeId("casa-{i}"),
+    verified: if verified.has(i) { houses[i].wire } else { none },
+    trace: Trace(houses[i].readings, now),
+  })
+}
+
+test "one verified home names each wire, whatever the records say" {
+  houses = hillside.build(Plan { seed: each(1, 2, 3), grid_sway: each(0.2, 4.0) })
+  var homes = facts_of(houses, [0, 7, 14, 21, 28, 35])
+  for edit home in homes { home.recorded = houses[0].wire }
+  for i, entry in work_out(homes) {
+    wire = houses[i].wire
+    expect entry.placement == if i % 7 == 0 { :verified(wire) } else { :inferred(wire) }
+  }
+}
+
+test "a wire that nobody verified doesn't borrow its neighbor's name" {
+  houses = hillside.build(Plan { seed: each(1, 2, 3), grid_sway: each(0.2, 4.0) })
+  entries = work_out(facts_of(houses, [0]))
+  expect entries[1..6].all(entry => entry.placement == :inferred(houses[0].wire))
+  expect entries[6..].all(entry => entry.placement == :unassigned(:unnamed))
+}
+
+test "a home needs 61 readings in a row, unless it was verified" {
+  var houses = hillside.build(Plan { wires: 2, loss: 0.0 })
+  houses[1].readings.clear()
+  houses[2].readings.truncate(60)
+  houses[3].readings.truncate(61)
+  entries = work_out(facts_of(houses, [0, 1]))
+  expect entries[1].placement == :verified(houses[0].wire)
+  expect entries[2].placement == :unassigned(:too_few)
+  expect entries[3].placement == :inferred(houses[0].wire)
+}
+
+fn halfway(a: House, b: House) -> House {
+  blend = List.filled_by(a.readings.size, i => Reading {
+    ..a.readings[i],
+    volts: Volts((a.readings[i].volts + b.readings[i].volts).div(2, :half_even)),
+  })
+
+  House { wire: a.wire, readings: blend }
+}
+
+test "a home halfway between two unrelated wires is out of reach of both" {
+  var houses = hillside.build(Plan { seed: each(1, 2, 3), wires: 2, minutes: 1_440, loss: 0.0 })
+  houses.push(halfway(houses[3], houses[9]))
+  expect work_out(facts_of(houses, [0, 6]))[12].placement == :unassigned(:no_match)
+}
+
+// Here two wires share their transformer's sway, which brings both within reach.
+test "a home that matches two wires equally stays unassigned, and if it's verified it names neither" {
+  plan = Plan { seed: each(1, 2, 3), minutes: 1_440, transformer_sway: 1.0, loss: 0.0 }
+  var houses = hillside.build(plan)
+  houses.push(halfway(houses[3], houses[9]))
+  entries = work_out(facts_of(houses, [0, 6]))
+  expect entries[36].placement == :unassigned(:tied)
+  for i in 0..12 { expect entries[i].placement.wire() == houses[i].wire }
+
+  expect work_out(facts_of(houses, [36]))[..36].all(entry => entry.placement.wire() is none)
+}
+
+test "when verified homes in one group disagree, they keep their wires and nobody else gets one" {
+  houses = hillside.build(Plan { wires: 3 })
+  var homes = facts_of(houses, if each(true, false) { [0, 1] } else { [0, 1, 12] })
+  homes[2].verified = houses[6].wire
+  entries = work_out(homes)
+  expect entries[0].placement == :verified(houses[0].wire)
+  expect entries[2].placement == :verified(houses[6].wire)
+  expect entries[3..6].all(entry => entry.placement == :unassigned(:disputed))
+}
+
+test "a home that's alone on its wire matches nobody" {
+  houses = hillside.build(Plan { wires: 3, grid_sway: each(0.2, 4.0) })
+  expect work_out(facts_of(houses[..13], [0, 6]))[12].placement == :unassigned(:no_match)
+}
+
+test "two homes are enough" {
+  houses = hillside.build(Plan { wires: 1, homes_per_wire: 2 })
+  expect work_out(facts_of(houses, [0]))[1].placement == :inferred(houses[0].wire)
+}
+
+type Few = Int where 2 <= it <= 7
+
+test "on an ordinary hillside, no guess is wrong" (
+  seed: u32,
+  wires: Few,
+  homes_per_wire: Few,
+  visits: List<u8>,
+) {
+  houses = hillside.build(Plan { seed, wires, homes_per_wire, minutes: 200 })
+  for i, entry in work_out(facts_of(houses, visits.map(visit => Int(visit) % houses.size))) {
+    if entry.placement.wire() is some(wire) { expect wire == houses[i].wire }
+  }
+}
