@@ -7,17 +7,22 @@ import ./traces { Distance }
 const max_reach = 4_000
 const min_reach = 10
 
-// Returns the greatest distance at which homes count as being on one wire.
-//
-// No fixed number would do, because where the grid itself sways, every home correlates well with
+pub data Scale {
+  near: Distance,   // How far a typical home is from the one most like it.
+  reach: Distance,  // The greatest distance at which homes count as being on one wire.
+}
+
+// No fixed reach would do, because where the grid itself sways, every home correlates well with
 // every other. So this looks at how close neighbors are, and how far apart strangers are.
 // `phase_gap` is the usual distance between two phases of a transformer, if that's known.
-pub fn reach(distances: Distances, phase_gap: Distance?) -> Distance {
+pub fn measure_scale(distances: Distances, phase_gap: Distance?) -> Scale {
   nearest = List.filled_by(distances.home_count(), home => distances.to_nearest(home))
-  near: Int = median(nearest.filter_map(each => each)) else return min_reach
+  near: Int = median(nearest.filter_map(each => each))
+    else return Scale { near: 0, reach: min_reach }
   strangers = distances.upper_quartile() else panic("some pair was compared")
   far: Int = min(strangers, phase_gap else strangers)
-  Distance(max(near * 3 / 2, near + (far - near) / 4).clamp(min_reach, max_reach))
+  reach = max(near * 3 / 2, near + (far - near) / 4).clamp(min_reach, max_reach)
+  Scale { near: Distance(near), reach: Distance(reach) }
 }
 
 pub fn median(values: [Distance]) -> Distance? { values.sorted().get(values.size / 2) }
@@ -26,21 +31,33 @@ pub fn median(values: [Distance]) -> Distance? { values.sorted().get(values.size
 //
 // The closest homes are joined first. Two clusters are joined only if they're within reach on
 // average, so that one home that resembles two wires can't pull them together.
-pub fn propose(distances: Distances, limit: Distance) -> List<List<Size>> {
-  var clusters = List.filled_by(distances.home_count(), home => List.filled(1, Size(home)))
+pub fn propose(distances: Distances, scale: Scale) -> List<List<Size>> {
+  var clusters = List.filled_by(distances.home_count(), home => Cluster { homes: [home] })
   var cluster_of = List.filled_by(distances.home_count(), home => Size(home))
   for link in shortest_links(distances).sorted_by(link => link.distance) {
     kept = cluster_of[link.from]
     joining = cluster_of[link.to]
-    apart = distances.average(clusters[kept], clusters[joining]) else panic("they have a link")
-    if apart > limit { continue }
+    if is_leap(link, clusters[kept], clusters[joining], scale) { continue }
+    apart = distances.average(clusters[kept].homes, clusters[joining].homes)
+      else panic("they have a link")
+    if apart > scale.reach { continue }
 
-    moved = replace(edit clusters[joining], [])
+    moved = replace(edit clusters[joining].homes, [])
     for home in moved { cluster_of[home] = kept }
-    clusters[kept].append(moved)
+    clusters[kept].homes.append(moved)
+    clusters[kept].longest_link = link.distance
   }
 
-  clusters.filter(cluster => not cluster.is_empty())
+  clusters.map(cluster => cluster.homes).filter(homes => not homes.is_empty())
+}
+
+data Cluster { homes: List<Size>, longest_link: Distance = 0 }
+
+// Along one wire, each home is a small step from the next. A much longer step leads to another
+// wire, even if a swaying transformer has brought its phases within reach of each other.
+fn is_leap(link: Link, a: Cluster, b: Cluster, scale: Scale) -> Bool {
+  usual_step: Int = max(max(a.longest_link, b.longest_link), scale.near)
+  link.distance > max(usual_step * 5 / 2, min_reach)
 }
 
 data Link { from: Size, to: Size, distance: Distance }

@@ -3,7 +3,7 @@ import ./traces { Trace }
 
 fn clusters_of(plan: Plan) -> List<List<Size>> {
   distances = Distances(hillside.build(plan).map(house => Trace(house.readings, hillside.now)))
-  propose(distances, reach(distances, none)).map(cluster => cluster.sorted()).sorted()
+  propose(distances, measure_scale(distances, none)).map(cluster => cluster.sorted()).sorted()
 }
 
 fn true_wires(plan: Plan) -> List<List<Size>> {
@@ -18,6 +18,11 @@ test "each wire's homes form one cluster" {
 
 test "wires are told apart when the grid sways far more than they dip" {
   plan = Plan { seed: each(1, 2, 3), grid_sway: 4.0 }
+  expect clusters_of(plan) == true_wires(plan)
+}
+
+test "phases are told apart when their transformer sways far more than they dip" {
+  plan = Plan { seed: each(1, 2, 3), transformer_sway: 4.0 }
   expect clusters_of(plan) == true_wires(plan)
 }
 

@@ -20,11 +20,11 @@ pub fn find(homes: [Trace], across_phases: [(Size, Size)]) -> List<Match> {
 
   distances = Distances(homes)
   phase_gap = clusters.median(across_phases.filter_map(((a, b)) => distances.between(a, b)))
-  reach = clusters.reach(distances, phase_gap)
-  groups = clusters.propose(distances, reach)
+  scale = clusters.measure_scale(distances, phase_gap)
+  groups = clusters.propose(distances, scale)
   List.filled_by(homes.size, home => {
     to_groups = groups.map(group => distances.average([home], group))
-    choose(homes[home].change_count, to_groups, reach)
+    choose(homes[home].change_count, to_groups, scale.reach)
   })
 }
 

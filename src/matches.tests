@@ -20,7 +20,7 @@ fn matches_of(plan: Plan, across_phases: [(Size, Size)]) -> List<Match> {
 }
 
 test "homes known to be on different phases reveal a gap that a swaying transformer would hide" {
-  plan = Plan { seed: each(1, 2, 3), transformer_sway: 4.0 }
+  plan = Plan { seed: each(1, 2, 3), transformer_sway: 4.0, meter_noise: each(0.1, 0.7) }
   found = matches_of(plan, [(3, 9), (3, 15), (9, 15)])
   for a, first in found {
     expect first is :group(_)
