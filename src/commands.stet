@@ -3,7 +3,9 @@ import codec
 import server/rules
 import ./protocol { Request }
 import ./rejection { Rejection }
+import ./reports
 import ./state { database, MeterKey, State }
+import ./survey
 
 // Returns the reply.
 pub fn run(request: Request) -> Text {
@@ -14,6 +16,10 @@ pub fn run(request: Request) -> Text {
     :record(id, wire) => save(state => state.set_record(id, wire))
     :verify(id, wire) => save(state => state.verify(id, wire))
     :unverify(id) => save(state => state.unverify(id))
+    :report(report) => {
+      lines = reports.lines(report, survey.run())
+      (["OK {lines.size}"] + lines).join("\n")
+    }
   }
 }
 

@@ -11,6 +11,7 @@ import server/saved_state
 import ./expiry
 import ./meters
 import ./state { database }
+import ./survey
 import ./talk
 
 data Options is cli.Cli {
@@ -48,7 +49,7 @@ fn main() {
   options = cli.read<Options>("whichwire")
   engineers = config.tokens_from_env("ENGINEERS")
   data: Path = options.data?.path() else "data"
-  with saved_state.Store = database.open_in(data) {
+  with saved_state.Store = database.open_in(data), survey.Turns = survey.new_turns() {
     database.upkeep().run(() => serve(options, engineers))
   }
 }

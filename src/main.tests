@@ -5,6 +5,7 @@ import tasks
 import server/scenarios {
   checkpoint, power_loss, send_sigterm, set_disk_fault, start, udp_connect_to, write_bytes,
 }
+import ./hillside { Plan }
 
 with scenarios
 
@@ -207,5 +208,91 @@ test "whatever fails, a datagram is saved whole or not at all, and an acknowledg
     first = simulate(() => report("casa", key, batch))
     second = report("casa", key, batch)
     expect second == "OK 0 2 0" or (second == "OK 2 0 0" and not first.starts_with("OK"))
+  })
+}
+
+// ## Reports
+
+// Adds h0 to h2 on t0/a, h3 to h5 on t0/b and h6 to h8 on t0/c, and sends their last three hours.
+fn add_hillside() {
+  shift = seconds_now() - hillside.now * 60
+  for i, house in hillside.build(Plan { wires: 3, homes_per_wire: 3, minutes: 180 }) {
+    key = add_home("ana", "h{i}")
+    for batch in house.readings.chunks(45) {
+      fields = batch.map(each => "{each.minute * 60 + shift} {each.volts} {each.watts}")
+      expect report("h{i}", key, fields.join(" ")) == "OK {batch.size} 0 0"
+    }
+  }
+}
+
+fn send_all(engineer: Str, requests: [Str]) {
+  for request in requests { expect send(engineer, request) == "OK" }
+}
+
+test "a report on no homes is empty" {
+  with_server(() => {
+    for request in ["WIRING", "GROUPS"] { expect send("ana", request) == "OK 0" }
+  })
+}
+
+test "readings and two verified homes give a wiring list, which survives a power failure" {
+  with_server(() => {
+    add_hillside()
+    _ = add_home("ana", "new")
+    send_all("ana", ["VERIFY h0 t0/a", "VERIFY h4 t0/b"])
+    expected = """
+      OK 10
+      h0 t0/a verified
+      h1 t0/a inferred
+      h2 t0/a inferred
+      h3 t0/b inferred
+      h4 t0/b verified
+      h5 t0/b inferred
+      h6 - unnamed
+      h7 - unnamed
+      h8 - unnamed
+      new - too_few
+      """
+    expect send("ana", "WIRING") == expected
+    expect send("ana", "GROUPS") == "OK 3\nt0/a h0 h1 h2\nt0/b h3 h4 h5\nunnamed h6 h7 h8"
+
+    power_loss()
+    start([])
+    sign_in("rui")
+    expect send("rui", "WIRING") == expected
+  })
+}
+
+test "after a silent day the guesses lapse, and the verification stands" {
+  with_server(() => {
+    add_hillside()
+    send_all("ana", ["VERIFY h0 t0/a"])
+    scenarios.move_clock(24h)
+    expect send("ana", "WIRING").starts_with("OK 9\nh0 t0/a verified\nh1 - too_few\n")
+    expect send("ana", "GROUPS") == "OK 0"
+  })
+}
+
+test "when crews verify and ask at once, each sees its own finding" {
+  with_server(() => {
+    sign_in("rui")
+    for name in ["ana", "rui"] { _ = add_home(name, "by-{name}") }
+    simulate(only: [], () => {
+      _ = tasks.map(["ana", "rui"], name => {
+        send_all(name, ["VERIFY by-{name} t0/a"])
+        expect send(name, "WIRING").contains("by-{name} t0/a verified")
+      })
+    })
+  })
+}
+
+test "whatever fails, a confirmed verification is kept" {
+  with_server(() => {
+    _ = add_home("ana", "casa")
+    reply = simulate(() => send("ana", "VERIFY casa t1/a"))
+    sign_in("rui")
+    listing = send("rui", "WIRING")
+    expect listing == "OK 1\ncasa t1/a verified"
+      or (listing == "OK 1\ncasa - too_few" and reply != "OK")
   })
 }

@@ -1,6 +1,7 @@
 // Parses an engineer's line into a request. README.md lists the commands.
 import ./names { HomeId, Wire }
 import ./rejection { Rejection }
+import ./reports { Report }
 
 pub type Request =
   | add(HomeId)
@@ -9,6 +10,7 @@ pub type Request =
   | record(HomeId, Wire?)
   | verify(HomeId, Wire)
   | unverify(HomeId)
+  | report(Report)
 
 pub fn parse(line: [u8]) -> Request {
   text = line.utf8() else fail Rejection.unknown
@@ -20,13 +22,15 @@ pub fn parse(line: [u8]) -> Request {
     ["RECORD", home, wire] => :record(parse_home(home), parse_wire(wire))
     ["VERIFY", home, wire] => :verify(parse_home(home), parse_wire(wire))
     ["UNVERIFY", home] => :unverify(parse_home(home))
+    ["WIRING"] => :report(:wiring)
+    ["GROUPS"] => :report(:groups)
     [word, ..] if is_command(word) => fail Rejection.args
     else => fail Rejection.unknown
   }
 }
 
 fn is_command(word: Str) -> Bool {
-  word is "ADD" | "REMOVE" | "REKEY" | "RECORD" | "VERIFY" | "UNVERIFY"
+  word is "ADD" | "REMOVE" | "REKEY" | "RECORD" | "VERIFY" | "UNVERIFY" | "WIRING" | "GROUPS"
 }
 
 fn parse_home(word: Str) -> HomeId { names.parse_home(word) else fail Rejection.bad }

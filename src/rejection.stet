@@ -7,3 +7,4 @@ pub type Rejection =
   | full      // There's no room for another home.
   | missing   // There's no such home.
   | verified  // The home was already verified on another wire.
+  | busy      // The server is overloaded or shutting down.

@@ -1,6 +1,7 @@
 // Handles one engineer's connection: it reads each line, and sends the reply.
 import error
 import net
+import tasks
 import server/auth_throttle
 import server/config
 import server/listener
@@ -14,6 +15,7 @@ pub const options: listener.Options = listener.Options {
   idle_timeout: 10m,
   request_read_timeout: 30s,
   shutdown_timeout: 4s,
+  limits: tasks.Limits { cpu: :per_slice(2m) },  // A report compares every pair of homes.
 }
 
 // The first line has to be "AUTH token".

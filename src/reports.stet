@@ -1,0 +1,34 @@
+// Turns the wiring into the lines that an engineer reads.
+import ./wiring { Entry, Group, GroupName, Placement }
+
+pub type Report = wiring | groups
+
+pub fn lines(report: Report, entries: [Entry]) -> List<Text> {
+  match report {
+    :wiring => entries.map(entry => "{entry.id} {describe(entry.placement)}")
+    :groups => group_lines(entries)
+  }
+}
+
+fn describe(placement: Placement) -> Text {
+  match placement {
+    :verified(wire) => "{wire} verified"
+    :inferred(wire) => "{wire} inferred"
+    :unassigned(reason) => "- {reason.name}"
+  }
+}
+
+fn group_lines(entries: [Entry]) -> List<Text> {
+  Set.of(entries.filter_map(entry => entry.group)).map(group => {
+    members = entries.filter(entry => entry.group == group).map(entry => "{entry.id}")
+    "{describe_name(group.name)} {members.join(" ")}"
+  })
+}
+
+fn describe_name(name: GroupName) -> Text {
+  match name {
+    :named(wire) => "{wire}"
+    :unnamed => "unnamed"
+    :disputed => "disputed"
+  }
+}
