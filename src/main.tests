@@ -231,7 +231,7 @@ fn send_all(engineer: Str, requests: [Str]) {
 
 test "a report on no homes is empty" {
   with_server(() => {
-    for request in ["WIRING", "GROUPS"] { expect send("ana", request) == "OK 0" }
+    for request in ["WIRING", "GROUPS", "SUSPECTS"] { expect send("ana", request) == "OK 0" }
   })
 }
 
@@ -260,6 +260,32 @@ test "readings and two verified homes give a wiring list, which survives a power
     start([])
     sign_in("rui")
     expect send("rui", "WIRING") == expected
+  })
+}
+
+test "a record is suspected only if the home is placed somewhere else" {
+  with_server(() => {
+    add_hillside()
+    send_all("ana", [
+      "VERIFY h0 t0/a", "RECORD h0 t9/a", "RECORD h1 t0/b", "RECORD h2 t0/a", "RECORD h3 t0/a",
+    ])
+    expect send("ana", "SUSPECTS")
+      == "OK 2\nh0 t0/a verified recorded t9/a\nh1 t0/a inferred recorded t0/b"
+
+    send_all("ana", ["RECORD h0 -", "RECORD h1 t0/a"])
+    expect send("ana", "SUSPECTS") == "OK 0"
+  })
+}
+
+test "verified homes that dip together but disagree are listed for a second look" {
+  with_server(() => {
+    add_hillside()
+    send_all("ana", ["VERIFY h0 t0/a", "VERIFY h1 t0/b"])
+    expect send("ana", "SUSPECTS") == "OK 2\nh0 t0/a verified disputed\nh1 t0/b verified disputed"
+    expect send("ana", "GROUPS").contains("disputed h0 h1 h2")
+
+    send_all("ana", ["UNVERIFY h1"])
+    expect send("ana", "GROUPS").contains("t0/a h0 h1 h2")
   })
 }
 

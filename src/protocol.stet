@@ -24,6 +24,7 @@ pub fn parse(line: [u8]) -> Request {
     ["UNVERIFY", home] => :unverify(parse_home(home))
     ["WIRING"] => :report(:wiring)
     ["GROUPS"] => :report(:groups)
+    ["SUSPECTS"] => :report(:suspects)
     [word, ..] if is_command(word) => fail Rejection.args
     else => fail Rejection.unknown
   }
@@ -31,6 +32,7 @@ pub fn parse(line: [u8]) -> Request {
 
 fn is_command(word: Str) -> Bool {
   word is "ADD" | "REMOVE" | "REKEY" | "RECORD" | "VERIFY" | "UNVERIFY" | "WIRING" | "GROUPS"
+    | "SUSPECTS"
 }
 
 fn parse_home(word: Str) -> HomeId { names.parse_home(word) else fail Rejection.bad }

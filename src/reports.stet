@@ -1,12 +1,13 @@
 // Turns the wiring into the lines that an engineer reads.
 import ./wiring { Entry, Group, GroupName, Placement }
 
-pub type Report = wiring | groups
+pub type Report = wiring | groups | suspects
 
 pub fn lines(report: Report, entries: [Entry]) -> List<Text> {
   match report {
     :wiring => entries.map(entry => "{entry.id} {describe(entry.placement)}")
     :groups => group_lines(entries)
+    :suspects => entries.filter_map(record_error) + entries.filter_map(dispute)
   }
 }
 
@@ -31,4 +32,17 @@ fn describe_name(name: GroupName) -> Text {
     :unnamed => "unnamed"
     :disputed => "disputed"
   }
+}
+
+// A home that's unassigned casts no doubt on its record.
+fn record_error(entry: Entry) -> Text? {
+  recorded = try entry.recorded
+  if recorded == try entry.placement.wire() { return none }
+  "{entry.id} {describe(entry.placement)} recorded {recorded}"
+}
+
+// The verification stands, but this home dips with one that was verified on another wire.
+fn dispute(entry: Entry) -> Text? {
+  if entry.placement is not :verified(_) or entry.group?.name != :disputed { return none }
+  "{entry.id} {describe(entry.placement)} disputed"
 }
