@@ -2,6 +2,7 @@
 import codec
 import server/rules
 import ./protocol { Request }
+import ./readings { minute_of }
 import ./rejection { Rejection }
 import ./reports
 import ./state { database, MeterKey, State }
@@ -16,6 +17,10 @@ pub fn run(request: Request) -> Text {
     :record(id, wire) => save(state => state.set_record(id, wire))
     :verify(id, wire) => save(state => state.verify(id, wire))
     :unverify(id) => save(state => state.unverify(id))
+    :moved(id, wire) => {
+      now = minute_of(Clock.now())
+      save(state => state.note_move(id, wire, now))
+    }
     :report(report) => {
       lines = reports.lines(report, survey.run())
       (["OK {lines.size}"] + lines).join("\n")

@@ -289,6 +289,17 @@ test "verified homes that dip together but disagree are listed for a second look
   })
 }
 
+test "a home that was moved doesn't take its old neighbors with it" {
+  with_server(() => {
+    add_hillside()
+    send_all("ana", ["VERIFY h0 t0/a", "MOVED h0 t0/c"])
+    expect send("ana", "WIRING").starts_with("OK 9\nh0 t0/c verified\nh1 - unnamed\n")
+
+    send_all("ana", ["VERIFY h1 t0/a"])
+    expect send("ana", "GROUPS").starts_with("OK 3\nt0/a h1 h2\n")
+  })
+}
+
 test "after a silent day the guesses lapse, and the verification stands" {
   with_server(() => {
     add_hillside()

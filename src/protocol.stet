@@ -10,6 +10,7 @@ pub type Request =
   | record(HomeId, Wire?)
   | verify(HomeId, Wire)
   | unverify(HomeId)
+  | moved(HomeId, Wire)
   | report(Report)
 
 pub fn parse(line: [u8]) -> Request {
@@ -22,6 +23,7 @@ pub fn parse(line: [u8]) -> Request {
     ["RECORD", home, wire] => :record(parse_home(home), parse_wire(wire))
     ["VERIFY", home, wire] => :verify(parse_home(home), parse_wire(wire))
     ["UNVERIFY", home] => :unverify(parse_home(home))
+    ["MOVED", home, wire] => :moved(parse_home(home), parse_wire(wire))
     ["WIRING"] => :report(:wiring)
     ["GROUPS"] => :report(:groups)
     ["SUSPECTS"] => :report(:suspects)
@@ -31,8 +33,8 @@ pub fn parse(line: [u8]) -> Request {
 }
 
 fn is_command(word: Str) -> Bool {
-  word is "ADD" | "REMOVE" | "REKEY" | "RECORD" | "VERIFY" | "UNVERIFY" | "WIRING" | "GROUPS"
-    | "SUSPECTS"
+  word is "ADD" | "REMOVE" | "REKEY" | "RECORD" | "VERIFY" | "UNVERIFY" | "MOVED" | "WIRING"
+    | "GROUPS" | "SUSPECTS"
 }
 
 fn parse_home(word: Str) -> HomeId { names.parse_home(word) else fail Rejection.bad }

@@ -12,8 +12,14 @@ pub type MeterKey = Text where it.size == 32
 
 pub data Home {
   key: MeterKey,
-  recorded: Wire? = none,  // What the utility's records say, which may be wrong.
-  verified: Wire? = none,  // What a crew found by hand.
+  recorded: Wire? = none,    // What the utility's records say, which may be wrong.
+  verified: Wire? = none,    // What a crew found by hand.
+  moved_at: Minute? = none,  // When a crew last put it on another wire.
+}
+
+// A moved home's earlier voltages would give its old neighbors the name of its new wire.
+pub fn Home.was_on_same_wire(self, minute: Minute) -> Bool {
+  if @moved_at is some(moved_at) { minute > moved_at } else { true }
 }
 
 // A row for each reading would take too much memory, and a row for each day too long to rewrite.
@@ -71,6 +77,11 @@ pub fn State.verify(edit self, id: HomeId, wire: Wire) {
 
 pub fn State.unverify(edit self, id: HomeId) {
   @homes.put(id, Home { ..@home(id), verified: none })
+}
+
+// The crew that moved a home knows which wire it's on now.
+pub fn State.note_move(edit self, id: HomeId, wire: Wire, now: Minute) {
+  @homes.put(id, Home { ..@home(id), verified: wire, moved_at: now })
 }
 
 // ## Readings

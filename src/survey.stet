@@ -39,6 +39,7 @@ fn gather_facts(saved: State, now: Minute) -> List<Facts> {
 
   saved.homes.all().to_list().map(((id, home)) => {
     recent = saved.recent_readings(id, now)
-    Facts { id, recorded: home.recorded, verified: home.verified, trace: Trace(recent, now) }
+    trace = Trace(recent.filter(reading => home.was_on_same_wire(reading.minute)), now)
+    Facts { id, recorded: home.recorded, verified: home.verified, trace }
   })
 }
