@@ -300,6 +300,22 @@ test "a home that was moved doesn't take its old neighbors with it" {
   })
 }
 
+// Adds a home that has drawn a steady load for an hour.
+fn add_consumer(home: Str, watts: Int) {
+  now = seconds_now()
+  fields = List.filled_by(60, age => "{now - 60 * age} 127 {watts}")
+  expect report(home, add_home("ana", home), fields.join(" ")) == "OK 60 0 0"
+}
+
+test "each wire's load is totaled, along with what couldn't be placed or measured" {
+  with_server(() => {
+    for (home, watts) in [("bar", 900), ("solar", -200), ("lost", 70)] { add_consumer(home, watts) }
+    _ = add_home("ana", "silent")
+    send_all("ana", ["VERIFY bar t0/a", "VERIFY solar t0/a", "VERIFY silent t0/b"])
+    expect send("ana", "LOADS") == "OK 4\nt0/a 700 2 0\nt0/b 0 1 1\nt0/c 0 0 0\n- 70 1 0"
+  })
+}
+
 test "after a silent day the guesses lapse, and the verification stands" {
   with_server(() => {
     add_hillside()

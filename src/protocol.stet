@@ -27,6 +27,7 @@ pub fn parse(line: [u8]) -> Request {
     ["WIRING"] => :report(:wiring)
     ["GROUPS"] => :report(:groups)
     ["SUSPECTS"] => :report(:suspects)
+    ["LOADS"] => :report(:loads)
     [word, ..] if is_command(word) => fail Rejection.args
     else => fail Rejection.unknown
   }
@@ -34,7 +35,7 @@ pub fn parse(line: [u8]) -> Request {
 
 fn is_command(word: Str) -> Bool {
   word is "ADD" | "REMOVE" | "REKEY" | "RECORD" | "VERIFY" | "UNVERIFY" | "MOVED" | "WIRING"
-    | "GROUPS" | "SUSPECTS"
+    | "GROUPS" | "SUSPECTS" | "LOADS"
 }
 
 fn parse_home(word: Str) -> HomeId { names.parse_home(word) else fail Rejection.bad }

@@ -25,3 +25,15 @@ pub fn window_start(now: Minute) -> Minute { now - window_minutes + 1 }
 pub fn Reading.is_timely(self, now: Minute) -> Bool {
   window_start(now) <= @minute <= now + max_minutes_ahead
 }
+
+// Returns none for less than an hour's readings, which one shower could dominate.
+pub fn average_watts(recent: [Reading]) -> Watts? {
+  if recent.size < 60 { return none }
+  Watts(recent.sum(reading => reading.watts) / recent.size)
+}
+
+test "an average takes an hour of readings" {
+  hour = List.filled_by(60, minute => Reading { minute, volts: 127, watts: Watts(10 * minute) })
+  expect average_watts(hour) == 295
+  expect average_watts(hour[1..]) is none
+}

@@ -1,13 +1,15 @@
 // Turns the wiring into the lines that an engineer reads.
+import ./loads { Load }
 import ./wiring { Entry, Group, GroupName, Placement }
 
-pub type Report = wiring | groups | suspects
+pub type Report = wiring | groups | suspects | loads
 
 pub fn lines(report: Report, entries: [Entry]) -> List<Text> {
   match report {
     :wiring => entries.map(entry => "{entry.id} {describe(entry.placement)}")
     :groups => group_lines(entries)
     :suspects => entries.filter_map(record_error) + entries.filter_map(dispute)
+    :loads => load_lines(entries)
   }
 }
 
@@ -46,3 +48,11 @@ fn dispute(entry: Entry) -> Text? {
   if entry.placement is not :verified(_) or entry.group?.name != :disputed { return none }
   "{entry.id} {describe(entry.placement)} disputed"
 }
+
+fn load_lines(entries: [Entry]) -> List<Text> {
+  wires = loads.transformers(entries).flat_map(loads.wires_of)
+  wires.map(wire => "{wire} {describe_load(loads.on(wire, entries))}")
+    + ["- {describe_load(loads.on(none, entries))}"]
+}
+
+fn describe_load(load: Load) -> Text { "{load.watts} {load.homes} {load.unmeasured}" }

@@ -2,7 +2,7 @@
 // every change that was confirmed before it was asked for.
 import cores
 import semaphore { Semaphore }
-import ./readings { Minute, minute_of }
+import ./readings { average_watts, Minute, minute_of }
 import ./rejection { Rejection }
 import ./state { database, State }
 import ./traces { Trace }
@@ -40,6 +40,12 @@ fn gather_facts(saved: State, now: Minute) -> List<Facts> {
   saved.homes.all().to_list().map(((id, home)) => {
     recent = saved.recent_readings(id, now)
     trace = Trace(recent.filter(reading => home.was_on_same_wire(reading.minute)), now)
-    Facts { id, recorded: home.recorded, verified: home.verified, trace }
+    Facts {
+      id,
+      recorded: home.recorded,
+      verified: home.verified,
+      trace,
+      watts: average_watts(recent),
+    }
   })
 }

@@ -2,10 +2,17 @@
 // records play no part in this, since they're what it's meant to check.
 import ./matches { Match }
 import ./names { HomeId, Wire }
+import ./readings { Watts }
 import ./traces { min_changes, Trace }
 
 // What's known about a home.
-pub data Facts { id: HomeId, recorded: Wire? = none, verified: Wire? = none, trace: Trace }
+pub data Facts {
+  id: HomeId,
+  recorded: Wire? = none,
+  verified: Wire? = none,
+  trace: Trace,
+  watts: Watts? = none,
+}
 
 // A group is disputed if its verified homes are on different wires.
 pub type GroupName = named(Wire) | unnamed | disputed
@@ -22,7 +29,13 @@ pub fn Placement.wire(self) -> Wire? {
 }
 
 // One line of the wiring list.
-pub data Entry { id: HomeId, recorded: Wire? = none, group: Group? = none, placement: Placement }
+pub data Entry {
+  id: HomeId,
+  recorded: Wire? = none,
+  group: Group? = none,
+  placement: Placement,
+  watts: Watts? = none,
+}
 
 pub fn work_out(homes: [Facts]) -> List<Entry> {
   // Each home has exactly one entry, and an entry has room for only one group.
@@ -68,7 +81,7 @@ fn place_all(homes: [Facts], found: [Match]) -> List<Entry> {
     home = homes[i]
     (group, guess) = guess_for(found[i], homes, found)
     placement: Placement = if home.verified is some(wire) { :verified(wire) } else { guess }
-    Entry { id: home.id, recorded: home.recorded, group, placement }
+    Entry { id: home.id, recorded: home.recorded, group, placement, watts: home.watts }
   })
 }
 
