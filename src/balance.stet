@@ -1,0 +1,74 @@
+// Evens out the load on one transformer's phases, with few moves.
+import ./names { HomeId, Phase }
+import ./readings { Watts }
+
+// A crew's visit has to narrow the gap between two phases by this many watts.
+const min_narrowing = 100
+
+// Two phases are even enough if their gap is within this share of the average phase's load.
+const tolerance_percent = 10
+
+// The watts on phases a, b and c.
+pub type Totals = [Int; 3]
+
+pub data Move { home: HomeId, watts: Watts, from: Phase, to: Phase }
+
+// Picks from the possible moves, the most useful first, and at most one for each home.
+pub fn choose(start: Totals, possible: [Move]) -> List<Move> {
+  claim every move in result { possible.has(move) }
+  claim every i in 0..result.size {
+    every j in 0..i { result[i].home != result[j].home }
+  }
+
+  // No phase ends up heavier than the heaviest was, or lighter than the lightest was.
+  claim every phase: Phase { is_within(load_after(start, result, phase), start) }
+
+  var totals = start, remaining = copy possible, chosen = List<Move>()
+  loop {
+    invariant every phase: Phase {
+      totals[Int(phase)] == load_after(start, chosen, phase)
+        and is_within(totals[Int(phase)], start)
+    }
+
+    invariant every move in remaining {
+      possible.has(move) and every made in chosen { made.home != move.home }
+    }
+
+    move = best_move(totals, remaining) else return chosen
+    totals[Int(move.from)] -= move.watts
+    totals[Int(move.to)] += move.watts
+    remaining.retain(other => other.home != move.home)
+    chosen.push(move)
+  }
+}
+
+fn best_move(totals: Totals, possible: [Move]) -> Move? {
+  // A move brings its two phases closer together.
+  claim if result is some(move) {
+    possible.has(move) and 0 < move.watts < totals[Int(move.from)] - totals[Int(move.to)]
+  }
+
+  // This is half of the fall in the sum of the loads' squares, which is what heats the cables.
+  possible
+    .filter(move => is_worthwhile(move, totals))
+    .max_by(move => move.watts * (gap(move, totals) - move.watts))
+}
+
+fn is_worthwhile(move: Move, totals: Totals) -> Bool {
+  before = gap(move, totals)
+  after = (before - 2 * move.watts).abs()
+  average = totals.sum(watts => watts.abs()) / 3
+  before * 100 > average * tolerance_percent and before - after >= min_narrowing
+}
+
+fn gap(move: Move, totals: Totals) -> Int { totals[Int(move.from)] - totals[Int(move.to)] }
+
+spec fn load_after(start: Totals, moves: [Move], phase: Phase) -> Int {
+  start[Int(phase)]
+    + moves.sum(move => if move.to == phase { move.watts } else { 0 })
+    - moves.sum(move => if move.from == phase { move.watts } else { 0 })
+}
+
+spec fn is_within(watts: Int, totals: Totals) -> Bool {
+  min(totals[0], min(totals[1], totals[2])) <= watts <= max(totals[0], max(totals[1], totals[2]))
+}
