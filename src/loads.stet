@@ -12,9 +12,16 @@ pub fn on(wire: Wire?, entries: [Entry]) -> Load {
   Load { watts: measured.sum(), homes: homes.size, unmeasured: homes.size - measured.size }
 }
 
-// The transformers that any home is placed on, in order.
-pub fn transformers(entries: [Entry]) -> List<Transformer> {
-  Set.of(entries.filter_map(entry => entry.placement.wire()?.transformer)).keys().sorted()
+// The homes that are placed on each transformer, in the order of the transformers' names.
+pub fn by_transformer(entries: [Entry]) -> List<(Transformer, List<Entry>)> {
+  var placed = Map<Transformer, List<Entry>>()
+  for entry in entries {
+    if entry.placement.wire() is some(wire) {
+      placed.get_or_insert(wire.transformer, []).push(entry)
+    }
+  }
+
+  placed.map((transformer, homes) => (transformer, homes)).sorted_by(pair => pair.0[..])
 }
 
 pub fn wires_of(transformer: Transformer) -> List<Wire> {

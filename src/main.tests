@@ -231,7 +231,9 @@ fn send_all(engineer: Str, requests: [Str]) {
 
 test "a report on no homes is empty" {
   with_server(() => {
-    for request in ["WIRING", "GROUPS", "SUSPECTS"] { expect send("ana", request) == "OK 0" }
+    for request in ["WIRING", "GROUPS", "SUSPECTS", "MOVES"] {
+      expect send("ana", request) == "OK 0"
+    }
   })
 }
 
@@ -313,6 +315,25 @@ test "each wire's load is totaled, along with what couldn't be placed or measure
     _ = add_home("ana", "silent")
     send_all("ana", ["VERIFY bar t0/a", "VERIFY solar t0/a", "VERIFY silent t0/b"])
     expect send("ana", "LOADS") == "OK 4\nt0/a 700 2 0\nt0/b 0 1 1\nt0/c 0 0 0\n- 70 1 0"
+  })
+}
+
+test "each transformer is evened out by itself, and a move that's been made isn't suggested again" {
+  with_server(() => {
+    for (home, watts, wire) in [
+      ("a", 400, "t2/c"),
+      ("b", 400, "t2/c"),
+      ("c", 900, "t1/a"),
+      ("d", 900, "t1/a"),
+    ] {
+      add_consumer(home, watts)
+      send_all("ana", ["VERIFY {home} {wire}"])
+    }
+
+    expect send("ana", "MOVES") == "OK 2\nc t1/a t1/b 900\na t2/c t2/a 400"
+    send_all("ana", ["MOVED c t1/b"])
+    expect send("ana", "MOVES") == "OK 1\na t2/c t2/a 400"
+    expect send("ana", "LOADS").contains("t1/a 900 1 0\nt1/b 900 1 0")
   })
 }
 

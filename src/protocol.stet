@@ -28,6 +28,7 @@ pub fn parse(line: [u8]) -> Request {
     ["GROUPS"] => :report(:groups)
     ["SUSPECTS"] => :report(:suspects)
     ["LOADS"] => :report(:loads)
+    ["MOVES"] => :report(:moves)
     [word, ..] if is_command(word) => fail Rejection.args
     else => fail Rejection.unknown
   }
@@ -35,7 +36,7 @@ pub fn parse(line: [u8]) -> Request {
 
 fn is_command(word: Str) -> Bool {
   word is "ADD" | "REMOVE" | "REKEY" | "RECORD" | "VERIFY" | "UNVERIFY" | "MOVED" | "WIRING"
-    | "GROUPS" | "SUSPECTS" | "LOADS"
+    | "GROUPS" | "SUSPECTS" | "LOADS" | "MOVES"
 }
 
 fn parse_home(word: Str) -> HomeId { names.parse_home(word) else fail Rejection.bad }

@@ -1,8 +1,10 @@
 // Turns the wiring into the lines that an engineer reads.
 import ./loads { Load }
+import ./moves
+import ./names { Wire }
 import ./wiring { Entry, Group, GroupName, Placement }
 
-pub type Report = wiring | groups | suspects | loads
+pub type Report = wiring | groups | suspects | loads | moves
 
 pub fn lines(report: Report, entries: [Entry]) -> List<Text> {
   match report {
@@ -10,6 +12,7 @@ pub fn lines(report: Report, entries: [Entry]) -> List<Text> {
     :groups => group_lines(entries)
     :suspects => entries.filter_map(record_error) + entries.filter_map(dispute)
     :loads => load_lines(entries)
+    :moves => move_lines(entries)
   }
 }
 
@@ -50,9 +53,22 @@ fn dispute(entry: Entry) -> Text? {
 }
 
 fn load_lines(entries: [Entry]) -> List<Text> {
-  wires = loads.transformers(entries).flat_map(loads.wires_of)
-  wires.map(wire => "{wire} {describe_load(loads.on(wire, entries))}")
-    + ["- {describe_load(loads.on(none, entries))}"]
+  placed = loads.by_transformer(entries).flat_map(((transformer, homes)) => {
+    loads.wires_of(transformer).map(wire => "{wire} {describe_load(loads.on(wire, homes))}")
+  })
+
+  placed + ["- {describe_load(loads.on(none, entries))}"]
 }
 
 fn describe_load(load: Load) -> Text { "{load.watts} {load.homes} {load.unmeasured}" }
+
+fn move_lines(entries: [Entry]) -> List<Text> {
+  unplaced = moves.find_unplaced(entries)
+  loads.by_transformer(entries).flat_map(((transformer, homes)) => {
+    moves.suggest(transformer, homes, unplaced).map(move => {
+      from = Wire { transformer, phase: move.from }
+      to = Wire { transformer, phase: move.to }
+      "{move.home} {from} {to} {move.watts}"
+    })
+  })
+}

@@ -1,0 +1,76 @@
+// Decides which homes may be moved, and to which phases. balance.stet picks among those moves.
+import ./balance { Move, Totals }
+import ./loads
+import ./names { Phase, Transformer, Wire }
+import ./wiring { Entry }
+
+// How much of the hillside couldn't be placed, and so might be on any wire.
+pub type Unplaced = nobody | some_homes | a_whole_group
+
+pub fn find_unplaced(entries: [Entry]) -> Unplaced {
+  unassigned = entries.filter(entry => entry.placement is :unassigned(_))
+  if unassigned.is_empty() { return :nobody }
+  if unassigned.any(entry => entry.group is not none) { :a_whole_group } else { :some_homes }
+}
+
+// `homes` are those that are placed on the transformer.
+pub fn suggest(transformer: Transformer, homes: [Entry], unplaced: Unplaced) -> List<Move> {
+  // A move starts from the wire that its home is placed on. It can only change the phase.
+  claim every move in result { starts_at_home(move, transformer, homes) }
+
+  wires = loads.wires_of(transformer)
+  var totals: Totals = [0, 0, 0]
+  for wire in wires { totals[Int(wire.phase)] = loads.on(wire, homes).watts }
+
+  known = wires.filter(wire => is_load_known(wire, homes, unplaced))
+  balance.choose(totals, possible_moves(transformer, homes, known.map(wire => wire.phase)))
+}
+
+fn possible_moves(transformer: Transformer, homes: [Entry], phases: [Phase]) -> List<Move> {
+  claim every move in result { starts_at_home(move, transformer, homes) }
+
+  var possible = List<Move>()
+  for home in homes {
+    wire = home.placement.wire() else continue
+    watts = home.watts else continue
+    if wire.transformer != transformer or not phases.has(wire.phase) or is_anchor(home, homes) {
+      continue
+    }
+
+    for to in phases {
+      if to != wire.phase {
+        possible.push(Move { home: home.id, watts, from: wire.phase, to })
+      }
+    }
+  }
+
+  possible
+}
+
+// A wire may look light only because its homes haven't been found. Moves would then overload it.
+fn is_load_known(wire: Wire, homes: [Entry], unplaced: Unplaced) -> Bool {
+  if homes.any(home => home.group?.name == :named(wire)) { return true }
+  load = loads.on(wire, homes)
+  load.unmeasured == 0 and match unplaced {
+    :nobody => true
+    :some_homes => load.homes > 0
+    :a_whole_group => false
+  }
+}
+
+// Each group keeps its first verified home, or its inferred homes could lose their wire.
+fn is_anchor(home: Entry, homes: [Entry]) -> Bool {
+  if home.placement is not :verified(_) { return false }
+  group = home.group else return false
+  first = homes.first_where(
+    other => other.group?.number == group.number and other.placement is :verified(_)
+  )
+  first?.id == home.id
+    and homes.any(other => other.group?.number == group.number and other.placement is :inferred(_))
+}
+
+spec fn starts_at_home(move: Move, transformer: Transformer, homes: [Entry]) -> Bool {
+  any home in homes {
+    home.id == move.home and home.placement.wire() == Wire { transformer, phase: move.from }
+  }
+}
