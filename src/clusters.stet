@@ -8,8 +8,8 @@ const max_reach = 4_000
 const min_reach = 10
 
 pub data Scale {
-  near: Distance,   // How far a typical home is from the one most like it.
-  reach: Distance,  // The greatest distance at which homes count as being on one wire.
+  small_step: Distance,  // No link this short is taken for a leap to another wire.
+  reach: Distance,       // The greatest distance at which homes count as being on one wire.
 }
 
 // No fixed reach would do, because where the grid itself sways, every home correlates well with
@@ -18,11 +18,12 @@ pub data Scale {
 pub fn measure_scale(distances: Distances, phase_gap: Distance?) -> Scale {
   nearest = List.filled_by(distances.home_count(), home => distances.to_nearest(home))
   near: Int = median(nearest.filter_map(each => each))
-    else return Scale { near: 0, reach: min_reach }
+    else return Scale { small_step: min_reach, reach: min_reach }
   strangers = distances.upper_quartile() else panic("some pair was compared")
   far: Int = min(strangers, phase_gap else strangers)
   reach = max(near * 3 / 2, near + (far - near) / 4).clamp(min_reach, max_reach)
-  Scale { near: Distance(near), reach: Distance(reach) }
+  small_step = max(leap_after(near), Int(phase_gap else 0) / 25).clamp(min_reach, reach)
+  Scale { small_step: Distance(small_step), reach: Distance(reach) }
 }
 
 pub fn median(values: [Distance]) -> Distance? { values.sorted().get(values.size / 2) }
@@ -56,9 +57,11 @@ data Cluster { homes: List<Size>, longest_link: Distance = 0 }
 // Along one wire, each home is a small step from the next. A much longer step leads to another
 // wire, even if a swaying transformer has brought its phases within reach of each other.
 fn is_leap(link: Link, a: Cluster, b: Cluster, scale: Scale) -> Bool {
-  usual_step: Int = max(max(a.longest_link, b.longest_link), scale.near)
-  link.distance > max(usual_step * 5 / 2, min_reach)
+  link.distance > scale.small_step
+    and link.distance > leap_after(max(a.longest_link, b.longest_link))
 }
+
+fn leap_after(usual_step: Int) -> Int { usual_step * 5 / 2 }
 
 data Link { from: Size, to: Size, distance: Distance }
 

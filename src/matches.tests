@@ -27,3 +27,9 @@ test "homes known to be on different phases reveal a gap that a swaying transfor
     for b, second in found { expect (first == second) == (a / 6 == b / 6) }
   }
 }
+
+test "once the gap between phases is known, the uneven steps along a long wire don't split it" {
+  plan = Plan { seed: each(0, 1, 2, 3), homes_per_wire: 25, minutes: 1_440 }
+  found = matches_of(plan, [(12, 37), (12, 62), (37, 62)])
+  for home, own in found { expect own is :group(_) and own == found[home / 25 * 25] }
+}
