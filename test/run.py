@@ -1,16 +1,36 @@
 #!/usr/bin/env python3
-"""Runs the built server, whose path is in PROGRAM, on real sockets."""
+"""Runs the built server, whose path is in PROGRAM, on real sockets, with a day of readings.
+
+    run.py [HOMES]
+"""
+import concurrent.futures
 import os
+import pathlib
+import random
 import socket
 import subprocess
+import sys
+import time
+
+sys.dont_write_bytecode = True
+sys.path.insert(0, str(pathlib.Path(__file__).resolve().parent.parent / "demo"))
+from hillside import Engineer, populate
 
 PORT = int(os.environ["PORT"])
 TOKEN = "a-long-token-for-the-test"
+HOMES = int(sys.argv[1]) if len(sys.argv) > 1 else 500
+HOMES_ON_PHASE = {"a": 25, "b": 15, "c": 10}
+STARTED = time.monotonic()
+
+
+def done(step):
+    print(f"{time.monotonic() - STARTED:6.1f} s  {step}", flush=True)
 
 
 def start_server():
+    address = f"127.0.0.1:{PORT}"
     server = subprocess.Popen(
-        [os.environ["PROGRAM"], "--listen", f"127.0.0.1:{PORT}", "--meters", f"127.0.0.1:{PORT}"],
+        [os.environ["PROGRAM"], "--listen", address, "--meters", address],
         env={**os.environ, "ENGINEERS": f"ana:{TOKEN}"},
         stdout=subprocess.PIPE,
     )
@@ -18,13 +38,56 @@ def start_server():
     return server
 
 
+def send_junk():
+    rng = random.Random(1)
+    with socket.socket(type=socket.SOCK_DGRAM) as stranger:
+        for size in [0, 1, 1400, 1401, 9000] * 20:
+            stranger.sendto(rng.randbytes(size), ("127.0.0.1", PORT))
+
+
+def fetch(name):
+    return [line.split() for line in Engineer(PORT, TOKEN).report(name)]
+
+
+def check_moves(truth, loads, moves):
+    watts_on = {wire: int(watts) for wire, watts, _, _ in loads}
+    for home, source, target, watts in moves:
+        assert source == truth[home] and source[:-1] == target[:-1]
+        watts_on[source] -= int(watts)
+        watts_on[target] += int(watts)
+    for transformer in {wire[:-1] for wire in truth.values()}:
+        phases = [watts_on[transformer + phase] for phase in "abc"]
+        assert max(phases) - min(phases) <= 0.1 * sum(phases) / 3, (transformer, phases)
+
+
 server = start_server()
 try:
-    engineer = socket.create_connection(("127.0.0.1", PORT), timeout=60)
-    engineer.sendall(f"AUTH {TOKEN}\nADD casa\n".encode())
-    replies = engineer.makefile()
-    assert replies.readline() == "OK ana\n"
-    assert replies.readline().startswith("OK ")
+    transformers = range(HOMES // sum(HOMES_ON_PHASE.values()))
+    plan = {f"t{n}/{phase}": count for n in transformers for phase, count in HOMES_ON_PHASE.items()}
+    engineer = Engineer(PORT, TOKEN)
+
+    # A little under a day, so that no reading leaves the window between two reports.
+    truth = populate(engineer, PORT, plan, minutes=1420)
+    engineer.ask("RECORD casa-01 t0/a")
+    engineer.ask("RECORD casa-02 t0/b")
+    done(f"sent the readings of {len(truth)} homes")
+
+    server.kill()
+    server.wait()
+    server = start_server()
+    done("restarted after a kill")
+
+    send_junk()
+    assert sorted((home, wire) for home, wire, _ in fetch("WIRING")) == sorted(truth.items())
+    done("got the true wiring")
+
+    with concurrent.futures.ThreadPoolExecutor(4) as pool:
+        groups, suspects, loads, moves = pool.map(fetch, ["GROUPS", "SUSPECTS", "LOADS", "MOVES"])
+    assert sorted((home, wire) for wire, *homes in groups for home in homes) == sorted(truth.items())
+    assert suspects == [["casa-02", "t0/a", "inferred", "recorded", "t0/b"]]
+    check_moves(truth, loads, moves)
+    done("got four more reports at once")
+
     server.terminate()
     assert server.wait(30) == 0
 finally:
