@@ -1,5 +1,6 @@
 // Carries out an engineer's request. A write returns only once it's on disk.
 import codec
+import cores
 import server/rules
 import ./protocol { Request }
 import ./readings { minute_of }
@@ -22,7 +23,8 @@ pub fn run(request: Request) -> Text {
       save(state => state.note_move(id, wire, now))
     }
     :report(report) => {
-      lines = reports.lines(report, survey.run())
+      entries = survey.run()
+      lines = cores.compute(() => reports.lines(report, entries)) else fail Rejection.busy
       (["OK {lines.size}"] + lines).join("\n")
     }
   }
