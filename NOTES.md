@@ -14,3 +14,20 @@
 5. A home is only guessed to be on a wire if a home in its group was verified there, and none elsewhere.
 6. A suggested move keeps a home on its transformer, and never makes the load less even.
 7. What the server has confirmed survives a crash, and only a home's own meter can report for it.
+
+## Other rules
+- The first reading for a minute is the one that's kept.
+- A reading is untimely, and dropped, if it's 24 hours old or more than 2 minutes ahead of the server's clock.
+- Readings are deleted within about 70 minutes of leaving the 24-hour window.
+- A reading under 50 V is a blackout, and gives no change. A change of over 5% counts as 5%.
+- Two homes are compared only on the minutes that both have, and only if there are 60. A meter whose voltage never moves matches nobody.
+- Homes that correlate below 0.6 with a group, on average, never join it.
+- The utility's records never influence a guess, and an unassigned home's record is never suspected.
+- A verified home names a group only if its own readings clearly put it there.
+- Two branches of one wire may be separate groups, and each then needs a verified home.
+- `VERIFY` is refused if the home is already verified on another wire. `MOVED` isn't, and leaves the record as it was.
+- A home's load is known once it has 60 readings in the window.
+- A move is suggested only if its two phases differ by over 10% of the average phase's load, and it narrows that gap by at least 100 W.
+- A phase with no named group takes part in moves only if all its homes' loads are known and no group is unnamed or disputed. If it has no homes at all, no home may be unassigned.
+- A group's first verified home isn't suggested for a move while the group has inferred homes.
+- Reports are worked out one at a time, so one may wait for another.
