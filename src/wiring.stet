@@ -111,7 +111,6 @@ fn name_group(homes: [Facts], found: [Match], number: Size) -> GroupName {
 
   var name = GroupName.unnamed
   for i, home in homes {
-    invariant name is not :disputed
     invariant every j in 0..i {
       if found[j] == :group(number) and homes[j].verified is some(seen) { name == :named(seen) }
     }
