@@ -94,7 +94,7 @@ Proved, of the functions that take changes:
 Only tested:
 - That the groups are the real wires. This was tried on simulated hillsides, and never on real meters.
 - Measuring the distances, adding up the loads, deciding whose load is known, and finding the suspects.
-- Parsing, and turning the entries into a report's lines.
+- Parsing, that each command calls the right function, that each step's answer is handed to the next, and turning the entries into a report's lines.
 - That confirmed readings and verifications survive crashes, power failures and disk faults, and that engineers and meters can act at once.
 
 `slow/full_size.sh tmp/main` runs the built server with 5,000 homes, in about a minute.
