@@ -370,3 +370,52 @@ test "whatever fails, a confirmed verification is kept" {
       or (listing == "OK 1\ncasa - too_few" and reply != "OK")
   })
 }
+
+// ## Moves while some of the load is in doubt
+
+// Each extra home has a name, a period and its watts, and dips on every multiple of its period.
+// Without them, the phases of t1 carry 2,000, 1,000 and 1,500 W.
+fn add_street(extra: [(Str, Int, Int)]) {
+  now = seconds_now()
+  usual: List<(Str, Int, Int)> = [
+    ("a1", 7, 500),
+    ("a2", 7, 500),
+    ("a3", 7, 500),
+    ("a4", 7, 500),
+    ("b1", 11, 500),
+    ("b2", 11, 500),
+    ("c1", 13, 750),
+    ("c2", 13, 750),
+  ]
+
+  for (home, period, watts) in usual + extra {
+    key = add_home("ana", home)
+    fields = List.filled_by(181, i => {
+      "{now - 60 * (180 - i)} {if i % period == 0 { 126 } else { 127 }} {watts}"
+    })
+
+    for batch in fields.chunks(50) {
+      expect report(home, key, batch.join(" ")) == "OK {batch.size} 0 0"
+    }
+  }
+
+  send_all("ana", ["VERIFY a1 t1/a", "VERIFY b1 t1/b", "VERIFY c1 t1/c"])
+}
+
+const one_move = "OK 1\na2 t1/a t1/b 500"
+
+test "with every home placed, a home is moved from the heaviest phase to the lightest" {
+  with_server(() => {
+    add_street([])
+    expect send("ana", "MOVES") == one_move
+  })
+}
+
+test "nothing is moved to a phase that an unnamed branch may already have filled" {
+  with_server(() => {
+    add_street([("x1", 17, 500), ("x2", 17, 500)])
+    expect send("ana", "WIRING").ends_with("x1 - unnamed\nx2 - unnamed")
+    expect send("ana", "LOADS") == "OK 4\nt1/a 2000 4 0\nt1/b 1000 2 0\nt1/c 1500 2 0\n- 1000 2 0"
+    expect send("ana", "MOVES") == "OK 0"
+  })
+}
