@@ -1,0 +1,92 @@
+import random
+import ./names { HomeId, Phase, Transformer }
+import ./readings { Watts }
+
+// A home as the server sees it, with the wire that it's really on and the load that it really has.
+data RealHome { entry: Entry, wire: Wire, watts: Watts }
+
+const transformers: List<Transformer> = ["t1", "t2"]
+
+// Every guess is right, and every record names the right transformer. A silent home is no heavier
+// than the heaviest that's known on its transformer.
+fn draw_hillside(edit rng: random.Rng) -> List<RealHome> {
+  var homes = List<RealHome>()
+  for transformer in transformers {
+    var heaviest = 0
+    for wire in loads.wires_of(transformer) {
+      group = Group { number: homes.size, name: :named(wire) }
+      for position in 0..rng.below(12) {
+        watts = draw_watts(edit rng)
+        placement: Placement = if position == 0 { :verified(wire) } else { :inferred(wire) }
+        entry = Entry { id: HomeId("h{homes.size}"), group, placement, watts }
+        homes.push(RealHome { entry, wire, watts })
+        heaviest = max(heaviest, watts.abs())
+      }
+    }
+
+    for _ in 0..rng.below(4) {
+      homes.push(draw_stray(edit rng, HomeId("h{homes.size}"), transformer, heaviest))
+    }
+  }
+
+  homes
+}
+
+// Draws a home whose wire or load, or both, the server doesn't know.
+fn draw_stray(
+  edit rng: random.Rng,
+  id: HomeId,
+  transformer: Transformer,
+  heaviest: Int,
+) -> RealHome {
+  wire = Wire { transformer, phase: Phase.all[rng.below(3)] }
+  recorded: Wire? = if rng.chance(0.5) {
+    Wire { ..wire, phase: Phase.all[rng.below(3)] }
+  } else {
+    none
+  }
+
+  if rng.chance(0.5) {
+    watts = draw_watts(edit rng)
+    group: Group? = if rng.chance(0.5) { Group { number: 999, name: :unnamed } } else { none }
+    placement: Placement = :unassigned(if group is none { :tied } else { :unnamed })
+    return RealHome { entry: Entry { id, recorded, group, placement, watts }, wire, watts }
+  }
+
+  placement: Placement = if rng.chance(0.5) { :verified(wire) } else { :unassigned(:too_few) }
+  RealHome { entry: Entry { id, recorded, placement }, wire, watts: Watts(heaviest) }
+}
+
+// Some homes export power.
+fn draw_watts(edit rng: random.Rng) -> Watts {
+  Watts(rng.below(1_000) * if rng.chance(0.2) { -1 } else { 1 })
+}
+
+fn real_gap(homes: [RealHome], from: Wire, to: Wire) -> Int {
+  (real_load(homes, from) - real_load(homes, to)).abs()
+}
+
+fn real_load(homes: [RealHome], wire: Wire) -> Int {
+  homes.filter(home => home.wire == wire).sum(home => home.watts)
+}
+
+test "each move brings its phases' real loads closer, whatever the server can't see" (seed: u32) {
+  var rng = random.new(seed), moves_made = 0
+  for _ in 0..100 {
+    var homes = draw_hillside(edit rng)
+    for line in lines(:moves, homes.map(home => home.entry)) {
+      [id, source, destination, _] = line.words().list() else panic("a move has four words")
+      from = names.parse_wire(source) else panic("it's a wire")
+      to = names.parse_wire(destination) else panic("it's a wire")
+      moved = homes.find_where(home => home.entry.id == id) else panic("it's a home")
+      expect homes[moved].wire == from
+
+      before = real_gap(homes, from, to)
+      homes[moved].wire = to
+      expect real_gap(homes, from, to) < before
+      moves_made += 1
+    }
+  }
+
+  expect moves_made > 0
+}
