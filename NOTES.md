@@ -12,8 +12,9 @@
 3. A home with two equally good matches stays unassigned, unless it was verified.
 4. Each home appears in at most one group at any time.
 5. A home is only guessed to be on a wire if a home in its group was verified there, and none elsewhere.
-6. A suggested move keeps a home on its transformer, and never makes the load less even.
+6. A suggested move keeps a home on its transformer. Within the limits that README.md gives, it brings its two phases closer, wherever the unassigned homes turn out to be.
 7. What the server has confirmed survives a crash, and only a home's own meter can report for it.
+8. The utility's records never influence which wire or group a home is placed in.
 
 ## Other rules
 - The first reading for a minute is the one that's kept.
@@ -22,12 +23,12 @@
 - A reading under 50 V is a blackout, and gives no change. A change of over 5% counts as 5%.
 - Two homes are compared only on the minutes that both have, and only if there are 60. A meter whose voltage never moves matches nobody.
 - Homes that correlate below 0.6 with a group, on average, never join it.
-- The utility's records never influence a guess, and an unassigned home's record is never suspected.
+- An unassigned home's record is never suspected.
 - A verified home names a group only if its own readings clearly put it there.
 - Two branches of one wire may be separate groups, and each then needs a verified home.
 - `VERIFY` is refused if the home is already verified on another wire. `MOVED` isn't, and leaves the record as it was.
 - A home's load is known once it has 60 readings in the window.
-- A move is suggested only if its two phases differ by over 10% of the average phase's load, and it narrows that gap by at least 100 W.
+- The average phase's load, and the choice among the moves that qualify, go by the known loads with no allowance taken off.
 - A phase with no named group takes part in moves only if all its homes' loads are known and no group is unnamed or disputed. If it has no homes at all, no home may be unassigned.
 - A group's first verified home isn't suggested for a move while the group has inferred homes.
 - Reports are worked out one at a time, so one may wait for another.

@@ -53,6 +53,22 @@ A report's reply is `OK n` and then n lines.
 
 **Start by verifying a home on all three phases of one transformer.** That tells the server how far apart phases are. Without it, if a transformer sways much more than its phases dip, and the readings are noisy or cover only an hour or two, it can take the three phases for one.
 
+### When a move is suggested
+
+The server can't know where an unassigned home is, so it allows for the worst.
+
+- An unassigned home is *in doubt* for a transformer unless its record names another transformer. The record's phase doesn't matter. Without a record, it's in doubt for every transformer.
+- A move's *allowance* adds up the loads of the homes in doubt for its transformer, and of the homes placed on its destination wire whose load isn't known. Loads count without their sign. An unknown load counts as the largest known load, without its sign, of any home placed on that transformer.
+- The allowance is taken off the gap between the move's two phases, as earlier moves in the list leave it. That smaller gap has to be over 10% of the average phase's load, and the move has to narrow it by at least 100 W.
+
+So each move brings its two phases closer, wherever the unassigned homes turn out to be. A move can still do harm if:
+- a record names the wrong transformer
+- a silent home is heavier than any known on its transformer
+- a guess is wrong
+- some homes were never added
+
+**An empty `MOVES` can mean that too much is unassigned,** and not that the load is even. The last line of `LOADS` shows how much. Verifying homes or entering their records brings moves back.
+
 ## For meters
 
 A meter sends `--meters` a datagram of up to 1,400 bytes, with one or more readings:

@@ -14,7 +14,8 @@ pub type Totals = [Int; 3]
 pub data Move { home: HomeId, watts: Watts, from: Phase, to: Phase }
 
 // Picks from the possible moves, the most useful first, and at most one for each home.
-pub fn choose(start: Totals, possible: [Move]) -> List<Move> {
+// `allowances` has what to take off the gap of a move to each phase, for load that may be missing.
+pub fn choose(start: Totals, allowances: [Size; 3], possible: [Move]) -> List<Move> {
   claim every move in result { possible.has(move) }
   claim every i in 0..result.size {
     every j in 0..i { result[i].home != result[j].home }
@@ -34,7 +35,7 @@ pub fn choose(start: Totals, possible: [Move]) -> List<Move> {
       possible.has(move) and every made in chosen { made.home != move.home }
     }
 
-    move = best_move(totals, remaining) else return chosen
+    move = best_move(totals, allowances, remaining) else return chosen
     totals[Int(move.from)] -= move.watts
     totals[Int(move.to)] += move.watts
     remaining.retain(other => other.home != move.home)
@@ -42,7 +43,7 @@ pub fn choose(start: Totals, possible: [Move]) -> List<Move> {
   }
 }
 
-fn best_move(totals: Totals, possible: [Move]) -> Move? {
+fn best_move(totals: Totals, allowances: [Size; 3], possible: [Move]) -> Move? {
   // A move brings its two phases closer together.
   claim if result is some(move) {
     possible.has(move) and 0 < move.watts < totals[Int(move.from)] - totals[Int(move.to)]
@@ -50,12 +51,12 @@ fn best_move(totals: Totals, possible: [Move]) -> Move? {
 
   // This is half of the fall in the sum of the loads' squares, which is what heats the cables.
   possible
-    .filter(move => is_worthwhile(move, totals))
+    .filter(move => is_worthwhile(move, totals, allowances))
     .max_by(move => move.watts * (gap(move, totals) - move.watts))
 }
 
-fn is_worthwhile(move: Move, totals: Totals) -> Bool {
-  before = gap(move, totals)
+fn is_worthwhile(move: Move, totals: Totals, allowances: [Size; 3]) -> Bool {
+  before = gap(move, totals) - allowances[Int(move.to)]
   after = (before - 2 * move.watts).abs()
   average = totals.sum(watts => watts.abs()) / 3
   before * 100 > average * tolerance_percent and before - after >= min_narrowing

@@ -419,3 +419,55 @@ test "nothing is moved to a phase that an unnamed branch may already have filled
     expect send("ana", "MOVES") == "OK 0"
   })
 }
+
+test "verifying an unnamed branch settles which moves help" {
+  with_server(() => {
+    add_street([("x1", 17, 500), ("x2", 17, 500)])
+    send_all("ana", ["VERIFY x1 t1/b"])
+    expect send("ana", "MOVES") == "OK 0"
+    send_all("ana", ["UNVERIFY x1", "VERIFY x1 t1/a"])
+    expect send("ana", "MOVES") == "OK 2\na2 t1/a t1/b 500\na3 t1/a t1/b 500"
+  })
+}
+
+test "a record on another transformer takes a home out of doubt, and doesn't place it" {
+  with_server(() => {
+    add_street([("x1", 17, 500), ("x2", 17, 500)])
+    wiring = send("ana", "WIRING")
+    groups = send("ana", "GROUPS")
+    send_all("ana", ["RECORD x1 t2/a", "RECORD x2 t2/a"])
+    expect send("ana", "MOVES") == one_move
+    send_all("ana", ["RECORD x2 t1/a"])
+    expect send("ana", "MOVES") == "OK 0"
+    expect send("ana", "WIRING") == wiring
+    expect send("ana", "GROUPS") == groups
+  })
+}
+
+test "a move has to narrow the smaller gap by 100 W, and an export counts as a load" {
+  (watts, expected) = each((250, one_move), (251, "OK 0"), (-251, "OK 0"))
+  with_server(() => {
+    add_street([("x1", 17, 200), ("x2", 17, watts)])
+    expect send("ana", "MOVES") == expected
+  })
+}
+
+test "a silent home counts as the heaviest, unless it's verified on the third phase" {
+  with_server(() => {
+    add_street([])
+    _ = add_home("ana", "x1")
+    expect send("ana", "MOVES") == "OK 0"
+    send_all("ana", ["VERIFY x1 t1/b"])
+    expect send("ana", "MOVES") == "OK 0"
+    send_all("ana", ["UNVERIFY x1", "VERIFY x1 t1/c"])
+    expect send("ana", "MOVES") == one_move
+  })
+}
+
+test "the allowance comes off the gap that earlier moves leave" {
+  with_server(() => {
+    add_street([("a5", 7, 500), ("a6", 7, 500)])
+    _ = add_home("ana", "x1")
+    expect send("ana", "MOVES") == one_move
+  })
+}

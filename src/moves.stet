@@ -5,25 +5,47 @@ import ./names { Phase, Transformer, Wire }
 import ./wiring { Entry }
 
 // How much of the hillside couldn't be placed, and so might be on any wire.
-pub type Unplaced = nobody | some_homes | a_whole_group
+type Unplaced = nobody | some_homes | a_whole_group
 
-pub fn find_unplaced(entries: [Entry]) -> Unplaced {
-  unassigned = entries.filter(entry => entry.placement is :unassigned(_))
+fn find_unplaced(unassigned: [Entry]) -> Unplaced {
   if unassigned.is_empty() { return :nobody }
   if unassigned.any(entry => entry.group is not none) { :a_whole_group } else { :some_homes }
 }
 
-// `homes` are those that are placed on the transformer.
-pub fn suggest(transformer: Transformer, homes: [Entry], unplaced: Unplaced) -> List<Move> {
+// `homes` are those that are placed on the transformer, and `unassigned` those that are placed on
+// none.
+pub fn suggest(transformer: Transformer, homes: [Entry], unassigned: [Entry]) -> List<Move> {
   // A move starts from the wire that its home is placed on. It can only change the phase.
   claim every move in result { starts_at_home(move, transformer, homes) }
 
   wires = loads.wires_of(transformer)
-  var totals: Totals = [0, 0, 0]
-  for wire in wires { totals[Int(wire.phase)] = loads.on(wire, homes).watts }
+  heaviest = homes.filter_map(home => home.watts).map(watts => watts.abs()).max() else return []
+  in_doubt = load_in_doubt(transformer, unassigned, heaviest)
+  var totals: Totals = [0, 0, 0], allowances: [Size; 3] = [0, 0, 0]
+  for wire in wires {
+    load = loads.on(wire, homes)
+    totals[Int(wire.phase)] = load.watts
+    allowances[Int(wire.phase)] = in_doubt + load.unmeasured * heaviest
+  }
 
+  unplaced = find_unplaced(unassigned)
   known = wires.filter(wire => is_load_known(wire, homes, unplaced))
-  balance.choose(totals, possible_moves(transformer, homes, known.map(wire => wire.phase)))
+  possible = possible_moves(transformer, homes, known.map(wire => wire.phase))
+  balance.choose(totals, allowances, possible)
+}
+
+// Signs are dropped, since an export on a move's source hides as much as a load on its destination.
+fn load_in_doubt(transformer: Transformer, unassigned: [Entry], heaviest: Int) -> Int {
+  unassigned.sum(home => if is_in_doubt(home, transformer) {
+    (home.watts else heaviest).abs()
+  } else {
+    0
+  })
+}
+
+// A record is trusted for its transformer, but not for its phase.
+fn is_in_doubt(home: Entry, transformer: Transformer) -> Bool {
+  if home.recorded is some(wire) { wire.transformer == transformer } else { true }
 }
 
 fn possible_moves(transformer: Transformer, homes: [Entry], phases: [Phase]) -> List<Move> {

@@ -18,27 +18,85 @@ fn alone_on(phase: Phase, watts: Watts?) -> Entry {
   Entry { id: HomeId("on-{phase.name}"), placement: :verified(wire(phase)), watts }
 }
 
-fn moves_with(others: [Entry]) -> List<Text> {
-  entries = crowded_phase() + others
-  suggest("t1", entries, find_unplaced(entries)).map(move => "{move.home} to {move.to.name}")
+fn moves_among(entries: [Entry]) -> List<Text> {
+  homes = entries.filter(entry => entry.placement is not :unassigned(_))
+  unassigned = entries.filter(entry => entry.placement is :unassigned(_))
+  suggest("t1", homes, unassigned).map(move => "{move.home} to {move.to.name}")
 }
+
+fn moves_with(others: [Entry]) -> List<Text> { moves_among(crowded_phase() + others) }
+
+// A home with this record adds nothing to an allowance on t1.
+const elsewhere = Wire { transformer: "t2", phase: :a }
 
 test "an empty phase is used when every home is placed, and the group keeps its verified home" {
   expect moves_with([]) == ["bar to b"]
 }
 
 test "a phase with no known home isn't taken for empty while any home is unassigned" {
-  stray = Entry { id: "stray", placement: :unassigned(:tied), watts: 1_000 }
+  stray = Entry { id: "stray", recorded: elsewhere, placement: :unassigned(:tied), watts: 1_000 }
   expect moves_with([stray]).is_empty()
   expect moves_with([stray, alone_on(:c, 10)]) == ["bar to c"]
 }
 
 test "nothing is moved to a phase that may be carrying an unnamed group" {
   group = Group { number: 1, name: :unnamed }
-  nameless = Entry { id: "nameless", group, placement: :unassigned(:unnamed), watts: 9_000 }
+  nameless = Entry {
+    id: "nameless",
+    recorded: elsewhere,
+    group,
+    placement: :unassigned(:unnamed),
+    watts: 9_000,
+  }
+
   expect moves_with([nameless, alone_on(:c, 10)]).is_empty()
 }
 
 test "nothing is moved to a phase whose only meter is silent" {
   expect moves_with([alone_on(:b, none)]) == ["bar to c"]
+
+  // Here the gap is wide enough to cover the allowance.
+  expect moves_among(homes_on(:a, [500, 500, 500, 500]) + [alone_on(:b, none), alone_on(:c, 2_000)])
+    .is_empty()
+}
+
+// ## Allowances
+
+// A named group of homes, which are called a0, a1 and so on.
+fn homes_on(phase: Phase, watts: [Watts]) -> List<Entry> {
+  group = Group { number: Int(phase), name: :named(wire(phase)) }
+  List.filled_by(watts.size, i => Entry {
+    id: HomeId("{phase.name}{i}"),
+    group,
+    placement: if i == 0 { :verified(wire(phase)) } else { :inferred(wire(phase)) },
+    watts: watts[i],
+  })
+}
+
+fn stray_of(watts: Watts?) -> Entry { Entry { id: "stray", placement: :unassigned(:tied), watts } }
+
+test "a home in doubt counts whatever phase its record names" {
+  stray = Entry { ..stray_of(1_000), recorded: each(none, wire(:a), wire(:b), wire(:c)) }
+  expect moves_with([stray, alone_on(:c, 10)]).is_empty()
+}
+
+test "the smaller gap has to be over a tenth of the average phase's known load" {
+  homes = homes_on(:a, [10_900, 100]) + homes_on(:b, [9_000]) + homes_on(:c, [10_000])
+  expect moves_among(homes + [stray_of(999)]) == ["a1 to b"]
+  expect moves_among(homes + [stray_of(1_000)]).is_empty()
+}
+
+test "an unknown load counts as the largest on the transformer, even if that's an export" {
+  homes = homes_on(:a, [500, 500, 500, 500]) + [alone_on(:b, 0), stray_of(none)]
+  expect moves_among(homes + homes_on(:c, [-1_450, 1_000, 1_000, 1_000])) == ["a1 to b"]
+  expect moves_among(homes + homes_on(:c, [-1_451, 1_000, 1_000, 1_000])).is_empty()
+}
+
+test "the choice among the moves that qualify goes by the whole gap" {
+  homes = homes_on(:a, [300, 500, 200]) + homes_on(:b, [0]) + homes_on(:c, [500])
+  expect moves_among(homes + [stray_of(400)]) == ["a1 to b"]
+}
+
+test "a transformer with no known load has no moves" {
+  expect moves_among([alone_on(:a, none), stray_of(500)]).is_empty()
 }

@@ -63,9 +63,9 @@ fn load_lines(entries: [Entry]) -> List<Text> {
 fn describe_load(load: Load) -> Text { "{load.watts} {load.homes} {load.unmeasured}" }
 
 fn move_lines(entries: [Entry]) -> List<Text> {
-  unplaced = moves.find_unplaced(entries)
+  unassigned = entries.filter(entry => entry.placement is :unassigned(_))
   loads.by_transformer(entries).flat_map(((transformer, homes)) => {
-    moves.suggest(transformer, homes, unplaced).map(move => {
+    moves.suggest(transformer, homes, unassigned).map(move => {
       from = Wire { transformer, phase: move.from }
       to = Wire { transformer, phase: move.to }
       "{move.home} {from} {to} {move.watts}"
