@@ -471,3 +471,13 @@ test "the allowance comes off the gap that earlier moves leave" {
     expect send("ana", "MOVES") == one_move
   })
 }
+
+// If x1 exports 750 W, the move would turn a gap of 250 W into one of 750 W.
+test "nothing is moved off a phase that a silent home's export may already have lightened" {
+  with_server(() => {
+    add_street([])
+    _ = add_home("ana", "x1")
+    send_all("ana", ["VERIFY x1 t1/a"])
+    expect send("ana", "MOVES") == "OK 0"
+  })
+}
