@@ -54,7 +54,11 @@ fn draw_stray(
   }
 
   placement: Placement = if rng.chance(0.5) { :verified(wire) } else { :unassigned(:too_few) }
-  RealHome { entry: Entry { id, recorded, placement }, wire, watts: Watts(heaviest) }
+  RealHome {
+    entry: Entry { id, recorded, placement },
+    wire,
+    watts: Watts(heaviest * if rng.chance(0.5) { -1 } else { 1 }),
+  }
 }
 
 // Some homes export power.
