@@ -60,6 +60,7 @@ The server can't know where an unassigned home is, so it allows for the worst.
 - An unassigned home is *in doubt* for a transformer unless its record names another transformer. The record's phase doesn't matter. Without a record, it's in doubt for every transformer.
 - A move's *allowance* adds up the loads of the homes in doubt for its transformer, and of the homes placed on its destination wire whose load isn't known. Loads count without their sign. An unknown load counts as the largest known load, without its sign, of any home placed on that transformer.
 - The allowance is taken off the gap between the move's two phases, as earlier moves in the list leave it. That smaller gap has to be over 10% of the average phase's load, and the move has to narrow it by at least 100 W.
+- A home on the move's source wire whose load isn't known adds nothing to the allowance. But it may be exporting, so the move also has to narrow the smaller gap, by any amount, if each such home exports that largest known load.
 
 So each move brings its two phases closer, wherever the unassigned homes turn out to be. A move can still do harm if:
 - a record names the wrong transformer

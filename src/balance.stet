@@ -11,11 +11,14 @@ const tolerance_percent = 10
 // The watts on phases a, b and c.
 pub type Totals = [Int; 3]
 
+// The most watts that the totals may leave out, in either direction. The unassigned homes may be on
+// any phase, and `silent` is for each phase's own homes whose load isn't known.
+pub data Doubt { unassigned: Size, silent: [Size; 3] }
+
 pub data Move { home: HomeId, watts: Watts, from: Phase, to: Phase }
 
 // Picks from the possible moves, the most useful first, and at most one for each home.
-// `allowances` has what to take off the gap of a move to each phase, for load that may be missing.
-pub fn choose(start: Totals, allowances: [Size; 3], possible: [Move]) -> List<Move> {
+pub fn choose(start: Totals, doubt: Doubt, possible: [Move]) -> List<Move> {
   claim every move in result { possible.has(move) }
   claim every i in 0..result.size {
     every j in 0..i { result[i].home != result[j].home }
@@ -35,7 +38,7 @@ pub fn choose(start: Totals, allowances: [Size; 3], possible: [Move]) -> List<Mo
       possible.has(move) and every made in chosen { made.home != move.home }
     }
 
-    move = best_move(totals, allowances, remaining) else return chosen
+    move = best_move(totals, doubt, remaining) else return chosen
     totals[Int(move.from)] -= move.watts
     totals[Int(move.to)] += move.watts
     remaining.retain(other => other.home != move.home)
@@ -43,7 +46,7 @@ pub fn choose(start: Totals, allowances: [Size; 3], possible: [Move]) -> List<Mo
   }
 }
 
-fn best_move(totals: Totals, allowances: [Size; 3], possible: [Move]) -> Move? {
+fn best_move(totals: Totals, doubt: Doubt, possible: [Move]) -> Move? {
   // A move brings its two phases closer together.
   claim if result is some(move) {
     possible.has(move) and 0 < move.watts < totals[Int(move.from)] - totals[Int(move.to)]
@@ -51,16 +54,23 @@ fn best_move(totals: Totals, allowances: [Size; 3], possible: [Move]) -> Move? {
 
   // This is half of the fall in the sum of the loads' squares, which is what heats the cables.
   possible
-    .filter(move => is_worthwhile(move, totals, allowances))
+    .filter(move => is_worthwhile(move, totals, doubt) and is_sure_to_help(move, totals, doubt))
     .max_by(move => move.watts * (gap(move, totals) - move.watts))
 }
 
-fn is_worthwhile(move: Move, totals: Totals, allowances: [Size; 3]) -> Bool {
-  before = gap(move, totals) - allowances[Int(move.to)]
+fn is_worthwhile(move: Move, totals: Totals, doubt: Doubt) -> Bool {
+  before = gap(move, totals) - allowance(move, doubt)
   after = (before - 2 * move.watts).abs()
   average = totals.sum(watts => watts.abs()) / 3
   before * 100 > average * tolerance_percent and before - after >= min_narrowing
 }
+
+// The allowance leaves out the source's silent homes, which narrow the gap too if they export.
+fn is_sure_to_help(move: Move, totals: Totals, doubt: Doubt) -> Bool {
+  move.watts < gap(move, totals) - allowance(move, doubt) - doubt.silent[Int(move.from)]
+}
+
+fn allowance(move: Move, doubt: Doubt) -> Int { doubt.unassigned + doubt.silent[Int(move.to)] }
 
 fn gap(move: Move, totals: Totals) -> Int { totals[Int(move.from)] - totals[Int(move.to)] }
 

@@ -9,7 +9,7 @@ fn steps(homes: [(Phase, Watts)]) -> List<Totals> {
   }
 
   var history: List<Totals> = [totals]
-  for move in choose(totals, [0, 0, 0], possible) {
+  for move in choose(totals, Doubt { unassigned: 0, silent: [0, 0, 0] }, possible) {
     totals[Int(move.from)] -= move.watts
     totals[Int(move.to)] += move.watts
     history.push(totals)

@@ -1,5 +1,5 @@
 // Decides which homes may be moved, and to which phases. balance.stet picks among those moves.
-import ./balance { Move, Totals }
+import ./balance { Doubt, Move, Totals }
 import ./loads
 import ./names { Phase, Transformer, Wire }
 import ./wiring { Entry }
@@ -20,18 +20,18 @@ pub fn suggest(transformer: Transformer, homes: [Entry], unassigned: [Entry]) ->
 
   wires = loads.wires_of(transformer)
   heaviest = homes.filter_map(home => home.watts).map(watts => watts.abs()).max() else return []
-  in_doubt = load_in_doubt(transformer, unassigned, heaviest)
-  var totals: Totals = [0, 0, 0], allowances: [Size; 3] = [0, 0, 0]
+  var totals: Totals = [0, 0, 0], silent: [Size; 3] = [0, 0, 0]
   for wire in wires {
     load = loads.on(wire, homes)
     totals[Int(wire.phase)] = load.watts
-    allowances[Int(wire.phase)] = in_doubt + load.unmeasured * heaviest
+    silent[Int(wire.phase)] = load.unmeasured * heaviest
   }
 
+  doubt = Doubt { unassigned: load_in_doubt(transformer, unassigned, heaviest), silent }
   unplaced = find_unplaced(unassigned)
   known = wires.filter(wire => is_load_known(wire, homes, unplaced))
   possible = possible_moves(transformer, homes, known.map(wire => wire.phase))
-  balance.choose(totals, allowances, possible)
+  balance.choose(totals, doubt, possible)
 }
 
 // Signs are dropped, since an export on a move's source hides as much as a load on its destination.

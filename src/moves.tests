@@ -97,6 +97,12 @@ test "the choice among the moves that qualify goes by the whole gap" {
   expect moves_among(homes + [stray_of(400)]) == ["a1 to b"]
 }
 
+test "a silent home on the source only stops a move that its export could make useless" {
+  homes = homes_on(:a, [500, 500, 500]) + [alone_on(:a, none)] + homes_on(:c, [500, 500])
+  expect moves_among(homes + [alone_on(:b, 499)]) == ["a1 to b"]
+  expect moves_among(homes + [alone_on(:b, 500)]).is_empty()
+}
+
 test "a transformer with no known load has no moves" {
   expect moves_among([alone_on(:a, none), stray_of(500)]).is_empty()
 }
