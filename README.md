@@ -101,7 +101,8 @@ Proved, of the functions that work out a report:
 - Given its distances to the groups, a home with enough changes joins one exactly when that group is close enough and clearly ahead of every other. A home that joins none, and isn't verified, is unassigned.
 - Each saved home gets exactly one entry, which has room for one group.
 - A wire is inferred only if a home in the same group was verified on it, and none on another.
-- A move starts from its home's wire, no home is moved twice, and a move can only name a phase, so it stays on its transformer. Given the loads, each move brings its two phases closer, and together they leave no phase heavier than the heaviest was.
+- A move starts from its home's wire, no home is moved twice, and a move can only name a phase, so it stays on its transformer. By the known loads, the moves together leave no phase heavier than the heaviest was.
+- Given the homes placed on a transformer and the unassigned ones, each with its average load if that's known, each move brings its two phases' real loads closer. That holds wherever the unassigned homes are and whatever the silent ones draw or export, within the four limits under "When a move is suggested" (src/moves_help.stet).
 
 Proved, of the functions that take changes:
 - `VERIFY` never replaces an earlier verification, and saving readings changes no verification or record.
@@ -110,7 +111,8 @@ Proved, of the functions that take changes:
 
 Only tested:
 - That the groups are the real wires. This was tried on simulated hillsides, and never on real meters.
-- Measuring the distances, adding up the loads, deciding whose load is known, and finding the suspects.
+- Measuring the distances, averaging a home's load, deciding whose load is known, and finding the suspects.
+- The 10% and 100 W tests on a move, that a move which qualifies is suggested, and the choice among those that do.
 - Parsing, that each command calls the right function, that each step's answer is handed to the next, and turning the entries into a report's lines.
 - That confirmed readings and verifications survive crashes, power failures and disk faults, and that engineers and meters can act at once.
 

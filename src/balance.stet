@@ -24,6 +24,11 @@ pub fn choose(start: Totals, doubt: Doubt, possible: [Move]) -> List<Move> {
     every j in 0..i { result[i].home != result[j].home }
   }
 
+  // Each move is smaller than the gap that it's made across, however the doubt turns out.
+  claim every i in 0..result.size {
+    0 < result[i].watts < gap_after(start, result[..i], result[i]) - most_hidden(doubt, result[i])
+  }
+
   // No phase ends up heavier than the heaviest was, or lighter than the lightest was.
   claim every phase: Phase { is_within(load_after(start, result, phase), start) }
 
@@ -32,6 +37,10 @@ pub fn choose(start: Totals, doubt: Doubt, possible: [Move]) -> List<Move> {
     invariant every phase: Phase {
       totals[Int(phase)] == load_after(start, chosen, phase)
         and is_within(totals[Int(phase)], start)
+    }
+
+    invariant every i in 0..chosen.size {
+      0 < chosen[i].watts < gap_after(start, chosen[..i], chosen[i]) - most_hidden(doubt, chosen[i])
     }
 
     invariant every move in remaining {
@@ -49,7 +58,8 @@ pub fn choose(start: Totals, doubt: Doubt, possible: [Move]) -> List<Move> {
 fn best_move(totals: Totals, doubt: Doubt, possible: [Move]) -> Move? {
   // A move brings its two phases closer together.
   claim if result is some(move) {
-    possible.has(move) and 0 < move.watts < totals[Int(move.from)] - totals[Int(move.to)]
+    possible.has(move)
+      and 0 < move.watts < totals[Int(move.from)] - totals[Int(move.to)] - most_hidden(doubt, move)
   }
 
   // This is half of the fall in the sum of the loads' squares, which is what heats the cables.
@@ -75,9 +85,20 @@ fn allowance(move: Move, doubt: Doubt) -> Int { doubt.unassigned + doubt.silent[
 fn gap(move: Move, totals: Totals) -> Int { totals[Int(move.from)] - totals[Int(move.to)] }
 
 spec fn load_after(start: Totals, moves: [Move], phase: Phase) -> Int {
-  start[Int(phase)]
-    + moves.sum(move => if move.to == phase { move.watts } else { 0 })
+  start[Int(phase)] + shifted_onto(phase, moves)
+}
+
+pub spec fn shifted_onto(phase: Phase, moves: [Move]) -> Int {
+  moves.sum(move => if move.to == phase { move.watts } else { 0 })
     - moves.sum(move => if move.from == phase { move.watts } else { 0 })
+}
+
+spec fn gap_after(start: Totals, earlier: [Move], move: Move) -> Int {
+  load_after(start, earlier, move.from) - load_after(start, earlier, move.to)
+}
+
+spec fn most_hidden(doubt: Doubt, move: Move) -> Int {
+  doubt.unassigned + doubt.silent[Int(move.from)] + doubt.silent[Int(move.to)]
 }
 
 spec fn is_within(watts: Int, totals: Totals) -> Bool {

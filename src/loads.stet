@@ -7,6 +7,9 @@ pub data Load { watts: Int, homes: Size, unmeasured: Size }
 
 // With no wire, this is the load of the unassigned homes.
 pub fn on(wire: Wire?, entries: [Entry]) -> Load {
+  claim result.watts == known_watts(wire, entries)
+  claim result.unmeasured == silent_count(wire, entries)
+
   homes = entries.filter(entry => entry.placement.wire() == wire)
   measured = homes.filter_map(entry => entry.watts)
   Load { watts: measured.sum(), homes: homes.size, unmeasured: homes.size - measured.size }
@@ -26,4 +29,12 @@ pub fn by_transformer(entries: [Entry]) -> List<(Transformer, List<Entry>)> {
 
 pub fn wires_of(transformer: Transformer) -> List<Wire> {
   Phase.all.map(phase => Wire { transformer, phase })
+}
+
+pub spec fn known_watts(wire: Wire?, entries: [Entry]) -> Int {
+  entries.sum(entry => if entry.placement.wire() == wire { entry.watts else 0 } else { 0 })
+}
+
+pub spec fn silent_count(wire: Wire?, entries: [Entry]) -> Int {
+  entries.count(entry => entry.placement.wire() == wire and entry.watts is none)
 }

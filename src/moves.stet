@@ -1,4 +1,7 @@
 // Decides which homes may be moved, and to which phases. balance.stet picks among those moves.
+part moves_help
+
+import arrays
 import ./balance { Doubt, Move, Totals }
 import ./loads
 import ./names { Phase, Transformer, Wire }
@@ -18,20 +21,53 @@ pub fn suggest(transformer: Transformer, homes: [Entry], unassigned: [Entry]) ->
   // A move starts from the wire that its home is placed on. It can only change the phase.
   claim every move in result { starts_at_home(move, transformer, homes) }
 
-  wires = loads.wires_of(transformer)
-  heaviest = homes.filter_map(home => home.watts).map(watts => watts.abs()).max() else return []
-  var totals: Totals = [0, 0, 0], silent: [Size; 3] = [0, 0, 0]
-  for wire in wires {
-    load = loads.on(wire, homes)
-    totals[Int(wire.phase)] = load.watts
-    silent[Int(wire.phase)] = load.unmeasured * heaviest
+  // A move shifts less than the gap that it's made across, at the smallest that the gap could be.
+  claim every i in 0..result.size {
+    0 < result[i].watts < smallest_gap(result[i], result[..i], transformer, homes, unassigned)
   }
 
-  doubt = Doubt { unassigned: load_in_doubt(transformer, unassigned, heaviest), silent }
   unplaced = find_unplaced(unassigned)
-  known = wires.filter(wire => is_load_known(wire, homes, unplaced))
+  known = loads.wires_of(transformer).filter(wire => is_load_known(wire, homes, unplaced))
   possible = possible_moves(transformer, homes, known.map(wire => wire.phase))
-  balance.choose(totals, doubt, possible)
+  balance.choose(
+    known_totals(transformer, homes),
+    find_doubt(transformer, homes, unassigned),
+    possible,
+  )
+}
+
+fn known_totals(transformer: Transformer, homes: [Entry]) -> Totals {
+  claim every phase: Phase {
+    result[Int(phase)] == loads.known_watts(Wire { transformer, phase }, homes)
+  }
+
+  arrays.map(Phase.all, phase => loads.on(Wire { transformer, phase }, homes).watts)
+}
+
+fn find_doubt(transformer: Transformer, homes: [Entry], unassigned: [Entry]) -> Doubt {
+  claim result.unassigned == watts_in_doubt(transformer, unassigned, largest_known_load(homes))
+  claim every phase: Phase {
+    result.silent[Int(phase)]
+      == loads.silent_count(Wire { transformer, phase }, homes) * largest_known_load(homes)
+  }
+
+  heaviest = largest_known_load(homes)
+  Doubt {
+    unassigned: load_in_doubt(transformer, unassigned, heaviest),
+    silent: arrays.map(
+      Phase.all,
+      phase => loads.on(Wire { transformer, phase }, homes).unmeasured * heaviest,
+    ),
+  }
+}
+
+// With no known load this is 0, and there's no home to move either.
+fn largest_known_load(homes: [Entry]) -> Int {
+  claim result >= 0 and every home in homes {
+    if home.watts is some(watts) { watts.abs() <= result }
+  }
+
+  homes.filter_map(home => home.watts).map(watts => watts.abs()).max() else 0
 }
 
 // Signs are dropped, since an export on a move's source hides as much as a load on its destination.
