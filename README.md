@@ -113,6 +113,7 @@ Only tested:
 - That the groups are the real wires. This was tried on simulated hillsides, and never on real meters.
 - Measuring the distances, averaging a home's load, deciding whose load is known, and finding the suspects.
 - The 10% and 100 W tests on a move, that a move which qualifies is suggested, and the choice among those that do.
+- That records change no home's wire or group.
 - Parsing, that each command calls the right function, that each step's answer is handed to the next, and turning the entries into a report's lines.
 - That confirmed readings and verifications survive crashes, power failures and disk faults, and that engineers and meters can act at once.
 

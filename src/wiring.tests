@@ -98,3 +98,14 @@ test "on an ordinary hillside, no guess is wrong" (
     if entry.placement.wire() is some(wire) { expect wire == houses[i].wire }
   }
 }
+
+test "records change no home's wire or group" (seed: u32, visits: List<u8>, records: List<u8>) {
+  houses = hillside.build(Plan { seed, wires: 4, homes_per_wire: 3, minutes: 200 })
+  var homes = facts_of(houses, visits.map(visit => Int(visit) % houses.size))
+  without = work_out(homes)
+  for i, record in records {
+    homes[i % homes.size].recorded = houses[Int(record) % houses.size].wire
+  }
+
+  expect work_out(homes).map(entry => Entry { ..entry, recorded: none }) == without
+}
