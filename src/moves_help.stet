@@ -31,7 +31,6 @@ pub proof fn moves_help(
       < real_gap(moves[i], moves[..i], transformer, all, truth)
   } by {
     doubt_covers(moves[i], moves[..i], transformer, homes, unassigned, truth)
-    prove moves[..i + 1] == moves[..i] + [moves[i]]
   }
 }
 
@@ -127,10 +126,6 @@ proof fn doubt_covers(
   silent_homes_are_covered(from, homes, truth, heaviest)
   silent_homes_are_covered(to, homes, truth, heaviest)
   unassigned_homes_are_covered(from, to, unassigned, truth, heaviest)
-  prove real_load(from, homes + unassigned, truth)
-    == real_load(from, homes, truth) + real_load(from, unassigned, truth)
-  prove real_load(to, homes + unassigned, truth)
-    == real_load(to, homes, truth) + real_load(to, unassigned, truth)
 }
 
 proof fn silent_homes_are_covered(
