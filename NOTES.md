@@ -1,7 +1,7 @@
 # Notes
 
 ## Open questions
-- **Can a silent home on a move's source wire be exporting?** The allowance that the owner gave leaves such a home out, yet moves must always help, and its export could make one do harm. We keep the promise, and hold back just the moves that could then fail to help. If silent homes can be taken to draw power, drop `is_sure_to_help` in src/balance.stet, and add a silent exporter to README.md's limits.
+- **Can a silent home on a move's source wire be exporting?** The allowance that the owner gave leaves such a home out, yet moves must always help, and its export could make one do harm. We keep the promise, and hold back just the moves that could then fail to help. If silent homes can be taken to draw power, `is_sure_to_help` in src/balance.stet can go, and a silent exporter becomes a fifth limit in README.md and in the proof.
 - **How often do meters report?** SPEC.md doesn't say. We take one reading a minute, stamped by the meter's own clock, and compare the last 24 hours.
 - **What are "too few readings" and "equally good"?** We ask for 60 minute-to-minute changes, and for a runner-up that's more than half as far again as the best match. No real readings were at hand, so check both against a street whose wiring is known.
 - **What if two homes that dip together were verified on different wires?** Both keep their wires, and the rest of their group stays unassigned until a crew settles it. A majority doesn't win.

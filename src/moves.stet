@@ -1,7 +1,6 @@
 // Decides which homes may be moved, and to which phases. balance.stet picks among those moves.
 part moves_help
 
-import arrays
 import ./balance { Doubt, Move, Totals }
 import ./loads
 import ./names { Phase, Transformer, Wire }
@@ -41,7 +40,7 @@ fn known_totals(transformer: Transformer, homes: [Entry]) -> Totals {
     result[Int(phase)] == loads.known_watts(Wire { transformer, phase }, homes)
   }
 
-  arrays.map(Phase.all, phase => loads.on(Wire { transformer, phase }, homes).watts)
+  for_each_phase(phase => loads.on(Wire { transformer, phase }, homes).watts)
 }
 
 fn find_doubt(transformer: Transformer, homes: [Entry], unassigned: [Entry]) -> Doubt {
@@ -54,11 +53,14 @@ fn find_doubt(transformer: Transformer, homes: [Entry], unassigned: [Entry]) -> 
   heaviest = largest_known_load(homes)
   Doubt {
     unassigned: load_in_doubt(transformer, unassigned, heaviest),
-    silent: arrays.map(
-      Phase.all,
-      phase => loads.on(Wire { transformer, phase }, homes).unmeasured * heaviest,
+    silent: for_each_phase(
+      phase => loads.on(Wire { transformer, phase }, homes).unmeasured * heaviest
     ),
   }
+}
+
+fn for_each_phase<T>(value_of: fn(Phase) -> T) -> [T; 3] {
+  [value_of(:a), value_of(:b), value_of(:c)]
 }
 
 // With no known load this is 0, and there's no home to move either.

@@ -24,11 +24,6 @@ pub proof fn moves_help(
   claim every i in 0..moves.size {
     real_gap(moves[i], moves[..i + 1], transformer, all, truth).abs()
       < real_gap(moves[i], moves[..i], transformer, all, truth)
-  }
-
-  prove every i in 0..moves.size {
-    real_gap(moves[i], moves[..i + 1], transformer, all, truth).abs()
-      < real_gap(moves[i], moves[..i], transformer, all, truth)
   } by {
     doubt_covers(moves[i], moves[..i], transformer, homes, unassigned, truth)
   }
