@@ -109,3 +109,73 @@ test "records change no home's wire or group" (seed: u32, visits: List<u8>, reco
 
   expect work_out(homes).map(entry => Entry { ..entry, recorded: none }) == without
 }
+
+// ## Branches and a shared neutral
+
+type Branching = straight | forked | tangled
+type Neutral = ideal | like_a_phase | thin
+
+// A small hillside, laid out in any of the ways that real ones are.
+data Drawn { seed: u32, wires: Few, homes_per_wire: Few, branching: Branching, neutral: Neutral }
+
+fn Drawn.plan(self) -> Plan {
+  Plan {
+    seed: @seed,
+    wires: @wires,
+    homes_per_wire: @homes_per_wire,
+    minutes: 200,
+    branching: match @branching {
+      :straight => 0.0
+      :forked => 0.5
+      :tangled => 1.0
+    },
+    neutral: match @neutral {
+      :ideal => 0.0
+      :like_a_phase => 1.0
+      :thin => 3.0
+    },
+  }
+}
+
+test "however the wires branch and share a neutral, no guess is wrong and no group mixes two" (
+  drawn: Drawn,
+  visits: List<u8>,
+) {
+  houses = hillside.build(drawn.plan())
+  entries = work_out(facts_of(houses, visits.map(visit => Int(visit) % houses.size)))
+  for i, entry in entries {
+    if entry.placement.wire() is some(wire) { expect wire == houses[i].wire }
+    for j, other in entries {
+      if entry.group is not none and other.group == entry.group {
+        expect houses[j].wire == houses[i].wire
+      }
+    }
+  }
+}
+
+// Placing nobody would pass the test above. Some homes do tie between two parts of their own wire.
+test "however the wires are laid out, a few visits to each place nine homes in ten, all rightly" {
+  (branching, neutral) = each((0.3, 0.0), (0.0, 1.0), (0.3, 1.0))
+  var homes = 0, placed = 0, visits = 0
+  for seed in 1..=10 {
+    houses = hillside.build(Plan { seed: u32(seed), homes_per_wire: 15, branching, neutral })
+    visited = first_in_each_group(work_out(facts_of(houses, [])))
+    for i, entry in work_out(facts_of(houses, visited)) {
+      wire = entry.placement.wire() else continue
+      expect wire == houses[i].wire
+      placed += 1
+    }
+
+    homes += houses.size
+    visits += visited.size
+  }
+
+  expect 10 * placed >= 9 * homes
+  expect 10 * visits <= homes
+}
+
+fn first_in_each_group(entries: [Entry]) -> List<Int> {
+  Set.of(entries.filter_map(entry => entry.group)).map(group => {
+    Int(entries.find_where(entry => entry.group == group) else panic("it has a home"))
+  })
+}
