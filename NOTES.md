@@ -4,6 +4,7 @@
 - **Can a silent home on a move's source wire be exporting?** The allowance that the owner gave leaves such a home out, yet moves must always help, and its export could make one do harm. We keep the promise, and hold back just the moves that could then fail to help. If silent homes can be taken to draw power, `is_sure_to_help` in src/balance.stet can go, and a silent exporter becomes a fifth limit in README.md and in the proof.
 - **How often do meters report?** SPEC.md doesn't say. We take one reading a minute, stamped by the meter's own clock, and compare the last 24 hours.
 - **What are "too few readings" and "equally good"?** We ask for 60 minute-to-minute changes, and for a runner-up that's more than half as far again as the best match. No real readings were at hand, so check both against a street whose wiring is known.
+- **Does a match count if `GROUPS` doesn't list it?** A home may tie between a group and a lone home, or a cluster whose homes all tied or left. We keep it unassigned, since that other match may be a real wire. Letting it in would place a few more homes, and risk wrong guesses.
 - **What if two homes that dip together were verified on different wires?** Both keep their wires, and the rest of their group stays unassigned until a crew settles it. A majority doesn't win.
 - **Which load should be evened out?** We use each home's average over the last 24 hours, and not its evening peak.
 
@@ -11,7 +12,7 @@
 1. A connection verified by hand is never overruled by a guess.
 2. A home with too few readings stays unassigned, unless it was verified.
 3. A home with two equally good matches stays unassigned, unless it was verified.
-4. Each home appears in at most one group at any time.
+4. Each home appears in at most one group at any time. That group has another home in it, and is clearly closer than any other that `GROUPS` lists.
 5. A home is only guessed to be on a wire if a home in its group was verified there, and none elsewhere.
 6. A suggested move keeps a home on its transformer. Within the limits that README.md gives, it brings its two phases closer, wherever the unassigned homes turn out to be.
 7. What the server has confirmed survives a crash, and only a home's own meter can report for it.

@@ -37,7 +37,7 @@ A report's reply is `OK n` and then n lines.
 |-|-|-|
 | `WIRING` | `casa-02 t1/a inferred` | Each home's wire, and whether it's `verified` or `inferred`. |
 | | `casa-nova - too_few` | A home that's unassigned, and why (see below). |
-| `GROUPS` | `t1/c casa-11 casa-12` | Homes that dip together, after their wire, `unnamed` or `disputed`. |
+| `GROUPS` | `t1/c casa-11 casa-12` | Two or more homes that dip together, after their wire, `unnamed` or `disputed`. |
 | `SUSPECTS` | `casa-02 t1/a inferred recorded t1/c` | The record disagrees with the wiring list. |
 | | `casa-04 t1/a verified disputed` | It dips with a home that was verified on another wire. |
 | `LOADS` | `t1/a 2300 6 0` | Average watts, homes, and how many of those have no known load. The last line, `-`, is for the unassigned. |
@@ -46,8 +46,8 @@ A report's reply is `OK n` and then n lines.
 | Unassigned as | Because |
 |-|-|
 | `too_few` | It has under 60 minute-to-minute changes in the last 24 hours. |
-| `no_match` | No group is close enough. |
-| `tied` | Another group is at most half as far again as the closest. |
+| `no_match` | No group is close enough, or no other home stayed in the one that it chose. |
+| `tied` | Another match is at most half as far again as the one that it chose, or is closer. That may be a lone home, or a cluster that broke up, which `GROUPS` doesn't list. |
 | `unnamed` | Nobody in its group is verified. Verifying one names them all. |
 | `disputed` | Its group's verified homes are on different wires. |
 
@@ -89,7 +89,7 @@ Once the readings are on disk, the reply is `OK TAG added repeated untimely`, wh
 Each report starts afresh from what's saved (src/survey.stet), and no guess is ever stored.
 
 1. **traces** and **distances** correlate the voltage changes of every two homes.
-2. **clusters** proposes groups, and **matches** lets a home into one only if it's a clear winner.
+2. **clusters** proposes groups, and **matches** lets a home into one only if it's a clear winner. It then matches each home against the groups that result, and takes out those that no longer win clearly, until none is left to take out.
 3. **wiring** names the groups and places the homes.
 4. **loads**, **moves** and **balance** find the moves.
 

@@ -21,11 +21,49 @@ pub fn find(homes: [Trace], across_phases: [(Size, Size)]) -> List<Match> {
   distances = Distances(homes)
   phase_gap = clusters.median(across_phases.filter_map(((a, b)) => distances.between(a, b)))
   scale = clusters.measure_scale(distances, phase_gap)
-  groups = clusters.propose(distances, scale)
-  List.filled_by(homes.size, home => {
-    to_groups = groups.map(group => distances.average([home], group))
-    choose(homes[home].change_count, to_groups, scale.reach)
+  proposed = clusters.propose(distances, scale)
+  first = List.filled_by(homes.size, home => {
+    choose(homes[home].change_count, to_each(proposed, home, distances), scale.reach)
   })
+
+  settle(first, proposed.size, distances, scale.reach)
+}
+
+// The homes that chose a cluster may not be those that it was proposed with. So each is matched
+// again, against the groups as they now stand, until nobody leaves. Nobody joins, so this ends, and
+// a home isn't let in just because its other good match broke up.
+fn settle(first: [Match], group_count: Size, distances: Distances, reach: Distance) -> List<Match> {
+  var found = copy first
+  loop {
+    groups = list_groups(found, group_count)
+    next = List.filled_by(found.size, home => match found[home] {
+      :group(own) => confirm(own, to_each(groups, home, distances), reach)
+      else => found[home]
+    })
+
+    if next == found { return found }
+    found = next
+  }
+}
+
+fn list_groups(found: [Match], group_count: Size) -> List<List<Size>> {
+  var groups = List.filled(group_count, List<Size>())
+  for home, own in found {
+    if own is :group(number) { groups[number].push(home) }
+  }
+
+  groups
+}
+
+fn to_each(groups: [List<Size>], home: Size, distances: Distances) -> List<Distance?> {
+  groups.map(group => distances.average([home], group))
+}
+
+// A home that now prefers another group has had two good matches.
+fn confirm(own: Size, to_groups: [Distance?], reach: Distance) -> Match {
+  if to_groups[own] is none { return :no_match }
+  again = choose(min_changes, to_groups, reach)
+  if again is :group(other) and other != own { :tied } else { again }
 }
 
 // `to_groups` has the home's distance to each group, or none where they can't be compared.

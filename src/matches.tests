@@ -33,3 +33,11 @@ test "once the gap between phases is known, the uneven steps along a long wire d
   found = matches_of(plan, [(12, 37), (12, 62), (37, 62)])
   for home, own in found { expect own is :group(_) and own == found[home / 25 * 25] }
 }
+
+test "a home stays in its group only while that group clearly wins" {
+  expect confirm(0, [500, 751, none], 2_000) == :group(0)
+  expect confirm(0, [500, 750, none], 2_000) == :tied
+  expect confirm(0, [1_500, 500], 2_000) == :tied
+  expect confirm(0, [2_001, none], 2_000) == :no_match
+  expect confirm(0, [none, 500], 2_000) == :no_match
+}

@@ -179,3 +179,55 @@ fn first_in_each_group(entries: [Entry]) -> List<Int> {
     Int(entries.find_where(entry => entry.group == group) else panic("it has a home"))
   })
 }
+
+// ## The groups as they're listed
+
+// The slow way: from each pair's traces, and the groups in the entries.
+fn distance_to(homes: [Facts], entries: [Entry], home: Size, group: Group) -> Int? {
+  var apart = List<Int>()
+  for other, entry in entries {
+    if other == home or entry.group != group { continue }
+    if traces.distance(homes[home].trace, homes[other].trace) is some(each) { apart.push(each) }
+  }
+
+  if apart.is_empty() { none } else { apart.sum() / apart.size }
+}
+
+fn expect_clear_groups(plan: Plan) {
+  homes = facts_of(hillside.build(plan), [])
+  entries = work_out(homes)
+  groups = Set.of(entries.filter_map(entry => entry.group))
+  for home, entry in entries {
+    group = entry.group else continue
+    expect entries.count(other => other.group == group) >= 2
+    own = distance_to(homes, entries, home, group) else panic("nobody in its group is like it")
+    expect own <= 4_000
+    for other in groups {
+      if other != group and distance_to(homes, entries, home, other) is some(rival) {
+        expect 2 * rival > 3 * own and rival - own > 10
+      }
+    }
+  }
+}
+
+test "no group has just one home, and each home is clearly closest to the one that lists it" (
+  drawn: Drawn,
+  is_swaying: Bool,
+) {
+  expect_clear_groups(Plan { ..drawn.plan(), transformer_sway: if is_swaying { 4.0 } else { 0.1 } })
+}
+
+// When homes were only matched against the proposed clusters, one in twenty of these went wrong.
+test "no home is listed in one branch's group while it's as close to another's" {
+  plan = Plan { wires: 3, homes_per_wire: 7, minutes: 200, branching: 0.5, neutral: 1.0 }
+  for seed in 0..70 { expect_clear_groups(Plan { ..plan, seed: u32(seed) }) }
+}
+
+// t0/b is proposed as two clusters. All its homes but two tie between them, and those two differ.
+test "a wire whose other homes are tied doesn't leave two groups of one" {
+  plan = Plan { homes_per_wire: 15, branching: 0.3, neutral: 1.0 }
+  entries = work_out(facts_of(hillside.build(plan), []))
+  expect entries[15..30].all(entry => entry.group is none)
+  expect entries[16..18].all(entry => entry.placement == :unassigned(:no_match))
+  expect_clear_groups(plan)
+}
