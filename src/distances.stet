@@ -8,11 +8,38 @@ const block_size = 16
 pub type Distances { rows: List<List<Distance?>> }
 
 pub fn Distances.new(homes: [Trace]) -> Distances {
+  claim every home in 0..homes.size {
+    every other in 0..home {
+      result.at(home, other) == traces.distance(homes[home], homes[other])
+    }
+  }
+
   var rows = List.filled_by(homes.size, home => List<Distance?>.filled(home, none))
   for first in 0..homes.size by block_size {
+    invariant is_triangle(rows, homes.size)
+    invariant every a in 0..min(first, homes.size) {
+      every b in 0..a { rows[a][b] == traces.distance(homes[a], homes[b]) }
+    }
+
     end = min(first + block_size, homes.size)
     for other in 0..end {
+      invariant is_triangle(rows, homes.size)
+      invariant every a in 0..end {
+        every b in 0..a {
+          if a < first or b < other { rows[a][b] == traces.distance(homes[a], homes[b]) }
+        }
+      }
+
       for home in max(first, other + 1)..end {
+        invariant is_triangle(rows, homes.size)
+        invariant every a in 0..end {
+          every b in 0..a {
+            if a < first or b < other or (b == other and a < home) {
+              rows[a][b] == traces.distance(homes[a], homes[b])
+            }
+          }
+        }
+
         rows[home][other] = traces.distance(homes[home], homes[other])
       }
     }
@@ -26,14 +53,27 @@ pub fn Distances.home_count(self) -> Size { @rows.size }
 // Returns none if the two can't be compared. A home is no evidence about itself, so it isn't
 // compared with itself.
 pub fn Distances.between(self, a: Size, b: Size) -> Distance? {
+  claim result == @at(a, b)
+
   if a == b { none } else { @rows[max(a, b)][min(a, b)] }
 }
 
 // The average over each pair, one from each side, that can be compared.
 pub fn Distances.average(self, these: [Size], those: [Size]) -> Distance? {
+  claim if these.size == 1 { is_same(result, @mean_to(these[0], those)) }
+
   var total = 0, count = 0
-  for a in these {
-    for b in those {
+  for i, a in these {
+    invariant if i == 0 { total == 0 and count == 0 }
+    invariant if i == 1 {
+      total == @total_to(these[0], those) and count == @count_to(these[0], those)
+    }
+
+    for j, b in those {
+      invariant if i == 0 {
+        total == @total_to(a, those[..j]) and count == @count_to(a, those[..j])
+      }
+
       distance = @between(a, b) else continue
       total += distance
       count += 1
@@ -64,4 +104,35 @@ pub fn Distances.upper_quartile(self) -> Distance? {
   }
 
   none
+}
+
+pub spec fn Distances.at(self, a: Int, b: Int) -> Distance? {
+  if a == b { return none }
+  row = @rows.get(max(a, b)) else return none
+  row.get(min(a, b)) else none
+}
+
+// A home's average distance to those of the others that it can be compared with.
+pub spec fn Distances.mean_to(self, home: Int, others: [Int]) -> Int? {
+  count = @count_to(home, others)
+  if count == 0 { none } else { @total_to(home, others) / count }
+}
+
+spec fn Distances.count_to(self, home: Int, others: [Int]) -> Int {
+  others.count(other => @at(home, other) is not none)
+}
+
+spec fn Distances.total_to(self, home: Int, others: [Int]) -> Int {
+  others.sum(other => Int(@at(home, other) else 0))
+}
+
+spec fn is_triangle(rows: [List<Distance?>], size: Int) -> Bool {
+  rows.size == size and every home in 0..size { rows[home].size == home }
+}
+
+pub spec fn is_same(found: Distance?, exact: Int?) -> Bool {
+  match found {
+    some(distance) => exact == Int(distance)
+    none => exact is none
+  }
 }

@@ -1,6 +1,6 @@
 // Decides which group, if any, each home's readings put it in.
 import ./clusters
-import ./distances { Distances }
+import ./distances { Distances, is_same }
 import ./traces { Distance, min_changes, Trace }
 
 pub type Match =
@@ -18,37 +18,91 @@ pub fn find(homes: [Trace], across_phases: [(Size, Size)]) -> List<Match> {
   claim result.size == homes.size
   claim every i in 0..homes.size { (result[i] is :too_few) == (homes[i].change_count < 60) }
 
+  // A home's group is a clear winner among the groups that are returned.
+  claim every home in 0..homes.size { is_clearly_placed(home, numbers(result), Distances(homes)) }
+
+  // It was one among the proposed clusters too, which include the lone homes.
+  spec proposed = propose(Distances(homes), across_phases)
+  claim every home in 0..homes.size {
+    if result[home] is :group(number) {
+      wins_clearly(to_each(proposed.groups, home, Distances(homes)), number, proposed.reach)
+    }
+  }
+
   distances = Distances(homes)
-  phase_gap = clusters.median(across_phases.filter_map(((a, b)) => distances.between(a, b)))
-  scale = clusters.measure_scale(distances, phase_gap)
-  proposed = clusters.propose(distances, scale)
+  Proposal { groups, reach } = propose(distances, across_phases)
   first = List.filled_by(homes.size, home => {
-    choose(homes[home].change_count, to_each(proposed, home, distances), scale.reach)
+    choose(homes[home].change_count, to_each(groups, home, distances), reach)
   })
 
-  settle(first, proposed.size, distances, scale.reach)
+  settle(first, groups.size, distances, reach)
+}
+
+data Proposal { groups: List<List<Size>>, reach: Distance }
+
+fn propose(distances: Distances, across_phases: [(Size, Size)]) -> Proposal {
+  claim result.reach <= 4_000
+
+  phase_gap = clusters.median(across_phases.filter_map(((a, b)) => distances.between(a, b)))
+  scale = clusters.measure_scale(distances, phase_gap)
+  Proposal { groups: clusters.propose(distances, scale), reach: scale.reach }
 }
 
 // The homes that chose a cluster may not be those that it was proposed with. So each is matched
 // again, against the groups as they now stand, until nobody leaves. Nobody joins, so this ends, and
 // a home isn't let in just because its other good match broke up.
 fn settle(first: [Match], group_count: Size, distances: Distances, reach: Distance) -> List<Match> {
+  claim is_thinned(result, first)
+  claim if reach <= 4_000 {
+    every home in 0..first.size { is_clearly_placed(home, numbers(result), distances) }
+  }
+
   var found = copy first
   loop {
-    groups = list_groups(found, group_count)
-    next = List.filled_by(found.size, home => match found[home] {
-      :group(own) => confirm(own, to_each(groups, home, distances), reach)
-      else => found[home]
-    })
+    invariant is_thinned(found, first)
 
+    next = match_again(found, group_count, distances, reach)
     if next == found { return found }
     found = next
   }
 }
 
+fn match_again(
+  found: [Match],
+  group_count: Size,
+  distances: Distances,
+  reach: Distance,
+) -> List<Match> {
+  claim is_thinned(result, found)
+  claim every home in 0..found.size {
+    if result[home] == found[home] and reach <= 4_000 {
+      is_clearly_placed(home, numbers(found), distances)
+    }
+  }
+
+  groups = list_groups(found, group_count)
+  List.filled_by(found.size, home => match found[home] {
+    :group(own) => confirm(own, to_each(groups, home, distances), reach)
+    else => found[home]
+  })
+}
+
 fn list_groups(found: [Match], group_count: Size) -> List<List<Size>> {
+  claim result.size == group_count
+  claim every own in found {
+    if own is :group(number) { number < group_count }
+  }
+
+  claim every number in 0..group_count { result[number] == members(numbers(found), number) }
+
   var groups = List.filled(group_count, List<Size>())
   for home, own in found {
+    invariant groups.size == group_count
+    invariant every number in 0..group_count {
+      groups[number]
+        == range_list(0, home).filter(i => numbers(found).get(i) is some(some(n)) and n == number)
+    }
+
     if own is :group(number) { groups[number].push(home) }
   }
 
@@ -56,11 +110,20 @@ fn list_groups(found: [Match], group_count: Size) -> List<List<Size>> {
 }
 
 fn to_each(groups: [List<Size>], home: Size, distances: Distances) -> List<Distance?> {
+  claim result.size == groups.size
+  claim every i in 0..groups.size { is_same(result[i], distances.mean_to(home, groups[i])) }
+
   groups.map(group => distances.average([home], group))
 }
 
 // A home that now prefers another group has had two good matches.
 fn confirm(own: Size, to_groups: [Distance?], reach: Distance) -> Match {
+  claim if wins_clearly(to_groups, own, reach) {
+    result == :group(own)
+  } else {
+    result is :no_match | :tied
+  }
+
   if to_groups[own] is none { return :no_match }
   again = choose(min_changes, to_groups, reach)
   if again is :group(other) and other != own { :tied } else { again }
@@ -124,4 +187,34 @@ spec fn wins_clearly(to_groups: [Distance?], group: Int, reach: Int) -> Bool {
         2 * rival > 3 * own and rival - own > 10
       }
     }
+}
+
+// `groups` has the number of each home's group. If this home is in one, it's near the others there,
+// and every other group that it can be compared with is more than half as far again.
+pub spec fn is_clearly_placed(home: Int, groups: [Size?], distances: Distances) -> Bool {
+  some(some(number)) = groups.get(home) else return true
+  distances.mean_to(home, members(groups, number)) is some(own)
+    and own <= 4_000
+    and every group in groups {
+      if group is some(other)
+          and other != number
+          and distances.mean_to(home, members(groups, other)) is some(rival) {
+        2 * rival > 3 * own and rival - own > 10
+      }
+    }
+}
+
+spec fn members(groups: [Size?], number: Int) -> [Int] {
+  range_list(0, groups.size).filter(i => groups.get(i) is some(some(n)) and n == number)
+}
+
+pub spec fn numbers(found: [Match]) -> [Size?] {
+  found.map(own => if own is :group(number) { number } else { none })
+}
+
+// Homes may have left their groups, and nothing else has changed.
+spec fn is_thinned(after: [Match], before: [Match]) -> Bool {
+  after.size == before.size and every home in 0..before.size {
+    after[home] == before[home] or (before[home] is :group(_) and after[home] is :no_match | :tied)
+  }
 }

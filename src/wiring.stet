@@ -1,5 +1,6 @@
 // Names each group from its verified homes, and so places each home on a wire. The utility's
 // records play no part in this, since they're what it's meant to check.
+import ./distances { Distances }
 import ./matches { Match }
 import ./names { HomeId, Wire }
 import ./readings { Watts }
@@ -41,6 +42,11 @@ pub fn work_out(homes: [Facts]) -> List<Entry> {
   // Each home has exactly one entry, and an entry has room for only one group.
   claim result.size == homes.size and every i in 0..homes.size { result[i].id == homes[i].id }
 
+  // It has the home's own load and record.
+  claim every i in 0..homes.size {
+    result[i].watts == homes[i].watts and result[i].recorded == homes[i].recorded
+  }
+
   // A connection verified by hand is never overruled, and a guess is never passed off as verified.
   claim every i in 0..homes.size {
     match homes[i].verified {
@@ -56,12 +62,57 @@ pub fn work_out(homes: [Facts]) -> List<Entry> {
     }
   }
 
-  place_all(homes, matches.find(homes.map(home => home.trace), pairs_across_phases(homes)))
+  // A home with two equally good matches is in no group: its own is clearly the closest of all the
+  // groups in these entries, and has another home in it.
+  claim every i in 0..homes.size {
+    matches.is_clearly_placed(i, group_numbers(result), Distances(homes.map(home => home.trace)))
+  }
+
+  // A home that's in no group stays unassigned, unless it was verified.
+  claim every i in 0..homes.size {
+    if result[i].group is none and homes[i].verified is none {
+      result[i].placement is :unassigned(_)
+    }
+  }
+
+  // A home gets a guess exactly when its group has a home verified on that wire, and none
+  // elsewhere.
+  claim every i in 0..homes.size {
+    every wire: Wire {
+      (result[i].placement == :inferred(wire))
+        == (homes[i].verified is none
+          and result[i].group is some(group)
+          and is_named(result, group.number, wire))
+    }
+  }
+
+  // A group is called after that wire, and all its homes call it the same.
+  claim every entry in result {
+    if entry.group is some(group) {
+      (every wire: Wire {
+        (group.name == :named(wire)) == is_named(result, group.number, wire)
+      })
+        and every other in result {
+          if other.group?.number == group.number { other.group == group }
+        }
+    }
+  }
+
+  found = matches.find(homes.map(home => home.trace), pairs_across_phases(homes))
+  entries = place_all(homes, found)
+  prove every number: Size {
+    every wire: Wire {
+      is_named(entries, number, wire) == all_agree(homes, found, number, wire)
+    }
+  }
+
+  entries
 }
 
 fn place_all(homes: [Facts], found: [Match]) -> List<Entry> {
   require found.size == homes.size
   claim result.size == homes.size
+  claim group_numbers(result) == matches.numbers(found)
 
   // A home that has no clear match stays unassigned.
   claim every i in 0..homes.size {
@@ -74,6 +125,32 @@ fn place_all(homes: [Facts], found: [Match]) -> List<Entry> {
   claim every i in 0..homes.size {
     if result[i].placement is :inferred(wire) {
       found[i] is :group(number) and all_agree(homes, found, number, wire)
+    }
+  }
+
+  claim every i in 0..homes.size {
+    match found[i] {
+      :group(number) => result[i].group == Group { number, name: name_group(homes, found, number) }
+      else => result[i].group is none
+    }
+  }
+
+  claim every i in 0..homes.size {
+    if result[i].group is some(group) {
+      every wire: Wire {
+        (group.name == :named(wire)) == all_agree(homes, found, group.number, wire)
+      }
+    }
+  }
+
+  claim every i in 0..homes.size {
+    match homes[i].verified {
+      some(wire) => result[i].placement == :verified(wire)
+      none => if result[i].group?.name is some(:named(wire)) {
+        result[i].placement == :inferred(wire)
+      } else {
+        result[i].placement is :unassigned(_)
+      }
     }
   }
 
@@ -126,6 +203,18 @@ fn name_group(homes: [Facts], found: [Match], number: Size) -> GroupName {
   }
 
   name
+}
+
+spec fn group_numbers(entries: [Entry]) -> [Size?] { entries.map(entry => entry.group?.number) }
+
+// Going by the entries alone, the group has a verified home, and all of those are on this wire.
+spec fn is_named(entries: [Entry], number: Size, wire: Wire) -> Bool {
+  (any entry in entries {
+    entry.group?.number == number and entry.placement == :verified(wire)
+  })
+    and every entry in entries {
+      if entry.group?.number == number and entry.placement is :verified(other) { other == wire }
+    }
 }
 
 // The group has a verified home, and all its verified homes are on this wire.
