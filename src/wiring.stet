@@ -98,53 +98,93 @@ pub fn work_out(homes: [Facts]) -> List<Entry> {
     }
   }
 
-  found = matches.find(homes.map(home => home.trace), pairs_across_phases(homes))
-  entries = place_all(homes, found)
+  // Its wire and group come from a function that's never shown a record.
+  spec located = locate(homes.map(home => home.trace), homes.map(home => home.verified))
+  claim located.size == homes.size and every i in 0..homes.size {
+    result[i].group == located[i].group and result[i].placement == located[i].placement
+  }
+
+  verified = homes.map(home => home.verified)
+  spots = locate(homes.map(home => home.trace), verified)
+  entries = List.filled_by(homes.size, i => {
+    home = homes[i]
+    Spot { group, placement } = spots[i]
+    Entry { id: home.id, recorded: home.recorded, group, placement, watts: home.watts }
+  })
+
+  spec found = matches.find(
+    homes.map(home => home.trace),
+    pairs_across_phases(homes.map(home => home.trace), verified),
+  )
+  prove group_numbers(entries) == matches.numbers(found)
   prove every number: Size {
     every wire: Wire {
-      is_named(entries, number, wire) == all_agree(homes, found, number, wire)
+      is_named(entries, number, wire) == all_agree(verified, found, number, wire)
     }
   }
 
   entries
 }
 
-fn place_all(homes: [Facts], found: [Match]) -> List<Entry> {
-  require found.size == homes.size
-  claim result.size == homes.size
-  claim group_numbers(result) == matches.numbers(found)
+// Only the voltages and the verifications decide a home's wire and group. Records play no part.
+pub proof fn records_are_ignored(these: [Facts], those: [Facts]) {
+  require these.size == those.size
+  require every i in 0..these.size {
+    identical(these[i].trace, those[i].trace) and these[i].verified == those[i].verified
+  }
+
+  claim if work_out(these) returns ours and work_out(those) returns theirs {
+    every i in 0..these.size {
+      ours[i].placement == theirs[i].placement and ours[i].group == theirs[i].group
+    }
+  }
+
+  prove identical(these.map(home => home.trace), those.map(home => home.trace))
+  prove identical(these.map(home => home.verified), those.map(home => home.verified))
+}
+
+data Spot { group: Group?, placement: Placement }
+
+fn locate(traces: [Trace], verified: [Wire?]) -> List<Spot> {
+  place_all(verified, matches.find(traces, pairs_across_phases(traces, verified)))
+}
+
+fn place_all(verified: [Wire?], found: [Match]) -> List<Spot> {
+  require found.size == verified.size
+  claim result.size == verified.size
 
   // A home that has no clear match stays unassigned.
-  claim every i in 0..homes.size {
-    if found[i] is not :group(_) and homes[i].verified is none {
+  claim every i in 0..verified.size {
+    if found[i] is not :group(_) and verified[i] is none {
       result[i].placement is :unassigned(_) and result[i].group is none
     }
   }
 
   // A guess is made only if a home in the same group was verified on that wire, and none elsewhere.
-  claim every i in 0..homes.size {
+  claim every i in 0..verified.size {
     if result[i].placement is :inferred(wire) {
-      found[i] is :group(number) and all_agree(homes, found, number, wire)
+      found[i] is :group(number) and all_agree(verified, found, number, wire)
     }
   }
 
-  claim every i in 0..homes.size {
+  claim every i in 0..verified.size {
     match found[i] {
-      :group(number) => result[i].group == Group { number, name: name_group(homes, found, number) }
+      :group(number) => result[i].group
+        == Group { number, name: name_group(verified, found, number) }
       else => result[i].group is none
     }
   }
 
-  claim every i in 0..homes.size {
+  claim every i in 0..verified.size {
     if result[i].group is some(group) {
       every wire: Wire {
-        (group.name == :named(wire)) == all_agree(homes, found, group.number, wire)
+        (group.name == :named(wire)) == all_agree(verified, found, group.number, wire)
       }
     }
   }
 
-  claim every i in 0..homes.size {
-    match homes[i].verified {
+  claim every i in 0..verified.size {
+    match verified[i] {
       some(wire) => result[i].placement == :verified(wire)
       none => if result[i].group?.name is some(:named(wire)) {
         result[i].placement == :inferred(wire)
@@ -154,23 +194,21 @@ fn place_all(homes: [Facts], found: [Match]) -> List<Entry> {
     }
   }
 
-  List.filled_by(homes.size, i => {
-    home = homes[i]
-    (group, guess) = guess_for(found[i], homes, found)
-    placement: Placement = if home.verified is some(wire) { :verified(wire) } else { guess }
-    Entry { id: home.id, recorded: home.recorded, group, placement, watts: home.watts }
+  List.filled_by(verified.size, i => {
+    (group, guess) = guess_for(found[i], verified, found)
+    Spot { group, placement: if verified[i] is some(wire) { :verified(wire) } else { guess } }
   })
 }
 
-fn guess_for(own: Match, homes: [Facts], found: [Match]) -> (Group?, Placement) {
-  require found.size == homes.size
+fn guess_for(own: Match, verified: [Wire?], found: [Match]) -> (Group?, Placement) {
+  require found.size == verified.size
 
   match own {
     :too_few => (none, :unassigned(:too_few))
     :no_match => (none, :unassigned(:no_match))
     :tied => (none, :unassigned(:tied))
     :group(number) => {
-      group = Group { number, name: name_group(homes, found, number) }
+      group = Group { number, name: name_group(verified, found, number) }
       match group.name {
         :named(wire) => (group, :inferred(wire))
         :unnamed => (group, :unassigned(:unnamed))
@@ -180,24 +218,24 @@ fn guess_for(own: Match, homes: [Facts], found: [Match]) -> (Group?, Placement) 
   }
 }
 
-fn name_group(homes: [Facts], found: [Match], number: Size) -> GroupName {
-  require found.size == homes.size
+fn name_group(verified: [Wire?], found: [Match], number: Size) -> GroupName {
+  require found.size == verified.size
   claim every wire: Wire {
-    (result == :named(wire)) == all_agree(homes, found, number, wire)
+    (result == :named(wire)) == all_agree(verified, found, number, wire)
   }
 
   var name = GroupName.unnamed
-  for i, home in homes {
+  for i, finding in verified {
     invariant every j in 0..i {
-      if found[j] == :group(number) and homes[j].verified is some(seen) { name == :named(seen) }
+      if found[j] == :group(number) and verified[j] is some(seen) { name == :named(seen) }
     }
 
     invariant if name is :named(seen) {
-      any j in 0..i { found[j] == :group(number) and homes[j].verified == seen }
+      any j in 0..i { found[j] == :group(number) and verified[j] == seen }
     }
 
     if found[i] != :group(number) { continue }
-    wire = home.verified else continue
+    wire = finding else continue
     if name is :named(earlier) and earlier != wire { return :disputed }
     name = :named(wire)
   }
@@ -218,21 +256,21 @@ spec fn is_named(entries: [Entry], number: Size, wire: Wire) -> Bool {
 }
 
 // The group has a verified home, and all its verified homes are on this wire.
-spec fn all_agree(homes: [Facts], found: [Match], number: Size, wire: Wire) -> Bool {
-  found.size == homes.size
-    and (any i in 0..homes.size { found[i] == :group(number) and homes[i].verified == wire })
-    and every i in 0..homes.size {
-      if found[i] == :group(number) and homes[i].verified is some(other) { other == wire }
+spec fn all_agree(verified: [Wire?], found: [Match], number: Size, wire: Wire) -> Bool {
+  found.size == verified.size
+    and (any i in 0..verified.size { found[i] == :group(number) and verified[i] == wire })
+    and every i in 0..verified.size {
+      if found[i] == :group(number) and verified[i] is some(other) { other == wire }
     }
 }
 
 // Takes one verified home from each wire, and pairs those that share a transformer. With fewer than
 // three pairs, one crew's mistake could set the scale for the whole hillside, so there are none.
-fn pairs_across_phases(homes: [Facts]) -> List<(Size, Size)> {
+fn pairs_across_phases(traces: [Trace], verified: [Wire?]) -> List<(Size, Size)> {
   var chosen = Map<Wire, Size>(), pairs = List<(Size, Size)>()
-  for i, home in homes {
-    wire = home.verified else continue
-    if home.trace.change_count < min_changes or chosen.has(wire) { continue }
+  for i, finding in verified {
+    wire = finding else continue
+    if traces[i].change_count < min_changes or chosen.has(wire) { continue }
     for other, j in chosen {
       if other.transformer == wire.transformer { pairs.push((j, i)) }
     }
