@@ -17,11 +17,6 @@ pub data Home {
   moved_at: Minute? = none,  // When a crew last put it on another wire.
 }
 
-// A moved home's earlier voltages would give its old neighbors the name of its new wire.
-pub fn Home.was_on_same_wire(self, minute: Minute) -> Bool {
-  if @moved_at is some(moved_at) { minute > moved_at } else { true }
-}
-
 // A row for each reading would take too much memory, and a row for each day too long to rewrite.
 data HourOfReadings { in_order: List<Reading> = [] }
 
@@ -59,6 +54,13 @@ pub fn State.set_key(edit self, id: HomeId, key: MeterKey) {
 }
 
 pub fn State.set_record(edit self, id: HomeId, recorded: Wire?) {
+  // Nothing changes but this home's record.
+  claim identical(@hours, old @hours) and @homes.differs_only_at(old @homes, id)
+  claim match (old @homes).row(id) {
+    some(home) => succeeds and @homes.row(id) == Home { ..home, recorded }
+    none => fails and identical(@homes, old @homes)
+  }
+
   @homes.put(id, Home { ..@home(id), recorded })
 }
 

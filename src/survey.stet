@@ -2,7 +2,8 @@
 // every change that was confirmed before it was asked for.
 import cores
 import semaphore { Semaphore }
-import ./readings { average_watts, Minute, minute_of }
+import ./names { HomeId, Wire }
+import ./readings { average_watts, Minute, minute_of, Reading }
 import ./rejection { Rejection }
 import ./state { database, State }
 import ./traces { Trace }
@@ -37,15 +38,59 @@ fn gather_facts(saved: State, now: Minute) -> List<Facts> {
     saved.homes.row(facts.id) is some(home) and facts.verified == home.verified
   }
 
+  // They come in the order of their names. Each has its own record, and a trace and a load that
+  // come from its readings and the time of its last move alone.
+  claim every i in 0..result.size {
+    saved.homes.entries()[i] is (id, home)
+      and result[i].id == id
+      and result[i].recorded == home.recorded
+      and result[i].watts == average_watts(saved.recent_readings(id, now))
+      and identical(
+        result[i].trace,
+        trace_since(home.moved_at, saved.recent_readings(id, now), now),
+      )
+  }
+
   saved.homes.all().to_list().map(((id, home)) => {
     recent = saved.recent_readings(id, now)
-    trace = Trace(recent.filter(reading => home.was_on_same_wire(reading.minute)), now)
     Facts {
       id,
       recorded: home.recorded,
       verified: home.verified,
-      trace,
+      trace: trace_since(home.moved_at, recent, now),
       watts: average_watts(recent),
     }
   })
+}
+
+// A moved home's earlier voltages would give its old neighbors the name of its new wire.
+fn trace_since(moved_at: Minute?, recent: [Reading], now: Minute) -> Trace {
+  Trace(
+    recent.filter(reading => if moved_at is some(minute) { reading.minute > minute } else { true }),
+    now,
+  )
+}
+
+// Entering, changing or clearing a record changes no home's wire or group in the next survey.
+pub fn record_changes_nothing(edit saved: State, id: HomeId, record: Wire?, now: Minute) -> Bool
+    fails nothing {
+  claim result
+
+  before = gather_facts(saved, now)
+  saved.set_record(id, record) catch _ {}
+  after = gather_facts(saved, now)
+  prove before.size == after.size
+  prove every i in 0..before.size {
+    before[i].id == after[i].id and before[i].verified == after[i].verified
+  }
+
+  prove every i in 0..before.size { identical(before[i].trace, after[i].trace) }
+  proof wiring.records_are_ignored(before, after)
+  ours = wiring.work_out(before)
+  theirs = wiring.work_out(after)
+  ours.size == theirs.size and every i in 0..ours.size {
+    ours[i].id == theirs[i].id
+      and ours[i].placement == theirs[i].placement
+      and ours[i].group == theirs[i].group
+  }
 }
