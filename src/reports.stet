@@ -1,4 +1,6 @@
 // Turns the wiring into the lines that an engineer reads.
+part reports_words
+
 import ./loads { Load }
 import ./moves
 import ./names { Wire }
@@ -7,6 +9,23 @@ import ./wiring { Entry, Group, GroupName, Placement }
 pub type Report = wiring | groups | suspects | loads | moves
 
 pub fn lines(report: Report, entries: [Entry]) -> List<Text> {
+  // No home is named twice in GROUPS, whether on one line or on two.
+  claim if report is :groups and entries.all_distinct(entry => entry.id) {
+    names_none_twice(result)
+  }
+
+  // Each line of GROUPS has one group's name and then just its homes, and no group is left out.
+  claim if report is :groups {
+    (every line in result {
+      any entry in entries { entry.group is some(group) and shows(line, group, entries) }
+    })
+      and every entry in entries {
+        if entry.group is some(group) {
+          any line in result { shows(line, group, entries) }
+        }
+      }
+  }
+
   match report {
     :wiring => entries.map(entry => "{entry.id} {describe(entry.placement)}")
     :groups => group_lines(entries)
@@ -25,13 +44,48 @@ fn describe(placement: Placement) -> Text {
 }
 
 fn group_lines(entries: [Entry]) -> List<Text> {
-  Set.of(entries.filter_map(entry => entry.group)).map(group => {
-    members = entries.filter(entry => entry.group == group).map(entry => "{entry.id}")
-    "{describe_name(group.name)} {members.join(" ")}"
-  })
+  claim if entries.all_distinct(entry => entry.id) { names_none_twice(result) }
+  claim every line in result {
+    any entry in entries { entry.group is some(group) and shows(line, group, entries) }
+  }
+
+  claim every entry in entries {
+    if entry.group is some(group) {
+      any line in result { shows(line, group, entries) }
+    }
+  }
+
+  groups = Set.of(entries.filter_map(entry => entry.group)).keys()
+  listed = groups.map(group => group_line(group, entries))
+  prove groups.all_distinct(group => group)
+  prove every i in 0..groups.size { shows(listed[i], groups[i], entries) }
+  prove every entry in entries {
+    if entry.group is some(group) { groups.has(group) }
+  }
+
+  proof one_line_each(listed, groups, entries)
+  listed
+}
+
+fn group_line(group: Group, entries: [Entry]) -> Text {
+  claim shows(result, group, entries)
+
+  var line = describe_name(group.name)
+  for i, entry in entries {
+    invariant shows(line, group, entries[..i])
+
+    if entry.group == group {
+      proof parts_join(line, ' ', entry.id)
+      line.add(" {entry.id}")
+    }
+  }
+
+  line
 }
 
 fn describe_name(name: GroupName) -> Text {
+  claim not result.has(' ')
+
   match name {
     :named(wire) => "{wire}"
     :unnamed => "unnamed"

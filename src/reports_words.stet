@@ -1,0 +1,56 @@
+// Reads a report's lines as an engineer's program would, for the claims about them.
+part of reports
+
+// The words of a line of GROUPS, after the first.
+spec fn homes_in(line: [u8]) -> [[u8]] { line.parts(' ')[1..] }
+
+spec fn shows(line: [u8], group: Group, entries: [Entry]) -> Bool {
+  line.parts(' ') == [describe_name(group.name).bytes] + ids_in(group, entries)
+}
+
+spec fn ids_in(group: Group, entries: [Entry]) -> [[u8]] {
+  entries.filter(entry => entry.group == group).map(entry => entry.id.bytes)
+}
+
+spec fn names_none_twice(listed: [Text]) -> Bool {
+  every i in 0..listed.size {
+    homes_in(listed[i]).all_distinct(word => word) and every j in 0..i {
+      every word in homes_in(listed[i]) { not homes_in(listed[j]).has(word) }
+    }
+  }
+}
+
+proof fn one_line_each(listed: [Text], groups: [Group], entries: [Entry]) {
+  require listed.size == groups.size and groups.all_distinct(group => group)
+  require every i in 0..groups.size { shows(listed[i], groups[i], entries) }
+  claim if entries.all_distinct(entry => entry.id) { names_none_twice(listed) }
+  claim every group in groups {
+    any line in listed { shows(line, group, entries) }
+  }
+
+  prove every i in 0..groups.size { homes_in(listed[i]) == ids_in(groups[i], entries) }
+
+  if entries.all_distinct(entry => entry.id) {
+    prove every group in groups { ids_in(group, entries).all_distinct(word => word) } by {
+      ids_differ(group, entries)
+    }
+
+    prove every i in 0..groups.size {
+      every word in homes_in(listed[i]) {
+        any entry in entries { entry.id.bytes == word and entry.group == groups[i] }
+      }
+    } by {
+      ids_differ(groups[i], entries)
+    }
+  }
+}
+
+proof fn ids_differ(group: Group, entries: [Entry]) {
+  require entries.all_distinct(entry => entry.id)
+  claim ids_in(group, entries).all_distinct(word => word)
+  claim every word in ids_in(group, entries) {
+    any entry in entries { entry.id.bytes == word and entry.group == group }
+  }
+
+  if entries.size > 0 { ids_differ(group, entries[..entries.size - 1]) }
+}
