@@ -17,8 +17,23 @@ pub fn on(wire: Wire?, entries: [Entry]) -> Load {
 
 // The homes that are placed on each transformer, in the order of the transformers' names.
 pub fn by_transformer(entries: [Entry]) -> List<(Transformer, List<Entry>)> {
+  claim result.all_distinct(pair => pair.0)
+  claim every (transformer, homes) in result { homes == placed_on(transformer, entries) }
+  claim every entry in entries {
+    if entry.placement.wire() is some(wire) {
+      any pair in result { pair.0 == wire.transformer }
+    }
+  }
+
   var placed = Map<Transformer, List<Entry>>()
-  for entry in entries {
+  for i, entry in entries {
+    invariant every transformer: Transformer {
+      match placed.get(transformer) {
+        some(homes) => homes == placed_on(transformer, entries[..i])
+        none => placed_on(transformer, entries[..i]).size == 0
+      }
+    }
+
     if entry.placement.wire() is some(wire) {
       placed.get_or_insert(wire.transformer, []).push(entry)
     }
@@ -29,6 +44,10 @@ pub fn by_transformer(entries: [Entry]) -> List<(Transformer, List<Entry>)> {
 
 pub fn wires_of(transformer: Transformer) -> List<Wire> {
   Phase.all.map(phase => Wire { transformer, phase })
+}
+
+pub spec fn placed_on(transformer: Transformer, entries: [Entry]) -> [Entry] {
+  entries.filter(entry => entry.placement.wire()?.transformer == transformer)
 }
 
 pub spec fn known_watts(wire: Wire?, entries: [Entry]) -> Int {

@@ -14,11 +14,62 @@ fn find_unplaced(unassigned: [Entry]) -> Unplaced {
   if unassigned.any(entry => entry.group is not none) { :a_whole_group } else { :some_homes }
 }
 
+// One transformer's moves, in the order in which to make them.
+pub data Advice { transformer: Transformer, moves: List<Move> }
+
+pub fn advise(entries: [Entry]) -> List<Advice> {
+  // Each transformer that has a home gets one list of moves.
+  claim result.all_distinct(advice => advice.transformer)
+  claim every entry in entries {
+    if entry.placement.wire() is some(wire) {
+      any advice in result { advice.transformer == wire.transformer }
+    }
+  }
+
+  // That list is worked out from all of its homes, and all of the unassigned ones.
+  claim every advice in result {
+    advice.moves == suggest(
+      advice.transformer,
+      loads.placed_on(advice.transformer, entries),
+      unassigned_in(entries),
+    )
+  }
+
+  claim every advice in result {
+    are_safe(
+      advice.moves,
+      advice.transformer,
+      loads.placed_on(advice.transformer, entries),
+      unassigned_in(entries),
+    )
+  }
+
+  // No home is moved twice, even by two transformers' lists.
+  claim if entries.all_distinct(entry => entry.id) {
+    every i in 0..result.size {
+      result[i].moves.all_distinct(move => move.home) and every j in 0..i {
+        every move in result[i].moves {
+          every other in result[j].moves { move.home != other.home }
+        }
+      }
+    }
+  }
+
+  unassigned = entries.filter(entry => entry.placement is :unassigned(_))
+  loads.by_transformer(entries).map(((transformer, homes)) => {
+    Advice { transformer, moves: suggest(transformer, homes, unassigned) }
+  })
+}
+
 // `homes` are those that are placed on the transformer, and `unassigned` those that are placed on
 // none.
-pub fn suggest(transformer: Transformer, homes: [Entry], unassigned: [Entry]) -> List<Move> {
-  // A move starts from the wire that its home is placed on. It can only change the phase.
+fn suggest(transformer: Transformer, homes: [Entry], unassigned: [Entry]) -> List<Move> {
+  // A move starts from the wire that its home is placed on, and shifts that home's own load. It can
+  // only change the phase.
   claim every move in result { starts_at_home(move, transformer, homes) }
+
+  // No home is moved twice.
+  claim result.all_distinct(move => move.home)
 
   // A move shifts less than the gap that it's made across, at the smallest that the gap could be.
   claim every i in 0..result.size {
@@ -131,6 +182,25 @@ fn is_anchor(home: Entry, homes: [Entry]) -> Bool {
 
 spec fn starts_at_home(move: Move, transformer: Transformer, homes: [Entry]) -> Bool {
   any home in homes {
-    home.id == move.home and home.placement.wire() == Wire { transformer, phase: move.from }
+    home.id == move.home
+      and home.placement.wire() == Wire { transformer, phase: move.from }
+      and home.watts == move.watts
+  }
+}
+
+spec fn unassigned_in(entries: [Entry]) -> [Entry] {
+  entries.filter(entry => entry.placement.wire() is none)
+}
+
+// What `suggest` claims of its moves.
+spec fn are_safe(
+  moves: [Move],
+  transformer: Transformer,
+  homes: [Entry],
+  unassigned: [Entry],
+) -> Bool {
+  moves.all_distinct(move => move.home) and every i in 0..moves.size {
+    starts_at_home(moves[i], transformer, homes)
+      and 0 < moves[i].watts < smallest_gap(moves[i], moves[..i], transformer, homes, unassigned)
   }
 }

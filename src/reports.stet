@@ -1,9 +1,10 @@
 // Turns the wiring into the lines that an engineer reads.
 part reports_words
 
+import ./balance { Move }
 import ./loads { Load }
-import ./moves
-import ./names { Wire }
+import ./moves { Advice }
+import ./names { Transformer, Wire }
 import ./wiring { Entry, Group, GroupName, Placement }
 
 pub type Report = wiring | groups | suspects | loads | moves
@@ -26,12 +27,15 @@ pub fn lines(report: Report, entries: [Entry]) -> List<Text> {
       }
   }
 
+  // MOVES has a line for each move that's advised for these entries, in order, and no others.
+  claim if report is :moves { result == moves.advise(entries).flat_map(move_lines) }
+
   match report {
     :wiring => entries.map(entry => "{entry.id} {describe(entry.placement)}")
     :groups => group_lines(entries)
     :suspects => entries.filter_map(record_error) + entries.filter_map(dispute)
     :loads => load_lines(entries)
-    :moves => move_lines(entries)
+    :moves => moves.advise(entries).flat_map(move_lines)
   }
 }
 
@@ -116,13 +120,13 @@ fn load_lines(entries: [Entry]) -> List<Text> {
 
 fn describe_load(load: Load) -> Text { "{load.watts} {load.homes} {load.unmeasured}" }
 
-fn move_lines(entries: [Entry]) -> List<Text> {
-  unassigned = entries.filter(entry => entry.placement is :unassigned(_))
-  loads.by_transformer(entries).flat_map(((transformer, homes)) => {
-    moves.suggest(transformer, homes, unassigned).map(move => {
-      from = Wire { transformer, phase: move.from }
-      to = Wire { transformer, phase: move.to }
-      "{move.home} {from} {to} {move.watts}"
-    })
+fn move_lines(advice: Advice) -> List<Text> {
+  claim result.size == advice.moves.size
+  claim every i in 0..result.size { spells(result[i], advice.transformer, advice.moves[i]) }
+
+  advice.moves.map(move => {
+    from = Wire { transformer: advice.transformer, phase: move.from }
+    to = Wire { transformer: advice.transformer, phase: move.to }
+    "{move.home} {from} {to} {move.watts}"
   })
 }

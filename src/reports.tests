@@ -1,5 +1,5 @@
 import random
-import ./names { HomeId, Phase, Transformer }
+import ./names { HomeId, Phase }
 import ./readings { Watts }
 
 // A home as the server sees it, with the wire that it's really on and the load that it really has.

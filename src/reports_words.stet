@@ -20,6 +20,21 @@ spec fn names_none_twice(listed: [Text]) -> Bool {
   }
 }
 
+spec fn spells(line: [u8], transformer: Transformer, move: Move) -> Bool {
+  line
+    == move.home.bytes
+      + " "
+      + transformer
+      + "/"
+      + move.from.name
+      + " "
+      + transformer
+      + "/"
+      + move.to.name
+      + " "
+      + signed_decimal(move.watts)
+}
+
 proof fn one_line_each(listed: [Text], groups: [Group], entries: [Entry]) {
   require listed.size == groups.size and groups.all_distinct(group => group)
   require every i in 0..groups.size { shows(listed[i], groups[i], entries) }
