@@ -3,7 +3,7 @@ part moves_help
 
 import ./balance { Doubt, Move, Totals }
 import ./loads
-import ./names { Phase, Transformer, Wire }
+import ./names { HomeId, Phase, Transformer, Wire }
 import ./wiring { Entry }
 
 // How much of the hillside couldn't be placed, and so might be on any wire.

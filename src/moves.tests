@@ -1,4 +1,3 @@
-import ./names { HomeId }
 import ./readings { Watts }
 import ./wiring { Group }
 

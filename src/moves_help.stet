@@ -5,27 +5,48 @@ part of moves
 pub spec data Truth { wire: Wire, watts: Int }
 
 // Wherever the unassigned homes are, and whatever the silent ones draw or export, each move brings
-// its two phases closer.
-pub proof fn moves_help(
-  transformer: Transformer,
-  homes: [Entry],
-  unassigned: [Entry],
-  truth: fn(Entry) -> Truth,
-) {
-  require every home in homes + unassigned {
-    is_within_limits(home, truth(home), transformer, homes)
+// its two phases closer. The real loads are those of all the homes, on the wires where the crew has
+// left them, and take no notice of the watts that a move names.
+pub proof fn moves_help(entries: [Entry], truth: fn(Entry) -> Truth) {
+  require entries.all_distinct(entry => entry.id)
+
+  claim if advise(entries) returns all {
+    every advice in all {
+      if are_within_limits(entries, truth, advice.transformer) {
+        every i, move in advice.moves {
+          real_gap(move, advice.moves[..i + 1], advice.transformer, entries, truth).abs()
+            < real_gap(move, advice.moves[..i], advice.transformer, entries, truth)
+        }
+      }
+    }
   }
 
-  require every home in homes { home.placement.wire() is not none }
-  require every home in unassigned { home.placement.wire() is none }
+  if advise(entries) returns all {
+    prove every advice in all {
+      if are_within_limits(entries, truth, advice.transformer) {
+        every i, move in advice.moves {
+          real_gap(move, advice.moves[..i + 1], advice.transformer, entries, truth).abs()
+            < real_gap(move, advice.moves[..i], advice.transformer, entries, truth)
+        }
+      }
+    } by {
+      safe_moves_help(advice.moves, advice.transformer, entries, truth)
+    }
+  }
+}
 
-  spec moves = suggest(transformer, homes, unassigned)
-  spec all = homes + unassigned
-  claim every i in 0..moves.size {
-    real_gap(moves[i], moves[..i + 1], transformer, all, truth).abs()
-      < real_gap(moves[i], moves[..i], transformer, all, truth)
-  } by {
-    doubt_covers(moves[i], moves[..i], transformer, homes, unassigned, truth)
+// Of a home that's placed on another transformer, all that matters is that it isn't really on this.
+spec fn are_within_limits(
+  entries: [Entry],
+  truth: fn(Entry) -> Truth,
+  transformer: Transformer,
+) -> Bool {
+  every home in entries {
+    if home.placement.wire() is some(wire) and wire.transformer != transformer {
+      truth(home).wire.transformer != transformer
+    } else {
+      is_within_limits(home, truth(home), transformer, loads.placed_on(transformer, entries))
+    }
   }
 }
 
@@ -61,9 +82,144 @@ spec fn real_gap(
   homes: [Entry],
   truth: fn(Entry) -> Truth,
 ) -> Int {
-  source = real_load(Wire { transformer, phase: move.from }, homes, truth)
-  destination = real_load(Wire { transformer, phase: move.to }, homes, truth)
-  source + balance.shifted_onto(move.from, made) - destination - balance.shifted_onto(move.to, made)
+  load_after(move.from, made, transformer, homes, truth)
+    - load_after(move.to, made, transformer, homes, truth)
+}
+
+spec fn load_after(
+  phase: Phase,
+  made: [Move],
+  transformer: Transformer,
+  homes: [Entry],
+  truth: fn(Entry) -> Truth,
+) -> Int {
+  homes.sum(
+    home => if wire_after(home.id, truth(home).wire, made, transformer)
+        == Wire { transformer, phase } {
+      truth(home).watts
+    } else {
+      0
+    }
+  )
+}
+
+// Where a home that began on `first` is, once `made` have been made.
+spec fn wire_after(home: HomeId, first: Wire, made: [Move], transformer: Transformer) -> Wire {
+  claim if every move in made { move.home != home } { result == first }
+
+  move = made.last() else return first
+  if move.home == home { return Wire { transformer, phase: move.to } }
+  wire_after(home, first, made[..made.size - 1], transformer)
+}
+
+// ## Why they help
+
+proof fn safe_moves_help(
+  moves: [Move],
+  transformer: Transformer,
+  entries: [Entry],
+  truth: fn(Entry) -> Truth,
+) {
+  require entries.all_distinct(entry => entry.id) and are_within_limits(entries, truth, transformer)
+  require are_safe(
+    moves,
+    transformer,
+    loads.placed_on(transformer, entries),
+    unassigned_in(entries),
+  )
+
+  spec homes = loads.placed_on(transformer, entries)
+  spec unassigned = unassigned_in(entries)
+  claim every i, move in moves {
+    real_gap(move, moves[..i + 1], transformer, entries, truth).abs()
+      < real_gap(move, moves[..i], transformer, entries, truth)
+  } by {
+    prove every each in moves { is_real(each, transformer, entries, truth) }
+    moves_shift_their_watts(moves[..i], transformer, entries, truth)
+    moves_shift_their_watts(moves[..i + 1], transformer, entries, truth)
+    others_add_nothing(Wire { transformer, phase: move.from }, entries, truth)
+    others_add_nothing(Wire { transformer, phase: move.to }, entries, truth)
+    doubt_covers(move, moves[..i], transformer, homes, unassigned, truth)
+    prove real_gap(move, moves[..i], transformer, entries, truth) > move.watts
+    prove real_gap(move, moves[..i + 1], transformer, entries, truth)
+      == real_gap(move, moves[..i], transformer, entries, truth)
+        - if move.from == move.to { 0 } else { 2 * move.watts }
+  }
+}
+
+// The move's home is really on its source, and really has that load.
+spec fn is_real(
+  move: Move,
+  transformer: Transformer,
+  homes: [Entry],
+  truth: fn(Entry) -> Truth,
+) -> Bool {
+  any home in homes {
+    home.id == move.home
+      and truth(home).wire == Wire { transformer, phase: move.from }
+      and truth(home).watts == move.watts
+  }
+}
+
+proof fn moves_shift_their_watts(
+  made: [Move],
+  transformer: Transformer,
+  homes: [Entry],
+  truth: fn(Entry) -> Truth,
+) {
+  require homes.all_distinct(home => home.id) and made.all_distinct(move => move.home)
+  require every move in made { is_real(move, transformer, homes, truth) }
+  claim every phase: Phase {
+    load_after(phase, made, transformer, homes, truth)
+      == real_load(Wire { transformer, phase }, homes, truth) + balance.shifted_onto(phase, made)
+  }
+
+  if made.last() is some(move) and homes.find_where(home => home.id == move.home) is some(at) {
+    spec earlier = made[..made.size - 1]
+    moves_shift_their_watts(earlier, transformer, homes, truth)
+    prove truth(homes[at]).wire == Wire { transformer, phase: move.from }
+      and truth(homes[at]).watts == move.watts
+    prove wire_after(move.home, truth(homes[at]).wire, earlier, transformer)
+      == truth(homes[at]).wire
+    prove every phase: Phase {
+      load_after(phase, made, transformer, homes, truth)
+        == load_after(phase, earlier, transformer, homes, truth)
+          + (if move.to == phase { move.watts } else { 0 })
+          - (if move.from == phase { move.watts } else { 0 })
+    } by {
+      sum_differs_at(
+        homes,
+        at,
+        home => if wire_after(home.id, truth(home).wire, made, transformer)
+            == Wire { transformer, phase } {
+          truth(home).watts
+        } else {
+          0
+        },
+        home => if wire_after(home.id, truth(home).wire, earlier, transformer)
+            == Wire { transformer, phase } {
+          truth(home).watts
+        } else {
+          0
+        },
+      )
+    }
+  }
+}
+
+// The homes that are placed on other transformers put no load on this wire.
+proof fn others_add_nothing(wire: Wire, entries: [Entry], truth: fn(Entry) -> Truth) {
+  require every home in entries {
+    if home.placement.wire() is some(placed) {
+      placed.transformer == wire.transformer or truth(home).wire != wire
+    }
+  }
+
+  claim real_load(wire, entries, truth)
+    == real_load(wire, loads.placed_on(wire.transformer, entries), truth)
+      + real_load(wire, unassigned_in(entries), truth)
+
+  if entries.size > 0 { others_add_nothing(wire, entries[..entries.size - 1], truth) }
 }
 
 spec fn real_load(wire: Wire, homes: [Entry], truth: fn(Entry) -> Truth) -> Int {
@@ -112,11 +268,15 @@ proof fn doubt_covers(
 
   require every home in homes { home.placement.wire() is not none }
   require every home in unassigned { home.placement.wire() is none }
-  claim real_gap(move, made, transformer, homes + unassigned, truth)
-    >= smallest_gap(move, made, transformer, homes, unassigned)
 
   spec from = Wire { transformer, phase: move.from }
   spec to = Wire { transformer, phase: move.to }
+  claim real_load(from, homes + unassigned, truth)
+      + balance.shifted_onto(move.from, made)
+      - real_load(to, homes + unassigned, truth)
+      - balance.shifted_onto(move.to, made)
+    >= smallest_gap(move, made, transformer, homes, unassigned)
+
   spec heaviest = largest_known_load(homes)
   silent_homes_are_covered(from, homes, truth, heaviest)
   silent_homes_are_covered(to, homes, truth, heaviest)
