@@ -11,6 +11,13 @@ import ./survey
 
 // Returns the reply.
 pub fn run(request: Request) -> Text {
+  // A report is made from a survey's own entries, in which no home comes twice.
+  claim before reports.lines(_, entries) {
+    entries.all_distinct(entry => entry.id)
+      and last survey.run returned surveyed
+      and surveyed == entries
+  }
+
   match request {
     :add(id) => save_with_new_key((state, key) => state.add_home(id, key))
     :rekey(id) => save_with_new_key((state, key) => state.set_key(id, key))

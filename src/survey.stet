@@ -15,12 +15,24 @@ pub shared port Turns = Semaphore
 pub fn new_turns() -> Semaphore { Semaphore.new(1) }
 
 pub fn run() -> List<Entry> {
+  claim if succeeds { result.all_distinct(entry => entry.id) }
+  claim if succeeds {
+    any survey_now() returned some(entries) { result == entries }
+  }
+
   entries = semaphore.with_permit(Turns, () => survey_now()) catch _ { fail Rejection.busy }
   entries else fail Rejection.busy
 }
 
 // Returns none if it was canceled. Meters are served while it runs.
 fn survey_now() -> List<Entry>? {
+  claim if succeeds and result is some(entries) { entries.all_distinct(entry => entry.id) }
+
+  // Nothing is changed between one step and the next.
+  claim if succeeds and result is some(entries) {
+    any gather_facts(_, _) returned homes { entries == wiring.work_out(homes) }
+  }
+
   saved = database.state()
   now = minute_of(Clock.now())
   homes = try cores.compute(() => gather_facts(saved, now))
