@@ -14,6 +14,9 @@ import ./state { database }
 import ./survey
 import ./talk
 
+// Readings are saved only where their signature is checked.
+claim never uses state.State.add_readings except [meters.respond]
+
 data Options is cli.Cli {
   listen: net.Address,  // where engineers connect, over TCP
   meters: net.Address,  // where meters send their readings, over UDP

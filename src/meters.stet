@@ -36,6 +36,12 @@ fn next_arrival(socket: net.Socket) -> tasks.Next<Arrival> {
 
 // A stranger gets no reply, since the sender's address may be forged.
 fn respond(bytes: [u8]) -> Text? {
+  // Readings are saved only for the home that a datagram names, under the key that it's signed
+  // with.
+  claim before state.State.add_readings(_, home, key, _, _) {
+    datagram.parse(bytes) is some(sent) and sent.home == home and sent.is_signed_with(key)
+  }
+
   received = try datagram.parse(bytes)
   key = try database.state().homes.get(received.home)?.key
   if not received.is_signed_with(key) { return none }

@@ -50,6 +50,13 @@ pub fn State.remove_home(edit self, id: HomeId) {
 fn State.home(self, id: HomeId) -> Home { @homes.get(id) else fail Rejection.missing }
 
 pub fn State.set_key(edit self, id: HomeId, key: MeterKey) {
+  // Nothing changes but this home's key.
+  claim identical(@hours, old @hours) and @homes.differs_only_at(old @homes, id)
+  claim match (old @homes).row(id) {
+    some(home) => succeeds and @homes.row(id) == Home { ..home, key }
+    none => fails and identical(@homes, old @homes)
+  }
+
   @homes.put(id, Home { ..@home(id), key })
 }
 

@@ -5,7 +5,7 @@ import semaphore { Semaphore }
 import ./names { HomeId, Wire }
 import ./readings { average_watts, Minute, minute_of, Reading }
 import ./rejection { Rejection }
-import ./state { database, State }
+import ./state { database, MeterKey, State }
 import ./traces { Trace }
 import ./wiring { Entry, Facts }
 
@@ -105,4 +105,18 @@ pub fn record_changes_nothing(edit saved: State, id: HomeId, record: Wire?, now:
       and ours[i].placement == theirs[i].placement
       and ours[i].group == theirs[i].group
   }
+}
+
+// A meter's key is a secret. The entries don't depend on it, so no report can give it away.
+pub fn key_changes_nothing(edit saved: State, id: HomeId, key: MeterKey, now: Minute) -> Bool
+    fails nothing {
+  claim result
+
+  before = gather_facts(saved, now)
+  saved.set_key(id, key) catch _ {}
+  after = gather_facts(saved, now)
+  prove before.size == after.size
+  prove every i in 0..before.size { identical(before[i], after[i]) }
+  prove identical(before, after)
+  wiring.work_out(before) == wiring.work_out(after)
 }
