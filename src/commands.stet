@@ -18,6 +18,12 @@ pub fn run(request: Request) -> Text {
       and surveyed == entries
   }
 
+  // A verification is made, replaced or withdrawn only when an engineer asks for just that.
+  claim before State.verify(_, id, wire) { request == :verify(id, wire) }
+  claim before State.note_move(_, id, wire, _) { request == :moved(id, wire) }
+  claim before State.unverify(_, id) { request == :unverify(id) }
+  claim before State.remove_home(_, id) { request == :remove(id) }
+
   match request {
     :add(id) => save_with_new_key((state, key) => state.add_home(id, key))
     :rekey(id) => save_with_new_key((state, key) => state.set_key(id, key))

@@ -8,6 +8,7 @@ import tasks
 import server/config
 import server/listener
 import server/saved_state
+import ./commands
 import ./expiry
 import ./meters
 import ./state { database }
@@ -16,6 +17,12 @@ import ./talk
 
 // Readings are saved only where their signature is checked.
 claim never uses state.State.add_readings except [meters.respond]
+
+// Neither a meter nor background work can reach what changes a verification.
+claim never uses state.State.verify except [commands.run]
+claim never uses state.State.note_move except [commands.run]
+claim never uses state.State.unverify except [commands.run]
+claim never uses state.State.remove_home except [commands.run]
 
 data Options is cli.Cli {
   listen: net.Address,  // where engineers connect, over TCP

@@ -36,12 +36,17 @@ pub const database = saved_state.Database<State>.new()
 // ## Homes
 
 pub fn State.add_home(edit self, id: HomeId, key: MeterKey) {
+  claim @homes.differs_only_at(old @homes, id)
+  claim if (old @homes).row(id) is not none { fails and identical(@homes, old @homes) }
+
   if @homes.has(id) { fail Rejection.exists }
   if @homes.size() >= max_homes { fail Rejection.full }
   @homes.insert(id, Home { key })
 }
 
 pub fn State.remove_home(edit self, id: HomeId) {
+  claim @homes.differs_only_at(old @homes, id)
+
   if not @homes.has(id) { fail Rejection.missing }
   @homes.remove(id)
   _ = @hours.remove_range(:under(id))
@@ -78,6 +83,7 @@ pub fn State.verify(edit self, id: HomeId, wire: Wire) {
   }
 
   claim if succeeds { @homes.row(id) is some(after) and after.verified == wire }
+  claim @homes.differs_only_at(old @homes, id)
 
   home = @home(id)
   if home.verified is some(earlier) and earlier != wire { fail Rejection.verified }
@@ -85,11 +91,15 @@ pub fn State.verify(edit self, id: HomeId, wire: Wire) {
 }
 
 pub fn State.unverify(edit self, id: HomeId) {
+  claim @homes.differs_only_at(old @homes, id)
+
   @homes.put(id, Home { ..@home(id), verified: none })
 }
 
 // The crew that moved a home knows which wire it's on now.
 pub fn State.note_move(edit self, id: HomeId, wire: Wire, now: Minute) {
+  claim @homes.differs_only_at(old @homes, id)
+
   @homes.put(id, Home { ..@home(id), verified: wire, moved_at: now })
 }
 
@@ -147,6 +157,8 @@ pub fn State.recent_readings(self, id: HomeId, now: Minute) -> List<Reading> {
 }
 
 pub fn State.remove_old_readings(edit self, id: HomeId, now: Minute) {
+  claim identical(@homes, old @homes)
+
   first_hour = hour_of(window_start(now))
   for key in @hours.all().under(id).before((id, first_hour)).keys() { @hours.remove(key) }
 }
