@@ -16,14 +16,12 @@ pub fn Distances.new(homes: [Trace]) -> Distances {
 
   var rows = List.filled_by(homes.size, home => List<Distance?>.filled(home, none))
   for first in 0..homes.size by block_size {
-    invariant is_triangle(rows, homes.size)
     invariant every a in 0..min(first, homes.size) {
       every b in 0..a { rows[a][b] == traces.distance(homes[a], homes[b]) }
     }
 
     end = min(first + block_size, homes.size)
     for other in 0..end {
-      invariant is_triangle(rows, homes.size)
       invariant every a in 0..end {
         every b in 0..a {
           if a < first or b < other { rows[a][b] == traces.distance(homes[a], homes[b]) }
@@ -31,15 +29,6 @@ pub fn Distances.new(homes: [Trace]) -> Distances {
       }
 
       for home in max(first, other + 1)..end {
-        invariant is_triangle(rows, homes.size)
-        invariant every a in 0..end {
-          every b in 0..a {
-            if a < first or b < other or (b == other and a < home) {
-              rows[a][b] == traces.distance(homes[a], homes[b])
-            }
-          }
-        }
-
         rows[home][other] = traces.distance(homes[home], homes[other])
       }
     }
@@ -64,11 +53,6 @@ pub fn Distances.average(self, these: [Size], those: [Size]) -> Distance? {
 
   var total = 0, count = 0
   for i, a in these {
-    invariant if i == 0 { total == 0 and count == 0 }
-    invariant if i == 1 {
-      total == @total_to(these[0], those) and count == @count_to(these[0], those)
-    }
-
     for j, b in those {
       invariant if i == 0 {
         total == @total_to(a, those[..j]) and count == @count_to(a, those[..j])
@@ -124,10 +108,6 @@ spec fn Distances.count_to(self, home: Int, others: [Int]) -> Int {
 
 spec fn Distances.total_to(self, home: Int, others: [Int]) -> Int {
   others.sum(other => Int(@at(home, other) else 0))
-}
-
-spec fn is_triangle(rows: [List<Distance?>], size: Int) -> Bool {
-  rows.size == size and every home in 0..size { rows[home].size == home }
 }
 
 pub spec fn is_same(found: Distance?, exact: Int?) -> Bool {

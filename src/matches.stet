@@ -59,8 +59,6 @@ fn settle(first: [Match], group_count: Size, distances: Distances, reach: Distan
 
   var found = copy first
   loop {
-    invariant is_thinned(found, first)
-
     next = match_again(found, group_count, distances, reach)
     if next == found { return found }
     found = next
@@ -97,7 +95,6 @@ fn list_groups(found: [Match], group_count: Size) -> List<List<Size>> {
 
   var groups = List.filled(group_count, List<Size>())
   for home, own in found {
-    invariant groups.size == group_count
     invariant every number in 0..group_count {
       groups[number]
         == range_list(0, home).filter(i => numbers(found).get(i) is some(some(n)) and n == number)

@@ -177,10 +177,6 @@ proof fn moves_shift_their_watts(
   if made.last() is some(move) and homes.find_where(home => home.id == move.home) is some(at) {
     spec earlier = made[..made.size - 1]
     moves_shift_their_watts(earlier, transformer, homes, truth)
-    prove truth(homes[at]).wire == Wire { transformer, phase: move.from }
-      and truth(homes[at]).watts == move.watts
-    prove wire_after(move.home, truth(homes[at]).wire, earlier, transformer)
-      == truth(homes[at]).wire
     prove every phase: Phase {
       load_after(phase, made, transformer, homes, truth)
         == load_after(phase, earlier, transformer, homes, truth)

@@ -61,8 +61,6 @@ fn group_lines(entries: [Entry]) -> List<Text> {
 
   groups = Set.of(entries.filter_map(entry => entry.group)).keys()
   listed = groups.map(group => group_line(group, entries))
-  prove groups.all_distinct(group => group)
-  prove every i in 0..groups.size { shows(listed[i], groups[i], entries) }
   prove every entry in entries {
     if entry.group is some(group) { groups.has(group) }
   }
@@ -78,10 +76,7 @@ fn group_line(group: Group, entries: [Entry]) -> Text {
   for i, entry in entries {
     invariant shows(line, group, entries[..i])
 
-    if entry.group == group {
-      proof parts_join(line, ' ', entry.id)
-      line.add(" {entry.id}")
-    }
+    if entry.group == group { line.add(" {entry.id}") }
   }
 
   line

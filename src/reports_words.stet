@@ -43,29 +43,11 @@ proof fn one_line_each(listed: [Text], groups: [Group], entries: [Entry]) {
     any line in listed { shows(line, group, entries) }
   }
 
-  prove every i in 0..groups.size { homes_in(listed[i]) == ids_in(groups[i], entries) }
-
   if entries.all_distinct(entry => entry.id) {
-    prove every group in groups { ids_in(group, entries).all_distinct(word => word) } by {
-      ids_differ(group, entries)
-    }
-
     prove every i in 0..groups.size {
       every word in homes_in(listed[i]) {
         any entry in entries { entry.id.bytes == word and entry.group == groups[i] }
       }
-    } by {
-      ids_differ(groups[i], entries)
     }
   }
-}
-
-proof fn ids_differ(group: Group, entries: [Entry]) {
-  require entries.all_distinct(entry => entry.id)
-  claim ids_in(group, entries).all_distinct(word => word)
-  claim every word in ids_in(group, entries) {
-    any entry in entries { entry.id.bytes == word and entry.group == group }
-  }
-
-  if entries.size > 0 { ids_differ(group, entries[..entries.size - 1]) }
 }

@@ -91,12 +91,7 @@ pub fn record_changes_nothing(edit saved: State, id: HomeId, record: Wire?, now:
   before = gather_facts(saved, now)
   saved.set_record(id, record) catch _ {}
   after = gather_facts(saved, now)
-  prove before.size == after.size
-  prove every i in 0..before.size {
-    before[i].id == after[i].id and before[i].verified == after[i].verified
-  }
 
-  prove every i in 0..before.size { identical(before[i].trace, after[i].trace) }
   proof wiring.records_are_ignored(before, after)
   ours = wiring.work_out(before)
   theirs = wiring.work_out(after)
@@ -115,8 +110,6 @@ pub fn key_changes_nothing(edit saved: State, id: HomeId, key: MeterKey, now: Mi
   before = gather_facts(saved, now)
   saved.set_key(id, key) catch _ {}
   after = gather_facts(saved, now)
-  prove before.size == after.size
-  prove every i in 0..before.size { identical(before[i], after[i]) }
   prove identical(before, after)
   wiring.work_out(before) == wiring.work_out(after)
 }
