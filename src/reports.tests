@@ -79,11 +79,12 @@ test "each move brings its phases' real loads closer, whatever the server can't 
   for _ in 0..100 {
     var homes = draw_hillside(edit rng)
     for line in lines(:moves, homes.map(home => home.entry)) {
-      [id, source, destination, _] = line.words().list() else panic("a move has four words")
+      [id, source, destination, watts] = line.words().list() else panic("a move has four words")
       from = names.parse_wire(source) else panic("it's a wire")
       to = names.parse_wire(destination) else panic("it's a wire")
       moved = homes.find_where(home => home.entry.id == id) else panic("it's a home")
       expect homes[moved].wire == from
+      expect watts.to_int() == Int(homes[moved].watts)
 
       before = real_gap(homes, from, to)
       homes[moved].wire = to

@@ -180,6 +180,24 @@ fn first_in_each_group(entries: [Entry]) -> List<Int> {
   })
 }
 
+// Homes at the start of two phases can then look more alike than two branches of one wire do.
+test "where a transformer sways far more than its branches dip, under one guess in 200 is wrong" {
+  set_time_limit(120s)
+  plan = Plan { wires: 3, minutes: 200, transformer_sway: 4.0, branching: 1.0, neutral: 3.0 }
+  var guesses = 0, wrong = 0
+  for seed in 0..200 {
+    houses = hillside.build(Plan { ..plan, seed: u32(seed) })
+    for i, entry in work_out(facts_of(houses, [0, 6, 12])) {
+      :inferred(wire) = entry.placement else continue
+      guesses += 1
+      if wire != houses[i].wire { wrong += 1 }
+    }
+  }
+
+  expect guesses > 1_000
+  expect 200 * wrong < guesses
+}
+
 // ## The groups as they're listed
 
 // The slow way: from each pair's traces, and the groups in the entries.
