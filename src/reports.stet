@@ -10,6 +10,11 @@ import ./wiring { Entry, Group, GroupName, Placement }
 pub type Report = wiring | groups | suspects | loads | moves
 
 pub fn lines(report: Report, entries: [Entry]) -> List<Text> {
+  // WIRING has a line for each entry, with its wire and whether that was verified.
+  claim if report is :wiring {
+    result.size == entries.size and every i in 0..entries.size { states(result[i], entries[i]) }
+  }
+
   // No home is named twice in GROUPS, whether on one line or on two.
   claim if report is :groups and entries.all_distinct(entry => entry.id) {
     names_none_twice(result)
@@ -84,6 +89,7 @@ fn group_line(group: Group, entries: [Entry]) -> Text {
 
 fn describe_name(name: GroupName) -> Text {
   claim not result.has(' ')
+  claim if name is :named(wire) { result == written(wire) } else { not result.has('/') }
 
   match name {
     :named(wire) => "{wire}"

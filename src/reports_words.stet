@@ -21,19 +21,21 @@ spec fn names_none_twice(listed: [Text]) -> Bool {
 }
 
 spec fn spells(line: [u8], transformer: Transformer, move: Move) -> Bool {
-  line
-    == move.home.bytes
-      + " "
-      + transformer
-      + "/"
-      + move.from.name
-      + " "
-      + transformer
-      + "/"
-      + move.to.name
-      + " "
-      + signed_decimal(move.watts)
+  from = written(Wire { transformer, phase: move.from })
+  to = written(Wire { transformer, phase: move.to })
+  line == move.home.bytes + " " + from + " " + to + " " + signed_decimal(move.watts)
 }
+
+spec fn states(line: [u8], entry: Entry) -> Bool {
+  line
+    == entry.id.bytes + " " + match entry.placement {
+      :verified(wire) => written(wire) + " verified"
+      :inferred(wire) => written(wire) + " inferred"
+      :unassigned(reason) => "- ".bytes + reason.name
+    }
+}
+
+spec fn written(wire: Wire) -> [u8] { wire.transformer.bytes + "/" + wire.phase.name }
 
 proof fn one_line_each(listed: [Text], groups: [Group], entries: [Entry]) {
   require listed.size == groups.size and groups.all_distinct(group => group)
