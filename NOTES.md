@@ -5,6 +5,7 @@
 - **How often do meters report?** SPEC.md doesn't say. We take one reading a minute, stamped by the meter's own clock, and compare the last 24 hours.
 - **What are "too few readings" and "equally good"?** We ask for 60 minute-to-minute changes, and for a runner-up that's more than half as far again as the best match. No real readings were at hand, so check both against a street whose wiring is known.
 - **Does a match count if `GROUPS` doesn't list it?** A home may tie between a group and a lone home, or a cluster whose homes all tied or left. We keep it unassigned, since that other match may be a real wire. Letting it in would place a few more homes, and risk wrong guesses.
+- **How much do real transformers sway?** On wires that branch, a sway of volts from minute to minute can put two phases in one group (README.md has the rates). If that's common, the comparison should first take out what a transformer's phases share.
 - **What if two homes that dip together were verified on different wires?** Both keep their wires, and the rest of their group stays unassigned until a crew settles it. A majority doesn't win.
 - **Which load should be evened out?** We use each home's average over the last 24 hours, and not its evening peak.
 

@@ -53,6 +53,8 @@ A report's reply is `OK n` and then n lines.
 
 **Start by verifying a home on all three phases of one transformer.** That tells the server how far apart phases are. Without it, if a transformer sways much more than its phases dip, and the readings are noisy or cover only an hour or two, it can take the three phases for one.
 
+**Wires that branch need more visits,** since each branch may be a group of its own. And where a transformer sways far more than its branches dip, homes on two of its phases can still end up in one group. In simulations with branches and a shared neutral, 4 V of sway from minute to minute made up to one guess in 900 wrong, and 1 V up to one in 70,000. At 0.1 V none was.
+
 ### When a move is suggested
 
 The server can't know where an unassigned home is, so it allows for the worst.
@@ -89,32 +91,46 @@ Once the readings are on disk, the reply is `OK TAG added repeated untimely`, wh
 Each report starts afresh from what's saved (src/survey.stet), and no guess is ever stored.
 
 1. **traces** and **distances** correlate the voltage changes of every two homes.
-2. **clusters** proposes groups, and **matches** lets a home into one only if it's a clear winner. It then matches each home against the groups that result, and takes out those that no longer win clearly, until none is left to take out.
+2. **clusters** proposes groups, and **matches** lets a home into one only if it's a clear winner. It then matches each home against the groups that result, and takes a home out if its own no longer wins clearly, until the groups hold still.
 3. **wiring** names the groups and places the homes.
 4. **loads**, **moves** and **balance** find the moves.
 
 ## How sure it is
 
-Proved, of the functions that work out a report:
+The proofs cover the calls that return, and take the store's word for what its tables do.
+
+Proved, of the wiring (src/wiring.stet, src/matches.stet and src/survey.stet):
+- Each saved home gets exactly one entry, and a report is made from those entries as they are.
 - A verified home is placed on the wire that it was verified on, and no guess is marked as verified.
 - A home that isn't verified, and has fewer than 60 changes, is unassigned and in no group.
-- Given its distances to the groups, a home with enough changes joins one exactly when that group is close enough and clearly ahead of every other. A home that joins none, and isn't verified, is unassigned.
-- Each saved home gets exactly one entry, which has room for one group.
-- A wire is inferred only if a home in the same group was verified on it, and none on another.
-- A move starts from its home's wire, no home is moved twice, and a move can only name a phase, so it stays on its transformer. By the known loads, the moves together leave no phase heavier than the heaviest was.
-- Given the homes placed on a transformer and the unassigned ones, each with its average load if that's known, each move brings its two phases' real loads closer. That holds wherever the unassigned homes are and whatever the silent ones draw or export, within the four limits under "When a move is suggested" (src/moves_help.stet).
+- A home with two equally good matches is in no group. Its own group has another home in it, correlates with it by at least 0.6 on average, and is clearly closer than every other listed group that it can be compared with. The cluster that it first chose was also clearly ahead of the others that were proposed. A home that's in no group, and isn't verified, is unassigned.
+- A home that isn't verified gets a wire exactly when a home in its group was verified on that wire, and none on another.
+- Entering, changing or clearing a record changes no home's wire or group.
+- No entry depends on a meter's key.
 
-Proved, of the functions that take changes:
-- `VERIFY` never replaces an earlier verification, and saving readings changes no verification or record.
-- Readings are saved only under their home's current key. Checking the signature against that key is only tested.
+Proved, of the moves (src/moves.stet and src/moves_help.stet):
+- A move starts from its home's wire, shifts that home's own average load, and stays on its transformer. No home is moved twice. By the known loads, the moves together leave no phase heavier than the heaviest was.
+- A transformer's moves are worked out from all the homes placed on it, and all the unassigned ones.
+- When the crew makes them in order, each move brings its two phases' real loads closer. That holds wherever the unassigned homes are and whatever the silent ones draw or export, within the four limits under "When a move is suggested". It takes a home's average to be its real load, where that's known.
+
+Proved, of a report's lines (src/reports.stet):
+- `WIRING` has one line for each entry, with its wire and whether that was verified.
+- `GROUPS` names no home twice. Each line has just one group's homes, under its wire if it has one, and no group is left out.
+- `MOVES` has just the moves above, in order.
+
+Proved, of changes:
+- `VERIFY` never replaces an earlier verification. Only `VERIFY`, `MOVED`, `UNVERIFY` and `REMOVE` change a verification, and only that of the home that they name. That's claimed of each method in src/state.stet that edits, so a new one needs a claim too.
+- Readings are saved only for the home that a datagram names, and only if the check of its signature passed with that home's current key.
 - No command runs on a connection before a token has been accepted on it.
 
 Only tested:
-- That the groups are the real wires. This was tried on simulated hillsides, and never on real meters.
-- Measuring the distances, averaging a home's load, deciding whose load is known, and finding the suspects.
+- That the groups are the real wires, and that most homes get one: leaving everyone out of the groups would satisfy the rules on ties and guesses. This was tried on simulated hillsides, with and without branches and a shared neutral, and never on real meters. The demo's hillside, which the runs of the built server use, has neither.
+- Picking out a home's recent readings, counting its changes, and measuring the distance between two homes.
+- Averaging a home's load, and deciding whose load is known.
+- Which reason an unassigned home is given, other than `too_few`, and whether a group is `unnamed` or `disputed`.
 - The 10% and 100 W tests on a move, that a move which qualifies is suggested, and the choice among those that do.
-- That records change no home's wire or group.
-- Parsing, that each command calls the right function, that each step's answer is handed to the next, and turning the entries into a report's lines.
+- The lines of `SUSPECTS` and `LOADS`, and joining a report's lines into a reply.
+- Parsing, the check of a signature itself, that a command does make its change, and that a survey reads the latest state.
 - That confirmed readings and verifications survive crashes, power failures and disk faults, and that engineers and meters can act at once.
 
 `slow/full_size.sh tmp/main` runs the built server with 5,000 homes, in about a minute.
