@@ -16,8 +16,7 @@ pub data Scale {
 // every other. So this looks at how close neighbors are, and how far apart strangers are.
 // `phase_gap` is the usual distance between two phases of a transformer, if that's known.
 pub fn measure_scale(distances: Distances, phase_gap: Distance?) -> Scale {
-  nearest = List.filled_by(distances.home_count(), home => distances.to_nearest(home))
-  near: Int = median(nearest.filter_map(each => each))
+  near: Int = median(distances.to_nearest().filter_map(each => each))
     else return Scale { small_step: min_reach, reach: min_reach }
   strangers = distances.upper_quartile() else panic("some pair was compared")
   far: Int = min(strangers, phase_gap else strangers)

@@ -67,8 +67,18 @@ pub fn Distances.average(self, these: [Size], those: [Size]) -> Distance? {
   if count == 0 { none } else { Distance(total / count) }
 }
 
-pub fn Distances.to_nearest(self, home: Size) -> Distance? {
-  List.filled_by(@rows.size, other => @between(home, other)).filter_map(each => each).min()
+// Each home's distance to its nearest neighbor. Going by rows is far quicker than by homes.
+pub fn Distances.to_nearest(self) -> List<Distance?> {
+  var nearest = List.filled(@rows.size, Int.max_value())
+  for home, row in @rows {
+    for other, each in row {
+      distance = each else continue
+      if distance < nearest[home] { nearest[home] = distance }
+      if distance < nearest[other] { nearest[other] = distance }
+    }
+  }
+
+  nearest.map(distance => Distance.of(distance))
 }
 
 // The distance that three quarters of all pairs are within.

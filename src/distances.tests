@@ -16,7 +16,7 @@ test "the table and its summaries agree with comparing each pair" {
       if expected is some(distance) { row.push(distance) }
     }
 
-    expect distances.to_nearest(a) == row.min()
+    expect distances.to_nearest()[a] == row.min()
     all.append(row)
   }
 
