@@ -46,14 +46,14 @@ A report's reply is `OK n` and then n lines.
 | Unassigned as | Because |
 |-|-|
 | `too_few` | It has under 60 minute-to-minute changes in the last 24 hours. |
-| `no_match` | No group is close enough, or no other home stayed in the one that it chose. |
+| `no_match` | No group is close enough, or the likeness rests on so few shared dips that it may be chance, or no other home stayed in the group that it chose. |
 | `tied` | Another match is at most half as far again as the one that it chose, or is closer. That may be a lone home, or a cluster that broke up, which `GROUPS` doesn't list. |
 | `unnamed` | Nobody in its group is verified. Verifying one names them all. |
 | `disputed` | Its group's verified homes are on different wires. |
 
 **Start by verifying a home on all three phases of one transformer.** That tells the server how far apart phases are. Without it, if a transformer sways much more than its phases dip, and the readings are noisy or cover only an hour or two, it can take the three phases for one.
 
-**Wires that branch need more visits,** since each branch may be a group of its own. And where a transformer sways far more than its branches dip, homes on two of its phases can still end up in one group. In simulations with branches and a shared neutral, 4 V of sway from minute to minute made up to one guess in 900 wrong, and 1 V up to one in 70,000. At 0.1 V none was.
+**Wires that branch need more visits,** since each branch may be a group of its own. And where a transformer sways far more than its branches dip, homes on two of its phases can still end up in one group. In simulations with branches and a shared neutral, 4 V of sway from minute to minute made up to one guess in 900 wrong, and 1 V up to one in 70,000. With little sway, the risk is that two strangers shower at the same times, so wait for some hours of readings. On hillsides of 14 homes, many alone on their branches, that put two wires in one group on 1 in 3,000 after 100 minutes, and on none of 60,000 after 200.
 
 ### When a move is suggested
 
@@ -125,7 +125,7 @@ Proved, of changes:
 
 Only tested:
 - That the groups are the real wires, and that most homes get one: leaving everyone out of the groups would satisfy the rules on ties and guesses. This was tried on simulated hillsides, with and without branches and a shared neutral, and never on real meters. The demo's hillside, which the runs of the built server use, has neither.
-- Picking out a home's recent readings, counting its changes, and measuring the distance between two homes.
+- Picking out a home's recent readings, counting its changes, measuring the distance between two homes, and judging whether their likeness may be chance.
 - Averaging a home's load, and deciding whose load is known.
 - Which reason an unassigned home is given, other than `too_few`, and whether a group is `unnamed` or `disputed`.
 - The 10% and 100 W tests on a move, that a move which qualifies is suggested, and the choice among those that do.

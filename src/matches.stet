@@ -32,10 +32,22 @@ pub fn find(homes: [Trace], across_phases: [(Size, Size)]) -> List<Match> {
   distances = Distances(homes)
   Proposal { groups, reach } = propose(distances, across_phases)
   first = List.filled_by(homes.size, home => {
-    choose(homes[home].change_count, to_each(groups, home, distances), reach)
+    own = choose(homes[home].change_count, to_each(groups, home, distances), reach)
+    if own is :group(number) and may_be_chance(home, groups[number], homes, distances) {
+      :no_match
+    } else {
+      own
+    }
   })
 
   settle(first, groups.size, distances, reach)
+}
+
+// Goes by the home in the group that's most like this one.
+fn may_be_chance(home: Size, group: [Size], homes: [Trace], distances: Distances) -> Bool {
+  (nearest, _) =
+    closest(group.map(other => distances.between(home, other))) else panic("it matched this group")
+  not traces.is_beyond_chance(homes[home], homes[group[nearest]])
 }
 
 data Proposal { groups: List<List<Size>>, reach: Distance }

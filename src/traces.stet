@@ -11,6 +11,9 @@ const min_live_volts: Volts = 50
 // A larger change counts as 5%, so that one great sag can't outweigh a day of ordinary dips.
 const max_change = 0.05
 
+// How many standard errors a correlation has to be above 0.
+const min_t_score = 4.0
+
 // One minus the correlation, in ten-thousandths. It's 0 for homes that move as one, about 10,000
 // for unrelated homes, and 20,000 for opposites.
 pub type Distance = u16 where it <= max_distance
@@ -51,6 +54,21 @@ pub fn distance(a: Trace, b: Trace) -> Distance? {
   if sums.count < F64(min_changes) or sums.a_squares == 0.0 or sums.b_squares == 0.0 { return none }
   correlation = sums.products / (sums.a_squares * sums.b_squares).sqrt()
   Distance(((1.0 - correlation) * 10_000.0).round().to_int() else panic("a correlation is finite"))
+}
+
+// Over a few hours, two strangers' showers can fall in the same minutes and make them look alike.
+// This is the usual t-test of a correlation, with the minutes counted by how much each adds to it.
+// So a near-perfect likeness passes on a single dip, and a loose one needs many.
+pub fn is_beyond_chance(a: Trace, b: Trace) -> Bool {
+  correlation = 1.0 - F64(distance(a, b) else return false) / 10_000.0
+  var total = 0.0, squares = 0.0
+  for slot, change in a.changes {
+    product = F64(change) * F64(b.changes[slot])
+    total += product
+    squares += product * product
+  }
+
+  total > min_t_score * (squares * (1.0 - correlation * correlation)).sqrt()
 }
 
 data Sums { count: F64, products: F64, a_squares: F64, b_squares: F64 }

@@ -88,3 +88,29 @@ test "the vector code agrees with a plain version" (seed: u32, noise: u16, loss:
     none => expect apart(a, b) is none
   }
 }
+
+// Ten hours at 127 V, with a dip of 1 V in each of these minutes.
+fn dipping_at(minutes: [Int]) -> Trace {
+  Trace(
+    List.filled_by(600, minute => Reading {
+      minute,
+      volts: if minutes.has(minute) { 126 } else { 127 },
+      watts: 0,
+    }),
+    600,
+  )
+}
+
+test "one shared dip is enough for a perfect likeness, and a loose one needs many" {
+  expect is_beyond_chance(dipping_at([10]), dipping_at([10]))
+  expect not is_beyond_chance(dipping_at([10]), dipping_at([20]))
+  expect not is_beyond_chance(dipping_at([10]), dipping_at([]))
+
+  // In both of these, two dips in three are shared.
+  expect not is_beyond_chance(dipping_at([10, 20, 30]), dipping_at([10, 20, 40]))
+  shared = List.filled_by(6, i => 10 + 10 * i)
+  expect is_beyond_chance(
+    dipping_at(shared + [100, 110, 120]),
+    dipping_at(shared + [200, 210, 220]),
+  )
+}

@@ -153,7 +153,27 @@ test "however the wires branch and share a neutral, no guess is wrong and no gro
   }
 }
 
-// Placing nobody would pass the test above. Some homes do tie between two parts of their own wire.
+// In each, two homes on different wires are alone on their branches, and some showers coincide.
+test "strangers who happen to shower at the same time aren't put on one wire" {
+  (seed, minutes) = each((4_170_471_216, 200), (43_058, 200), (43_984, 200), (29, 100), (75, 100))
+  plan = Plan {
+    seed: u32(seed),
+    wires: 7,
+    homes_per_wire: 2,
+    minutes,
+    branching: 1.0,
+    neutral: 1.0,
+  }
+
+  houses = hillside.build(plan)
+  for visited in 0..houses.size {
+    for i, entry in work_out(facts_of(houses, [visited])) {
+      if entry.placement.wire() is some(wire) { expect wire == houses[i].wire }
+    }
+  }
+}
+
+// Placing nobody would pass the tests above. Some homes do tie between two parts of their own wire.
 test "however the wires are laid out, a few visits to each place nine homes in ten, all rightly" {
   (branching, neutral) = each((0.3, 0.0), (0.0, 1.0), (0.3, 1.0))
   var homes = 0, placed = 0, visits = 0
