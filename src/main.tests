@@ -291,6 +291,23 @@ test "verified homes that dip together but disagree are listed for a second look
   })
 }
 
+// a and b dip at different times, and x and y dip with both.
+test "two neighbors that are as like one verified home as another both stay unassigned" {
+  with_server(() => {
+    now = seconds_now()
+    for (home, period, offset) in [("a", 10, 2), ("b", 10, 7), ("x", 5, 2), ("y", 5, 2)] {
+      fields = List.filled_by(71, age => {
+        "{now - 60 * age} {if age % period == offset { 126 } else { 127 }} 0"
+      })
+
+      expect report(home, add_home("ana", home), fields.join(" ")) == "OK 71 0 0"
+    }
+
+    send_all("ana", ["VERIFY a t1/a", "VERIFY b t1/b"])
+    expect send("ana", "WIRING") == "OK 4\na t1/a verified\nb t1/b verified\nx - tied\ny - tied"
+  })
+}
+
 test "a home that was moved doesn't take its old neighbors with it" {
   with_server(() => {
     add_hillside()
