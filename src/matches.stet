@@ -213,6 +213,26 @@ pub spec fn is_clearly_placed(home: Int, groups: [Size?], distances: Distances) 
     }
 }
 
+// Whether `rival` is more than half as far again from the home as `anchor`, which is in its group.
+// If the home can't be compared with the anchor, the whole group stands in for that.
+pub spec fn is_clearly_closer(
+  home: Int,
+  anchor: Int,
+  rival: Int,
+  groups: [Size?],
+  distances: Distances,
+) -> Bool {
+  some(some(number)) = groups.get(home) else return false
+  far: Int = distances.at(home, rival) else return true
+  to_anchor: Int? = if distances.at(home, anchor) is some(direct) {
+    Int(direct)
+  } else {
+    distances.mean_to(home, members(groups, number))
+  }
+
+  to_anchor is some(near) and 2 * far > 3 * near and far - near > 10
+}
+
 spec fn members(groups: [Size?], number: Int) -> [Int] {
   range_list(0, groups.size).filter(i => groups.get(i) is some(some(n)) and n == number)
 }

@@ -68,6 +68,28 @@ pub fn work_out(homes: [Facts]) -> List<Entry> {
     matches.is_clearly_placed(i, group_numbers(result), Distances(homes.map(home => home.trace)))
   }
 
+  // Nor is its wire guessed while it's about as like a home that was verified on another wire as
+  // it's like those that name its group.
+  claim every i in 0..homes.size {
+    every j in 0..homes.size {
+      if result[i].placement is :inferred(wire)
+          and homes[j].verified is some(other)
+          and other != wire {
+        any k in 0..homes.size {
+          homes[k].verified == wire
+            and result[k].group == result[i].group
+            and matches.is_clearly_closer(
+              i,
+              k,
+              j,
+              group_numbers(result),
+              Distances(homes.map(home => home.trace)),
+            )
+        }
+      }
+    }
+  }
+
   // A home that's in no group stays unassigned, unless it was verified.
   claim every i in 0..homes.size {
     if result[i].group is none and homes[i].verified is none {
