@@ -47,7 +47,7 @@ A report's reply is `OK n` and then n lines.
 |-|-|
 | `too_few` | It has under 60 minute-to-minute changes in the last 24 hours. |
 | `no_match` | No group is close enough, or the likeness rests on so few shared dips that it may be chance, or no other home stayed in the group that it chose. |
-| `tied` | Another match is at most half as far again as the one that it chose, or is closer. That may be a lone home, or a cluster that broke up, which `GROUPS` doesn't list. |
+| `tied` | Another match is at most half as far again as the one that it chose, or is closer. That may be a lone home, or a cluster that broke up, which `GROUPS` doesn't list. Or a home verified on another wire is about as close as the nearest verified home in its group. |
 | `unnamed` | Nobody in its group is verified. Verifying one names them all. |
 | `disputed` | Its group's verified homes are on different wires. |
 
@@ -104,6 +104,7 @@ Proved, of the wiring (src/wiring.stet, src/matches.stet and src/survey.stet):
 - A verified home is placed on the wire that it was verified on, and no guess is marked as verified.
 - A home that isn't verified, and has fewer than 60 changes, is unassigned and in no group.
 - A home with two equally good matches is in no group. Its own group has another home in it, correlates with it by at least 0.6 on average, and is clearly closer than every other listed group that it can be compared with. The cluster that it first chose was also clearly ahead of the others that were proposed. A home that's in no group, and isn't verified, is unassigned.
+- A home whose wire is guessed is clearly closer to a verified home in its group than to any home verified on another wire that it can be compared with. If it can't be compared with that home in its group, its average distance to the group stands in.
 - A home that isn't verified gets a wire exactly when a home in its group was verified on that wire, and none on another.
 - Entering, changing or clearing a record changes no home's wire or group.
 - No entry depends on a meter's key.

@@ -1,12 +1,13 @@
 // Decides which group, if any, each home's readings put it in.
 import ./clusters
 import ./distances { Distances, is_same }
+import ./names { Wire }
 import ./traces { Distance, min_changes, Trace }
 
 pub type Match =
   | too_few   // There aren't enough readings to say.
   | no_match  // No group is close enough.
-  | tied      // Two groups are about as close.
+  | tied      // Two groups, or homes verified on two wires, are about as close.
   | group(Size)
 
 // A difference as small as this never settles a match.
@@ -14,7 +15,8 @@ const min_lead = 10
 
 // Returns a match for each home. `across_phases` has pairs of homes that are known to be on
 // different phases of one transformer.
-pub fn find(homes: [Trace], across_phases: [(Size, Size)]) -> List<Match> {
+pub fn find(homes: [Trace], verified: [Wire?], across_phases: [(Size, Size)]) -> List<Match> {
+  require verified.size == homes.size
   claim result.size == homes.size
   claim every i in 0..homes.size { (result[i] is :too_few) == (homes[i].change_count < 60) }
 
@@ -29,6 +31,11 @@ pub fn find(homes: [Trace], across_phases: [(Size, Size)]) -> List<Match> {
     }
   }
 
+  // No home that was verified outside its group, on another wire, matches it as well.
+  claim every home in 0..homes.size {
+    has_no_rival(home, numbers(result), verified, Distances(homes))
+  }
+
   distances = Distances(homes)
   Proposal { groups, reach } = propose(distances, across_phases)
   first = List.filled_by(homes.size, home => {
@@ -40,7 +47,7 @@ pub fn find(homes: [Trace], across_phases: [(Size, Size)]) -> List<Match> {
     }
   })
 
-  settle(first, groups.size, distances, reach)
+  settle(first, groups.size, verified, distances, reach)
 }
 
 // Goes by the home in the group that's most like this one.
@@ -63,7 +70,15 @@ fn propose(distances: Distances, across_phases: [(Size, Size)]) -> Proposal {
 // The homes that chose a cluster may not be those that it was proposed with. So each is matched
 // again, against the groups as they now stand, until nobody leaves. Nobody joins, so this ends, and
 // a home isn't let in just because its other good match broke up.
-fn settle(first: [Match], group_count: Size, distances: Distances, reach: Distance) -> List<Match> {
+fn settle(
+  first: [Match],
+  group_count: Size,
+  verified: [Wire?],
+  distances: Distances,
+  reach: Distance,
+) -> List<Match> {
+  require verified.size == first.size
+  claim every home in 0..first.size { has_no_rival(home, numbers(result), verified, distances) }
   claim is_thinned(result, first)
   claim if reach <= 4_000 {
     every home in 0..first.size { is_clearly_placed(home, numbers(result), distances) }
@@ -71,7 +86,7 @@ fn settle(first: [Match], group_count: Size, distances: Distances, reach: Distan
 
   var found = copy first
   loop {
-    next = match_again(found, group_count, distances, reach)
+    next = match_again(found, group_count, verified, distances, reach)
     if next == found { return found }
     found = next
   }
@@ -80,10 +95,16 @@ fn settle(first: [Match], group_count: Size, distances: Distances, reach: Distan
 fn match_again(
   found: [Match],
   group_count: Size,
+  verified: [Wire?],
   distances: Distances,
   reach: Distance,
 ) -> List<Match> {
+  require verified.size == found.size
   claim is_thinned(result, found)
+  claim every home in 0..found.size {
+    if result[home] == found[home] { has_no_rival(home, numbers(found), verified, distances) }
+  }
+
   claim every home in 0..found.size {
     if result[home] == found[home] and reach <= 4_000 {
       is_clearly_placed(home, numbers(found), distances)
@@ -92,9 +113,42 @@ fn match_again(
 
   groups = list_groups(found, group_count)
   List.filled_by(found.size, home => match found[home] {
+    :group(own) if is_torn(home, own, found, groups[own], verified, distances) => :tied
     :group(own) => confirm(own, to_each(groups, home, distances), reach)
     else => found[home]
   })
+}
+
+// Homes that lie between two wires vouch for each other in a group's average. So each also has to
+// be clearly closer to a verified home in its group than to any outside that's on another wire.
+fn is_torn(
+  home: Size,
+  own: Size,
+  found: [Match],
+  group: [Size],
+  verified: [Wire?],
+  distances: Distances,
+) -> Bool {
+  proved require verified.size == found.size and found.get(home) == :group(own)
+  proved require group == members(numbers(found), own)
+  claim result
+    or distances.mean_to(home, group) is none
+    or has_no_rival(home, numbers(found), verified, distances)
+
+  if verified[home] is not none { return false }
+  to_group = distances.average([home], group) else return false
+  anchor = group
+      .filter(other => verified[other] is not none)
+      .min_by(other => distances.between(home, other) else to_group)
+    else return false
+  to_anchor = distances.between(home, anchor) else to_group
+  any other in 0..found.size {
+    verified[other] is not none
+      and found[other] != :group(own)
+      and distances.between(home, other) is some(rival)
+      and is_as_good(rival, to_anchor)
+      and verified[other] != verified[anchor]
+  }
 }
 
 fn list_groups(found: [Match], group_count: Size) -> List<List<Size>> {
@@ -210,6 +264,30 @@ pub spec fn is_clearly_placed(home: Int, groups: [Size?], distances: Distances) 
           and distances.mean_to(home, members(groups, other)) is some(rival) {
         2 * rival > 3 * own and rival - own > 10
       }
+    }
+}
+
+// If the home's group could give it a wire, one of the verified homes there is clearly closer than
+// all those outside that were verified on other wires.
+pub spec fn has_no_rival(
+  home: Int,
+  groups: [Size?],
+  verified: [Wire?],
+  distances: Distances,
+) -> Bool {
+  if verified.size != groups.size or not (0 <= home < groups.size) { return false }
+  if groups[home] is none or verified[home] is not none { return true }
+  (every i in 0..groups.size { groups[i] != groups[home] or verified[i] is none })
+    or any anchor in 0..groups.size {
+      groups[anchor] == groups[home]
+        and verified[anchor] is not none
+        and every rival in 0..groups.size {
+          if groups[rival] != groups[home]
+              and verified[rival] is not none
+              and verified[rival] != verified[anchor] {
+            is_clearly_closer(home, anchor, rival, groups, distances)
+          }
+        }
     }
 }
 

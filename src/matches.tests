@@ -16,7 +16,8 @@ test "a runner-up has to be clearly behind, even if it's out of reach" {
 }
 
 fn matches_of(plan: Plan, across_phases: [(Size, Size)]) -> List<Match> {
-  find(hillside.build(plan).map(house => Trace(house.readings, hillside.now)), across_phases)
+  homes = hillside.build(plan).map(house => Trace(house.readings, hillside.now))
+  find(homes, List<Wire?>.filled(homes.size, none), across_phases)
 }
 
 test "homes known to be on different phases reveal a gap that a swaying transformer would hide" {

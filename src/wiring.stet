@@ -136,6 +136,7 @@ pub fn work_out(homes: [Facts]) -> List<Entry> {
 
   spec found = matches.find(
     homes.map(home => home.trace),
+    verified,
     pairs_across_phases(homes.map(home => home.trace), verified),
   )
   prove group_numbers(entries) == matches.numbers(found)
@@ -168,7 +169,7 @@ pub proof fn records_are_ignored(these: [Facts], those: [Facts]) {
 data Spot { group: Group?, placement: Placement }
 
 fn locate(traces: [Trace], verified: [Wire?]) -> List<Spot> {
-  place_all(verified, matches.find(traces, pairs_across_phases(traces, verified)))
+  place_all(verified, matches.find(traces, verified, pairs_across_phases(traces, verified)))
 }
 
 fn place_all(verified: [Wire?], found: [Match]) -> List<Spot> {
