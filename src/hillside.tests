@@ -5,6 +5,7 @@ import ./names { Phase, Transformer, Wire }
 import ./readings { Hundredths, Reading, Volts, Watts }
 
 pub const now = 30_000_000
+pub const storm_minutes = 80
 
 pub data Plan {
   seed: u32 = 1,
@@ -13,6 +14,7 @@ pub data Plan {
   minutes: Size = 360,
   grid_sway: F64 = 0.2,         // Volts by which the whole hillside moves as one.
   transformer_sway: F64 = 0.1,  // The same for a transformer's three phases.
+  storm_sway: F64 = 0.0,        // More volts of the grid's sway, in the last `storm_minutes`.
   meter_noise: F64 = 0.1,
   loss: F64 = 0.05,      // The share of readings that never arrive.
   branching: F64 = 0.0,  // The share of poles that may hang off any earlier one, and not the last.
@@ -28,7 +30,11 @@ pub fn build(plan: Plan) -> List<House> {
 
   // With a generator of its own, a seed's homes draw the same currents whatever the layout.
   var layout_rng = random.new(~plan.seed)
-  grid = List.filled_by(plan.minutes, _ => 130.0 + plan.grid_sway * rng.normal())
+  grid = List.filled_by(plan.minutes, step => {
+    storm = if plan.minutes - step <= storm_minutes { plan.storm_sway } else { 0.0 }
+    130.0 + (plan.grid_sway + storm) * rng.normal()
+  })
+
   for number in 0..plan.wires.ceil_div(3) {
     supply = grid.map(volts => volts + plan.transformer_sway * rng.normal())
     poles = draw_poles(edit layout_rng, plan)

@@ -269,3 +269,18 @@ test "a wire whose other homes are tied doesn't leave two groups of one" {
   expect entries[16..18].all(entry => entry.placement == :unassigned(:no_match))
   expect_clear_groups(plan)
 }
+
+// ## Meters that cover different hours
+
+// The meter was put in as the storm began.
+fn install_late(edit house: House) {
+  house.readings.retain(reading => reading.minute > now - hillside.storm_minutes)
+}
+
+test "a wire whose meters have only seen a storm doesn't take another wire's name" {
+  var houses =
+    hillside.build(Plan { seed: each(1, 2, 3, 4, 5, 6), minutes: 1_440, storm_sway: 4.0 })
+  for edit house in houses[30..] { install_late(edit house) }
+  entries = work_out(facts_of(houses, [0, 6, 12, 18, 24]))
+  for entry in entries[30..] { expect entry.placement.wire() is none }
+}
