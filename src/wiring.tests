@@ -1,3 +1,4 @@
+import random
 import ./hillside { House, now, Plan }
 import ./readings { Reading, Volts }
 
@@ -283,4 +284,29 @@ test "a wire whose meters have only seen a storm doesn't take another wire's nam
   for edit house in houses[30..] { install_late(edit house) }
   entries = work_out(facts_of(houses, [0, 6, 12, 18, 24]))
   for entry in entries[30..] { expect entry.placement.wire() is none }
+}
+
+test "whichever meters are new in a storm, no guess is wrong and nine homes in ten are placed" {
+  set_time_limit(120s)
+  var rng = random.new(1), homes = 0, placed = 0
+  for seed in 0..40 {
+    var houses = hillside.build(Plan { seed: u32(seed), minutes: 1_440, storm_sway: 4.0 })
+    for wire in 0..6 {
+      share = [0.0, 0.2, 1.0][rng.below(3)]
+      for edit house in houses[6 * wire..6 * wire + 6] {
+        if rng.chance(share) { install_late(edit house) }
+      }
+    }
+
+    // The last wire isn't verified, so it has no name to get.
+    for i, entry in work_out(facts_of(houses, [0, 7, 14, 21, 28])) {
+      wire = entry.placement.wire() else continue
+      expect wire == houses[i].wire
+      placed += 1
+    }
+
+    homes += 30
+  }
+
+  expect 10 * placed >= 9 * homes
 }
