@@ -25,6 +25,7 @@
 - Readings are deleted within about 70 minutes of leaving the 24-hour window.
 - A reading under 50 V is a blackout, and gives no change. A change of over 5% counts as 5%.
 - Two homes are compared only on the minutes that both have, and only if there are 60. A meter whose voltage never moves matches nobody.
+- If the hillside's voltages moved more than usual in the minutes that two homes share, the two count as that many times further apart.
 - Homes that correlate below 0.6 with a group, on average, never join it.
 - A home joins a group only if its likeness to the closest home there is 4 standard errors above none. A near-perfect likeness passes on one shared dip, and a loose one needs many.
 - An unassigned home's record is never suspected.

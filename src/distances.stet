@@ -1,5 +1,5 @@
 // The distance between every two homes. A home is known here by its position in the list.
-import ./traces { Distance, Trace }
+import ./traces { Distance, Roughness, Trace }
 
 // This many traces stay in the processor's cache while all the others pass by.
 const block_size = 16
@@ -10,26 +10,27 @@ pub type Distances { rows: List<List<Distance?>> }
 pub fn Distances.new(homes: [Trace]) -> Distances {
   claim every home in 0..homes.size {
     every other in 0..home {
-      result.at(home, other) == traces.distance(homes[home], homes[other])
+      result.at(home, other) == traces.distance(homes[home], homes[other], Roughness(homes))
     }
   }
 
+  roughness = Roughness(homes)
   var rows = List.filled_by(homes.size, home => List<Distance?>.filled(home, none))
   for first in 0..homes.size by block_size {
     invariant every a in 0..min(first, homes.size) {
-      every b in 0..a { rows[a][b] == traces.distance(homes[a], homes[b]) }
+      every b in 0..a { rows[a][b] == traces.distance(homes[a], homes[b], roughness) }
     }
 
     end = min(first + block_size, homes.size)
     for other in 0..end {
       invariant every a in 0..end {
         every b in 0..a {
-          if a < first or b < other { rows[a][b] == traces.distance(homes[a], homes[b]) }
+          if a < first or b < other { rows[a][b] == traces.distance(homes[a], homes[b], roughness) }
         }
       }
 
       for home in max(first, other + 1)..end {
-        rows[home][other] = traces.distance(homes[home], homes[other])
+        rows[home][other] = traces.distance(homes[home], homes[other], roughness)
       }
     }
   }

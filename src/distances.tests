@@ -7,11 +7,12 @@ fn traces_of(plan: Plan) -> List<Trace> {
 test "the table and its summaries agree with comparing each pair" {
   homes = traces_of(Plan { wires: each(0, 1, 2, 16, 17, 35), homes_per_wire: 1, minutes: 75 })
   distances = Distances(homes)
+  roughness = Roughness(homes)
   var all = List<Distance>()
   for a, home in homes {
     var row = List<Distance>()
     for b, other in homes {
-      expected = if a == b { none } else { traces.distance(home, other) }
+      expected = if a == b { none } else { traces.distance(home, other, roughness) }
       expect distances.between(a, b) == expected
       if expected is some(distance) { row.push(distance) }
     }

@@ -47,20 +47,48 @@ fn relative_change(before: Reading, after: Reading) -> F64? {
   F64(after.volts.units - before.volts.units) / F64(before.volts.units)
 }
 
+// How much the hillside's voltages moved in each minute of the window, as a multiple of the usual.
+pub type Roughness { by_minute: List<F32> } where by_minute.size == window_minutes
+
+pub fn Roughness.new(homes: [Trace]) -> Roughness {
+  var squares = List.filled(window_minutes, 0.0), counts = List.filled(window_minutes, 0.0)
+  for home in homes {
+    for slot, change in home.changes {
+      squares[slot] += F64(change * change)
+      counts[slot] += F64(home.weights[slot])
+    }
+  }
+
+  if squares.all(total => total == 0.0) { return even }
+  means = List.filled_by(window_minutes, slot => squares[slot] / max(counts[slot], 1.0))
+  usual = means.sum() / F64(counts.count(count => count > 0.0))
+  Roughness { by_minute: means.map(mean => F32(mean / usual)) }
+}
+
+const even = Roughness { by_minute: List.filled(window_minutes, F32(1)) }
+
 // Compares the minutes that both traces have. Returns none if there are too few, or if either
 // voltage never moved in them.
-pub fn distance(a: Trace, b: Trace) -> Distance? {
-  sums = shared_sums(a, b)
+//
+// While the grid sways, all homes look alike. So if those minutes were rougher than usual, the
+// distance is stretched by as much, and can then be set against one that's from other minutes.
+pub fn distance(a: Trace, b: Trace, roughness: Roughness) -> Distance? {
+  sums = shared_sums(a, b, roughness)
   if sums.count < F64(min_changes) or sums.a_squares == 0.0 or sums.b_squares == 0.0 { return none }
   correlation = sums.products / (sums.a_squares * sums.b_squares).sqrt()
-  Distance(((1.0 - correlation) * 10_000.0).round().to_int() else panic("a correlation is finite"))
+  stretch = max(sums.roughness / sums.count, 1.0)
+  apart = ((1.0 - correlation) * stretch * 10_000.0).round().to_int()
+    else panic("a correlation is finite")
+
+  // The stretch can take it past either end, since rounding may leave a correlation just over 1.
+  Distance(apart.clamp(0, max_distance))
 }
 
 // Over a few hours, two strangers' showers can fall in the same minutes and make them look alike.
 // This is the usual t-test of a correlation, with the minutes counted by how much each adds to it.
 // So a near-perfect likeness passes on a single dip, and a loose one needs many.
 pub fn is_beyond_chance(a: Trace, b: Trace) -> Bool {
-  correlation = 1.0 - F64(distance(a, b) else return false) / 10_000.0
+  correlation = 1.0 - F64(distance(a, b, even) else return false) / 10_000.0
   var total = 0.0, squares = 0.0
   for slot, change in a.changes {
     product = F64(change) * F64(b.changes[slot])
@@ -71,22 +99,24 @@ pub fn is_beyond_chance(a: Trace, b: Trace) -> Bool {
   total > min_t_score * (squares * (1.0 - correlation * correlation)).sqrt()
 }
 
-data Sums { count: F64, products: F64, a_squares: F64, b_squares: F64 }
+data Sums { count: F64, products: F64, a_squares: F64, b_squares: F64, roughness: F64 }
 
 const lanes = 16
 
 expect window_minutes % lanes == 0
 
 // This runs for every pair of homes, and is where a report spends its time.
-simd fn shared_sums(a: Trace, b: Trace) -> Sums {
+simd fn shared_sums(a: Trace, b: Trace, roughness: Roughness) -> Sums {
   var count = [F32(0); lanes], products = [F32(0); lanes]
-  var a_squares = [F32(0); lanes], b_squares = [F32(0); lanes]
+  var a_squares = [F32(0); lanes], b_squares = [F32(0); lanes], rough = [F32(0); lanes]
   for block in 0..window_minutes / lanes {
     for lane in 0..lanes {
       slot = block * lanes + lane
       a_change = a.changes[slot] * b.weights[slot]
       b_change = b.changes[slot] * a.weights[slot]
-      count[lane] += a.weights[slot] * b.weights[slot]
+      weight = a.weights[slot] * b.weights[slot]
+      count[lane] += weight
+      rough[lane] += weight * roughness.by_minute[slot]
       products[lane] += a_change * b_change
       a_squares[lane] += a_change * a_change
       b_squares[lane] += b_change * b_change
@@ -98,5 +128,6 @@ simd fn shared_sums(a: Trace, b: Trace) -> Sums {
     products: F64(products.sum()),
     a_squares: F64(a_squares.sum()),
     b_squares: F64(b_squares.sum()),
+    roughness: F64(rough.sum()),
   }
 }

@@ -16,7 +16,7 @@ fn dip(minute: Int, period: Int) -> Int {
   if minute % period == 0 { 100 } else { 0 }
 }
 
-fn apart(a: [Reading], b: [Reading]) -> Distance? { distance(Trace(a, now), Trace(b, now)) }
+fn apart(a: [Reading], b: [Reading]) -> Distance? { distance(Trace(a, now), Trace(b, now), even) }
 
 test "homes that dip together are close, whatever their voltage" {
   home = series(300, i => 12_700 - dip(i, 7))
@@ -46,6 +46,19 @@ test "one great sag doesn't make strangers look alike" {
   a = series(window_minutes, i => if i == 500 { 7_000 } else { 12_700 - dip(i, 7) })
   b = series(window_minutes, i => if i == 500 { 7_000 } else { 12_700 - dip(i, 11) })
   expect apart(a, b) is some(found) and found > 7_500
+}
+
+test "a likeness that's only seen in the hillside's roughest minutes counts for less" {
+  // The first 100 changes are 0, and the last 100 have the grid's sway of 2 V.
+  a = series(201, i => if i <= 100 { 12_700 } else { 12_700 + 200 * (i % 2) - dip(i, 7) })
+  b = series(201, i => if i <= 100 { 12_700 } else { 12_700 + 200 * (i % 2) - dip(i, 11) })
+  whole = Trace(a, now)
+  late = Trace(b[100..], now)
+  roughness = Roughness([whole, late])
+  plain = apart(a, b) else panic("they can be compared")
+  expect distance(whole, Trace(b, now), roughness) == plain
+  expect distance(whole, late, roughness) is some(found)
+    and (Int(found) - 2 * Int(plain)).abs() <= 1
 }
 
 fn plain_changes(recent: [Reading]) -> Map<Minute, F64> {

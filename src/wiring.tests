@@ -1,6 +1,7 @@
 import random
 import ./hillside { House, now, Plan }
 import ./readings { Reading, Volts }
+import ./traces { Roughness }
 
 // The homes at the given positions are verified on their true wires.
 fn facts_of(houses: [House], verified: [Int]) -> List<Facts> {
@@ -222,11 +223,19 @@ test "where a transformer sways far more than its branches dip, under one guess 
 // ## The groups as they're listed
 
 // The slow way: from each pair's traces, and the groups in the entries.
-fn distance_to(homes: [Facts], entries: [Entry], home: Size, group: Group) -> Int? {
+fn distance_to(
+  homes: [Facts],
+  roughness: Roughness,
+  entries: [Entry],
+  home: Size,
+  group: Group,
+) -> Int? {
   var apart = List<Int>()
   for other, entry in entries {
     if other == home or entry.group != group { continue }
-    if traces.distance(homes[home].trace, homes[other].trace) is some(each) { apart.push(each) }
+    if traces.distance(homes[home].trace, homes[other].trace, roughness) is some(each) {
+      apart.push(each)
+    }
   }
 
   if apart.is_empty() { none } else { apart.sum() / apart.size }
@@ -235,14 +244,16 @@ fn distance_to(homes: [Facts], entries: [Entry], home: Size, group: Group) -> In
 fn expect_clear_groups(plan: Plan) {
   homes = facts_of(hillside.build(plan), [])
   entries = work_out(homes)
+  roughness = Roughness(homes.map(home => home.trace))
   groups = Set.of(entries.filter_map(entry => entry.group))
   for home, entry in entries {
     group = entry.group else continue
     expect entries.count(other => other.group == group) >= 2
-    own = distance_to(homes, entries, home, group) else panic("nobody in its group is like it")
+    own = distance_to(homes, roughness, entries, home, group)
+      else panic("nobody in its group is like it")
     expect own <= 4_000
     for other in groups {
-      if other != group and distance_to(homes, entries, home, other) is some(rival) {
+      if other != group and distance_to(homes, roughness, entries, home, other) is some(rival) {
         expect 2 * rival > 3 * own and rival - own > 10
       }
     }
