@@ -15,6 +15,7 @@ pub data Plan {
   grid_sway: F64 = 0.2,         // Volts by which the whole hillside moves as one.
   transformer_sway: F64 = 0.1,  // The same for a transformer's three phases.
   storm_sway: F64 = 0.0,        // More volts of the grid's sway, in the last `storm_minutes`.
+  t1_sway: F64 = 0.0,           // More volts of sway on t1 alone, as if it fed a welding shop.
   meter_noise: F64 = 0.1,
   loss: F64 = 0.05,      // The share of readings that never arrive.
   branching: F64 = 0.0,  // The share of poles that may hang off any earlier one, and not the last.
@@ -36,7 +37,8 @@ pub fn build(plan: Plan) -> List<House> {
   })
 
   for number in 0..plan.wires.ceil_div(3) {
-    supply = grid.map(volts => volts + plan.transformer_sway * rng.normal())
+    sway = plan.transformer_sway + if number == 1 { plan.t1_sway } else { 0.0 }
+    supply = grid.map(volts => volts + sway * rng.normal())
     poles = draw_poles(edit layout_rng, plan)
     phases = List.filled_by(min(3, plan.wires - 3 * number), _ => draw_usage(edit rng, plan))
     for phase, measured in run_transformer(plan, poles, supply, phases) {

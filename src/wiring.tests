@@ -321,3 +321,12 @@ test "whichever meters are new in a storm, no guess is wrong and nine homes in t
 
   expect 10 * placed >= 9 * homes
 }
+
+// ## Hillsides whose parts differ
+
+test "one transformer that sways among calm ones isn't taken for a single wire" {
+  houses = hillside.build(Plan { wires: 12, t1_sway: 4.0 })
+  entries = work_out(facts_of(houses, [0, 6, 12, 18]))
+  for entry in entries[19..24] { expect entry.placement == :inferred(houses[18].wire) }
+  for entry in entries[24..36] { expect entry.placement == :unassigned(:unnamed) }
+}
