@@ -330,3 +330,30 @@ test "one transformer that sways among calm ones isn't taken for a single wire" 
   for entry in entries[19..24] { expect entry.placement == :inferred(houses[18].wire) }
   for entry in entries[24..36] { expect entry.placement == :unassigned(:unnamed) }
 }
+
+test "however much one transformer sways, no guess is wrong and nine homes in ten are placed" {
+  set_time_limit(120s)
+  var rng = random.new(1), homes = 0, placed = 0
+  for seed in 0..100 {
+    size = rng.between(3, 7)
+    houses = hillside.build(Plan {
+      seed: u32(seed),
+      wires: 9,
+      homes_per_wire: size,
+      t1_sway: 6.0 * rng.float(),
+      meter_noise: 0.3 * rng.float(),
+    })
+
+    // Of t1's phases, only the first is verified.
+    visited = [0, 1, 2, 3, 6, 7, 8].map(wire => wire * size + rng.below(size))
+    for i, entry in work_out(facts_of(houses, visited)) {
+      wire = entry.placement.wire() else continue
+      expect wire == houses[i].wire
+      placed += 1
+    }
+
+    homes += visited.size * size
+  }
+
+  expect 10 * placed >= 9 * homes
+}
