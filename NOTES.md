@@ -30,7 +30,7 @@
 - A home joins a group only if its likeness to the closest home there is 4 standard errors above none. A near-perfect likeness passes on one shared dip, and a loose one needs many.
 - An unassigned home's record is never suspected.
 - A verified home names a group only if its own readings clearly put it there.
-- Two branches of one wire may be separate groups, and each then needs a verified home.
+- Two branches of one wire may be separate groups, and each then needs a verified home. So may two stretches of a wire whose homes are over twice as close together as is usual on the hillside.
 - `VERIFY` is refused if the home is already verified on another wire. `MOVED` isn't, and leaves the record as it was.
 - A home's load is known once it has 60 readings in the window.
 - The average phase's load, and the choice among the moves that qualify, go by the known loads with no allowance taken off.

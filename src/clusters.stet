@@ -8,6 +8,7 @@ const max_reach = 4_000
 const min_reach = 10
 
 pub data Scale {
+  near: Distance,        // The usual distance from a home to its nearest neighbor.
   small_step: Distance,  // No link this short is taken for a leap to another wire.
   reach: Distance,       // The greatest distance at which homes count as being on one wire.
 }
@@ -17,24 +18,52 @@ pub data Scale {
 // `phase_gap` is the usual distance between two phases of a transformer, if that's known.
 pub fn measure_scale(distances: Distances, phase_gap: Distance?) -> Scale {
   near: Int = median(distances.to_nearest().filter_map(each => each))
-    else return Scale { small_step: min_reach, reach: min_reach }
+    else return Scale { near: 0, small_step: min_reach, reach: min_reach }
   strangers = distances.upper_quartile() else panic("some pair was compared")
   far: Int = min(strangers, phase_gap else strangers)
   reach = max(near * 3 / 2, near + (far - near) / 4).clamp(min_reach, max_reach)
   small_step = max(leap_after(near), Int(phase_gap else 0) / 25).clamp(min_reach, reach)
-  Scale { small_step: Distance(small_step), reach: Distance(reach) }
+  Scale { near: Distance(near), small_step: Distance(small_step), reach: Distance(reach) }
+}
+
+// A transformer that sways more than the rest shrinks all its own distances, so by the hillside's
+// scale its phases can pass for one wire. Its homes are then unusually near to their neighbors, and
+// this shrinks the scale by as much.
+fn Scale.for_cluster(self, near: Distance) -> Scale {
+  // If most homes are alone on their wires, @near is a distance between strangers.
+  usual: Int = min(@near, max_reach / 4)
+  if 2 * Int(near) >= usual { return self }
+  reach = (max_reach * Int(near) / usual).clamp(min_reach, @reach)
+  small_step = (Int(@small_step) * near / usual).clamp(min_reach, reach)
+  Scale { near, small_step: Distance(small_step), reach: Distance(reach) }
 }
 
 pub fn median(values: [Distance]) -> Distance? { values.sorted().get(values.size / 2) }
 
 // Returns clusters that between them hold each home once. A home that's like no other is alone.
-//
-// The closest homes are joined first. Two clusters are joined only if they're within reach on
-// average, so that one home that resembles two wires can't pull them together.
 pub fn propose(distances: Distances, scale: Scale) -> List<List<Size>> {
+  links = shortest_links(distances).sorted_by(link => link.distance)
+  nearest = distances.to_nearest()
+  var scales = List.filled(distances.home_count(), scale)
+  for cluster in join_closest(distances, links, scales) {
+    // In a smaller cluster, two meters in one building would set the median.
+    if cluster.size < 4 { continue }
+    near = median(cluster.filter_map(home => nearest[home])) else panic("they have links")
+    for home in cluster { scales[home] = scale.for_cluster(near) }
+  }
+
+  join_closest(distances, links, scales)
+}
+
+// The closest homes are joined first. Two clusters are joined only if they're within reach on
+// average, so that one home that resembles two wires can't pull them together. `scales` has one for
+// each home, and a link goes by the finer of its two.
+fn join_closest(distances: Distances, links: [Link], scales: [Scale]) -> List<List<Size>> {
   var clusters = List.filled_by(distances.home_count(), home => Cluster { homes: [home] })
   var cluster_of = List.filled_by(distances.home_count(), home => Size(home))
-  for link in shortest_links(distances).sorted_by(link => link.distance) {
+  for link in links {
+    (from, to) = (scales[link.from], scales[link.to])
+    scale = if from.near < to.near { from } else { to }
     kept = cluster_of[link.from]
     joining = cluster_of[link.to]
     if is_leap(link, clusters[kept], clusters[joining], scale) { continue }
