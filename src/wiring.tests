@@ -357,3 +357,17 @@ test "however much one transformer sways, no guess is wrong and nine homes in te
 
   expect 10 * placed >= 9 * homes
 }
+
+test "homes that are alone on their phases aren't joined, once three phases show the gap" {
+  houses =
+    hillside.build(Plan { seed: each(1, 2, 3), wires: 9, homes_per_wire: 1, transformer_sway: 4.0 })
+  for entry in work_out(facts_of(houses, [0, 1, 2, 3]))[4..] {
+    expect entry.placement == :unassigned(:no_match)
+  }
+}
+
+test "two neighbors are still joined where most homes are alone on their phases" {
+  street = hillside.build(Plan { seed: each(1, 2, 3), wires: 9, transformer_sway: each(0.1, 4.0) })
+  houses = List.filled_by(9, wire => street[6 * wire + 2]) + [street[21]]
+  expect work_out(facts_of(houses, [0, 1, 2, 3]))[9].placement == :inferred(houses[3].wire)
+}
