@@ -31,6 +31,14 @@ pub fn find(homes: [Trace], verified: [Wire?], across_phases: [(Size, Size)]) ->
     }
   }
 
+  // That cluster is well short of the distance between phases, where the crews have shown it.
+  claim every home in 0..homes.size {
+    if result[home] is :group(number) and phase_gap(Distances(homes), across_phases) is some(gap) {
+      Distances(homes).mean_to(home, proposed.groups[number]) is some(own)
+        and (4 * own <= 3 * gap or own <= 10)
+    }
+  }
+
   // No home that was verified outside its group, on another wire, matches it as well.
   claim every home in 0..homes.size {
     has_no_rival(home, numbers(result), verified, Distances(homes))
@@ -61,10 +69,16 @@ data Proposal { groups: List<List<Size>>, reach: Distance }
 
 fn propose(distances: Distances, across_phases: [(Size, Size)]) -> Proposal {
   claim result.reach <= 4_000
+  claim if phase_gap(distances, across_phases) is some(gap) {
+    4 * result.reach <= 3 * gap or result.reach <= 10
+  }
 
-  phase_gap = clusters.median(across_phases.filter_map(((a, b)) => distances.between(a, b)))
-  scale = clusters.measure_scale(distances, phase_gap)
+  scale = clusters.measure_scale(distances, phase_gap(distances, across_phases))
   Proposal { groups: clusters.propose(distances, scale), reach: scale.reach }
+}
+
+fn phase_gap(distances: Distances, across_phases: [(Size, Size)]) -> Distance? {
+  clusters.median(across_phases.filter_map(((a, b)) => distances.between(a, b)))
 }
 
 // The homes that chose a cluster may not be those that it was proposed with. So each is matched
