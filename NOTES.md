@@ -27,6 +27,7 @@
 - Two homes are compared only on the minutes that both have, and only if there are 60. A meter whose voltage never moves matches nobody.
 - If the hillside's voltages moved more than usual in the minutes that two homes share, the two count as that many times further apart.
 - Homes that correlate below 0.6 with a group, on average, never join it.
+- Once verified homes show how far apart phases are, a home joins a group only from within three quarters of that. If most homes have no neighbor within half of it, that's one quarter.
 - A home joins a group only if its likeness to the closest home there is 4 standard errors above none. A near-perfect likeness passes on one shared dip, and a loose one needs many.
 - An unassigned home's record is never suspected.
 - A verified home names a group only if its own readings clearly put it there.

@@ -17,8 +17,17 @@ pub data Scale {
 // every other. So this looks at how close neighbors are, and how far apart strangers are.
 // `phase_gap` is the usual distance between two phases of a transformer, if that's known.
 pub fn measure_scale(distances: Distances, phase_gap: Distance?) -> Scale {
+  claim if phase_gap is some(gap) { 4 * result.reach <= 3 * gap or result.reach <= 10 }
+
   near: Int = median(distances.to_nearest().filter_map(each => each))
     else return Scale { near: 0, small_step: min_reach, reach: min_reach }
+
+  // Most homes are alone on their wires, so `near` says nothing about how close neighbors are.
+  if phase_gap is some(gap) and 2 * near >= gap {
+    reach = Distance((gap / 4).clamp(min_reach, max_reach))
+    return Scale { near: Distance(near), small_step: reach, reach }
+  }
+
   strangers = distances.upper_quartile() else panic("some pair was compared")
   far: Int = min(strangers, phase_gap else strangers)
   reach = max(near * 3 / 2, near + (far - near) / 4).clamp(min_reach, max_reach)
