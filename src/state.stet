@@ -39,6 +39,9 @@ pub fn State.add_home(edit self, id: HomeId, key: MeterKey) {
   claim @homes.differs_only_at(old @homes, id)
   claim if (old @homes).row(id) is not none { fails and identical(@homes, old @homes) }
 
+  // A new home isn't verified.
+  claim if succeeds { @homes.row(id) is some(home) and home.verified is none }
+
   if @homes.has(id) { fail Rejection.exists }
   if @homes.size() >= max_homes { fail Rejection.full }
   @homes.insert(id, Home { key })
@@ -46,6 +49,9 @@ pub fn State.add_home(edit self, id: HomeId, key: MeterKey) {
 
 pub fn State.remove_home(edit self, id: HomeId) {
   claim @homes.differs_only_at(old @homes, id)
+  claim every key: (HomeId, Hour) {
+    if key.0 != id { identical(@hours.row(key), (old @hours).row(key)) }
+  }
 
   if not @homes.has(id) { fail Rejection.missing }
   @homes.remove(id)
@@ -99,6 +105,9 @@ pub fn State.unverify(edit self, id: HomeId) {
 // The crew that moved a home knows which wire it's on now.
 pub fn State.note_move(edit self, id: HomeId, wire: Wire, now: Minute) {
   claim @homes.differs_only_at(old @homes, id)
+  claim if succeeds {
+    @homes.row(id) is some(after) and after.verified == wire and after.moved_at == now
+  }
 
   @homes.put(id, Home { ..@home(id), verified: wire, moved_at: now })
 }
@@ -118,6 +127,11 @@ pub fn State.add_readings(
 ) -> Tally {
   // Nothing that a meter sends can change what was verified or recorded.
   claim identical(@homes, old @homes)
+
+  // Nor can it change another home's readings.
+  claim every key: (HomeId, Hour) {
+    if key.0 != id { identical(@hours.row(key), (old @hours).row(key)) }
+  }
 
   // Only the home's current key will do.
   claim succeeds == (@homes.row(id) is some(home) and home.key == signed_with)
@@ -158,6 +172,11 @@ pub fn State.recent_readings(self, id: HomeId, now: Minute) -> List<Reading> {
 
 pub fn State.remove_old_readings(edit self, id: HomeId, now: Minute) {
   claim identical(@homes, old @homes)
+
+  // No hour is touched whose last minute is under a day old.
+  claim every key: (HomeId, Hour) {
+    if 60 * key.1 + 59 > now - 24 * 60 { identical(@hours.row(key), (old @hours).row(key)) }
+  }
 
   first_hour = hour_of(window_start(now))
   for key in @hours.all().under(id).before((id, first_hour)).keys() { @hours.remove(key) }
