@@ -40,11 +40,13 @@ fn add_home(connection: Str, home: Str) -> Text {
 }
 
 // Sends a signed datagram from the home's meter, and returns the reply without its tag.
-fn report(home: Str, key: Str, readings: Str) -> Text {
+fn report(home: Str, key: Str, readings: Str) -> Text { report_from(home, home, key, readings) }
+
+fn report_from(socket: Str, home: Str, key: Str, readings: Str) -> Text {
   text = "{home} {readings}"
   signature = codec.hex(sha256.hmac(key, text).to_send())
-  udp_connect_to(home, 8090)
-  reply = write_bytes(home, "{signature} {text}", 5s).bytes().utf8_lossy()
+  udp_connect_to(socket, 8090)
+  reply = write_bytes(socket, "{signature} {text}", 5s).bytes().utf8_lossy()
   reply.trim_end().replace(" {signature[..8]}", "")
 }
 
@@ -206,8 +208,21 @@ test "whatever fails, a datagram is saved whole or not at all, and an acknowledg
     key = add_home("ana", "casa")
     batch = "{seconds_now() - 3_600} 126 200 {seconds_now()} 127 300"
     first = simulate(() => report("casa", key, batch))
-    second = report("casa", key, batch)
+
+    // If the network repeated the first reply, a copy is still waiting on the first socket.
+    second = report_from("retry", "casa", key, batch)
     expect second == "OK 0 2 0" or (second == "OK 2 0 0" and not first.starts_with("OK"))
+  })
+}
+
+test "a datagram whose reply comes twice is saved once" {
+  with_server(() => {
+    key = add_home("ana", "casa")
+    batch = "{seconds_now() - 3_600} 126 200 {seconds_now()} 127 300"
+    faults = "error(Disk.read_at, 1, failed(other)), repeated(datagram, 2)"
+    expect simulate(replay: faults, () => report("casa", key, batch)) == "OK 2 0 0"
+    expect write_bytes("casa", "", 5s).bytes().ends_with(" 2 0 0\n")  // This only listens.
+    expect report("casa", key, batch) == "OK 0 2 0"
   })
 }
 
