@@ -2,12 +2,15 @@
 
 ## Open questions
 - **Can a silent home on a move's source wire be exporting?** The allowance that the owner gave leaves such a home out, yet moves must always help, and its export could make one do harm. We keep the promise, and hold back just the moves that could then fail to help. If silent homes can be taken to draw power, `is_sure_to_help` in src/balance.stet can go, and a silent exporter becomes a fifth limit in README.md and in the proof.
-- **How often do meters report?** SPEC.md doesn't say. We take one reading a minute, stamped by the meter's own clock, and compare the last 24 hours.
+- **Should a disputed verification hold back moves?** `MOVES` trusts every verification, even one that `SUSPECTS` lists as `disputed`. If a 500 W home on t1/b was verified on t1/a by mistake, an even transformer gets the move `t1/a t1/b 500`. Counting disputed homes as in doubt would stop that, but it changes the owner's rule for the allowance.
+- **Should a home that exports be moved?** We only move homes that draw power. With phases at 3,000, 1,000 and 2,000 W, moving a 1,000 W export from the second to the first would even them out, and isn't suggested.
+- **Is one shared change enough?** Meters that round to whole volts, and see nothing for an hour but one step of the grid, match perfectly and all get one wire. Asking for several shared changes would stop that, and leave quiet wires unassigned for longer.
+- **How often do meters report?** SPEC.md doesn't say. We take one reading a minute, stamped by the meter's own clock, and compare the last 24 hours. A meter that reports less often stays `too_few`.
 - **What are "too few readings" and "equally good"?** We ask for 60 minute-to-minute changes, and for a runner-up that's more than half as far again as the best match. No real readings were at hand, so check both against a street whose wiring is known.
-- **Does a match count if `GROUPS` doesn't list it?** A home may tie between a group and a lone home, or a cluster whose homes all tied or left. We keep it unassigned, since that other match may be a real wire. Letting it in would place a few more homes, and risk wrong guesses.
-- **How much do real transformers sway?** On wires that branch, a sway of volts from minute to minute can put two phases in one group (README.md has the rates). If that's common, the comparison should first take out what a transformer's phases share.
+- **Does a match count if `GROUPS` doesn't list it?** A home may tie between a group and a lone home, or a cluster whose homes all tied or left. We keep it unassigned, since that other match may be a real wire. Letting it in would place a few more homes, and risk wrong guesses. But two neighbors that are as like a lone home as a verified one do get that wire, until the lone home is verified on another, since that's also how a fork in one wire looks.
+- **How much do real transformers sway?** On wires that branch, a sway of volts from minute to minute can put two phases in one group (README.md has the rates). And if the only transformer with three verified phases sways far more than the rest, most homes on the others stay unassigned. If such sway is common, the comparison should first take out what a transformer's phases share.
 - **What if two homes that dip together were verified on different wires?** Both keep their wires, and the rest of their group stays unassigned until a crew settles it. A majority doesn't win.
-- **Which load should be evened out?** We use each home's average over the last 24 hours, and not its evening peak.
+- **Which load should be evened out?** We use each home's average over the last 24 hours, and not its evening peak. So a move can put two evening loads on one phase, and double its peak.
 
 ## Rules that always hold
 1. A connection verified by hand is never overruled by a guess.
@@ -35,6 +38,6 @@
 - `VERIFY` is refused if the home is already verified on another wire. `MOVED` isn't, and leaves the record as it was.
 - A home's load is known once it has 60 readings in the window.
 - The average phase's load, and the choice among the moves that qualify, go by the known loads with no allowance taken off.
-- A phase with no named group takes part in moves only if all its homes' loads are known and no group is unnamed or disputed. If it has no homes at all, no home may be unassigned.
+- A phase with no named group takes part in moves only if all its homes' loads are known and no home is unassigned as `unnamed` or `disputed`. If it has no homes at all, no home may be unassigned.
 - A group's first verified home isn't suggested for a move while the group has inferred homes.
 - Reports are worked out one at a time, so one may wait for another.

@@ -12,7 +12,7 @@ A server that works out which transformer and phase each home is on. Meters send
 
     python3 demo/hillside.py 7000 $TOKEN
 
-Nothing is encrypted, and the toolchain's SHA-256 hasn't been audited, so keep both ports on a private network. There's room for 5,000 homes. With a day of readings from each, a report takes about 6 seconds and the server about 300 MB.
+Nothing is encrypted, and the toolchain's SHA-256 hasn't been audited, so keep both ports on a private network. There's room for 5,000 homes. With a day of readings from each, a report takes up to about 10 seconds and the server about 300 MB.
 
 ## For engineers
 
@@ -51,9 +51,20 @@ A report's reply is `OK n` and then n lines.
 | `unnamed` | Nobody in its group is verified. Verifying one names them all. |
 | `disputed` | Its group's verified homes are on different wires. |
 
-**Start by verifying a home on all three phases of one transformer.** That tells the server how far apart phases are. Without it, if a transformer sways much more than its phases dip, and the readings are noisy or cover only an hour or two, it can take the three phases for one.
+**Start by verifying a home on all three phases of one transformer.** That tells the server how far apart phases are. Without it, if a transformer sways much more than its phases dip, and the readings are noisy or cover only an hour or two, it can take the three phases for one. And if most wires have just one meter, a swaying transformer or grid can make strangers look like neighbors.
 
-**Wires that branch need more visits,** since each branch may be a group of its own. And where a transformer sways far more than its branches dip, homes on two of its phases can still end up in one group. In simulations with branches and a shared neutral, 4 V of sway from minute to minute made up to one guess in 900 wrong, and 1 V up to one in 70,000. With little sway, the risk is that two strangers shower at the same times, so wait for some hours of readings. On hillsides of 14 homes, many alone on their branches, that put two wires in one group on 1 in 3,000 after 100 minutes, and on none of 60,000 after 200.
+**Wires that branch need more visits,** since each branch may be a group of its own. And where a transformer sways far more than its branches dip, homes on two of its phases can still end up in one group. **So verify all three phases of any transformer that sways.** A mixed group then usually comes out `disputed`. These simulations had 4 V of sway from minute to minute:
+
+| Hillside | Verified | Wrong guesses |
+|-|-|-|
+| One swaying transformer, with tangled wires | One phase | 1 in 170 |
+| | All three | None in 60,000 |
+| One swaying transformer among three calm ones, with forked wires | One of its phases, and three of a calm one | 1 in 16, on 8 hillsides in 100 |
+| | All three of each of those | None in 7,000 |
+| Three swaying transformers, with one home on each wire | Three phases of one, and one of another | 10 on 200 hillsides |
+| The grid sways for the only 80 minutes that one wire's meters have run | Each other wire | 1 on 100 hillsides |
+
+With little sway, the risk is that two strangers shower at the same times, so wait for some hours of readings. On hillsides of 14 homes, many alone on their branches, that put two wires in one group on 1 in 3,000 after 100 minutes, and on none of 60,000 after 200.
 
 ### When a move is suggested
 
@@ -67,7 +78,7 @@ The server can't know where an unassigned home is, so it allows for the worst.
 So each move brings its two phases closer, wherever the unassigned homes turn out to be. A move can still do harm if:
 - a record names the wrong transformer
 - a silent home is heavier than any known on its transformer
-- a guess is wrong
+- a guess or a verification is wrong, so settle what `SUSPECTS` lists as `disputed` first
 - some homes were never added
 
 **An empty `MOVES` can mean that too much is unassigned,** and not that the load is even. The last line of `LOADS` shows how much. Verifying homes or entering their records brings moves back.
@@ -90,8 +101,8 @@ Once the readings are on disk, the reply is `OK TAG added repeated untimely`, wh
 
 Each report starts afresh from what's saved (src/survey.stet), and no guess is ever stored.
 
-1. **traces** and **distances** correlate the voltage changes of every two homes.
-2. **clusters** proposes groups, and **matches** lets a home into one only if it's a clear winner. It then matches each home against the groups that result, and takes a home out if its own no longer wins clearly, until the groups hold still.
+1. **traces** and **distances** correlate the voltage changes of every two homes, allowing for how rough the minutes that they share were.
+2. **clusters** proposes groups, with a second look at any whose homes are unusually close, and **matches** lets a home into one only if it's a clear winner. It then matches each home against the groups that result, and takes a home out if its own no longer wins clearly, until the groups hold still.
 3. **wiring** names the groups and places the homes.
 4. **loads**, **moves** and **balance** find the moves.
 
@@ -103,7 +114,7 @@ Proved, of the wiring (src/wiring.stet, src/matches.stet and src/survey.stet):
 - Each saved home gets exactly one entry, and a report is made from those entries as they are.
 - A verified home is placed on the wire that it was verified on, and no guess is marked as verified.
 - A home that isn't verified, and has fewer than 60 changes, is unassigned and in no group.
-- A home with two equally good matches is in no group. Its own group has another home in it, correlates with it by at least 0.6 on average, and is clearly closer than every other listed group that it can be compared with. The cluster that it first chose was also clearly ahead of the others that were proposed. A home that's in no group, and isn't verified, is unassigned.
+- A home with two equally good matches is in no group. Its own group has another home in it, correlates with it by at least 0.6 on average, and is clearly closer than every other listed group that it can be compared with. The cluster that it first chose was also clearly ahead of the others that were proposed, and within three quarters of the gap between phases, if that's known (or correlated by 0.999). A home that's in no group, and isn't verified, is unassigned.
 - A home whose wire is guessed is clearly closer to a verified home in its group than to any home verified on another wire that it can be compared with. If it can't be compared with that home in its group, its average distance to the group stands in.
 - A home that isn't verified gets a wire exactly when a home in its group was verified on that wire, and none on another.
 - Entering, changing or clearing a record changes no home's wire or group.
@@ -121,12 +132,14 @@ Proved, of a report's lines (src/reports.stet):
 
 Proved, of changes:
 - `VERIFY` never replaces an earlier verification. Only `VERIFY`, `MOVED`, `UNVERIFY` and `REMOVE` change a verification, and only that of the home that they name. That's claimed of each method in src/state.stet that edits, so a new one needs a claim too.
+- A new home isn't verified, and `MOVED` verifies a home on its new wire.
+- `REMOVE` deletes no other home's readings, and the sweep of old readings deletes no hour that's still in the window.
 - Readings are saved only for the home that a datagram names, and only if the check of its signature passed with that home's current key.
 - No command runs on a connection before a token has been accepted on it.
 
 Only tested:
 - That the groups are the real wires, and that most homes get one: leaving everyone out of the groups would satisfy the rules on ties and guesses. This was tried on simulated hillsides, with and without branches and a shared neutral, and never on real meters. The demo's hillside, which the runs of the built server use, has neither.
-- Picking out a home's recent readings, counting its changes, measuring the distance between two homes, and judging whether their likeness may be chance.
+- Picking out a home's recent readings, counting its changes, measuring the distance between two homes and the gap between phases, and judging whether their likeness may be chance.
 - Averaging a home's load, and deciding whose load is known.
 - Which reason an unassigned home is given, other than `too_few`, and whether a group is `unnamed` or `disputed`.
 - The 10% and 100 W tests on a move, that a move which qualifies is suggested, and the choice among those that do.
@@ -134,4 +147,4 @@ Only tested:
 - Parsing, the check of a signature itself, that a command does make its change, and that a survey reads the latest state.
 - That confirmed readings and verifications survive crashes, power failures and disk faults, and that engineers and meters can act at once.
 
-`slow/full_size.sh tmp/main` runs the built server with 5,000 homes, in about a minute.
+`slow/full_size.sh tmp/main` runs the built server with 5,000 homes, in a minute or two.
