@@ -405,10 +405,27 @@ test "whatever fails, a confirmed verification is kept" {
 
 // ## Moves while some of the load is in doubt
 
-// Each extra home has a name, a period and its watts, and dips on every multiple of its period.
-// Without them, the phases of t1 carry 2,000, 1,000 and 1,500 W.
-fn add_street(extra: [(Str, Int, Int)]) {
+// Sends 181 readings, a minute apart and ending at `now`. They're counted from 0.
+fn add_metered(home: Str, watts: Int, now: Int, volts_at: fn(Int) -> Text) {
+  key = add_home("ana", home)
+  fields = List.filled_by(181, i => "{now - 60 * (180 - i)} {volts_at(i)} {watts}")
+  for batch in fields.chunks(50) {
+    expect report(home, key, batch.join(" ")) == "OK {batch.size} 0 0"
+  }
+}
+
+// Each home has a name, a period and its watts, and dips on every multiple of its period.
+fn add_periodic(homes: [(Str, Int, Int)]) {
   now = seconds_now()
+  for (home, period, watts) in homes {
+    add_metered(home, watts, now, i => if i % period == 0 { "126" } else { "127" })
+  }
+
+  send_all("ana", ["VERIFY a1 t1/a", "VERIFY b1 t1/b", "VERIFY c1 t1/c"])
+}
+
+// Without the extra homes, the phases of t1 carry 2,000, 1,000 and 1,500 W.
+fn add_street(extra: [(Str, Int, Int)]) {
   usual: List<(Str, Int, Int)> = [
     ("a1", 7, 500),
     ("a2", 7, 500),
@@ -420,18 +437,7 @@ fn add_street(extra: [(Str, Int, Int)]) {
     ("c2", 13, 750),
   ]
 
-  for (home, period, watts) in usual + extra {
-    key = add_home("ana", home)
-    fields = List.filled_by(181, i => {
-      "{now - 60 * (180 - i)} {if i % period == 0 { 126 } else { 127 }} {watts}"
-    })
-
-    for batch in fields.chunks(50) {
-      expect report(home, key, batch.join(" ")) == "OK {batch.size} 0 0"
-    }
-  }
-
-  send_all("ana", ["VERIFY a1 t1/a", "VERIFY b1 t1/b", "VERIFY c1 t1/c"])
+  add_periodic(usual + extra)
 }
 
 const one_move = "OK 1\na2 t1/a t1/b 500"
@@ -511,5 +517,53 @@ test "nothing is moved off a phase that a silent home's export may already have 
     _ = add_home("ana", "x1")
     send_all("ana", ["VERIFY x1 t1/a"])
     expect send("ana", "MOVES") == "OK 0"
+  })
+}
+
+// ## Moves while a verification is disputed
+
+test "a home verified on the wrong wire doesn't get an even transformer made uneven" {
+  with_server(() => {
+    add_periodic([
+      ("a1", 7, 500),
+      ("a2", 7, 500),
+      ("b1", 11, 500),
+      ("b2", 11, 500),
+      ("c1", 13, 500),
+      ("c2", 13, 500),
+    ])
+
+    send_all("ana", ["VERIFY b2 t1/a"])
+    expect send("ana", "SUSPECTS") == "OK 2\nb1 t1/b verified disputed\nb2 t1/a verified disputed"
+    expect send("ana", "LOADS") == "OK 4\nt1/a 1500 3 0\nt1/b 500 1 0\nt1/c 1000 2 0\n- 0 0 0"
+    expect send("ana", "WIRING").contains("b1 t1/b verified\nb2 t1/a verified")
+    expect send("ana", "MOVES") == "OK 0"
+  })
+}
+
+test "nothing is moved to a disputed wire until a crew settles it" {
+  with_server(() => {
+    add_street([])
+    send_all("ana", ["VERIFY b2 t1/c"])
+    expect send("ana", "MOVES") == "OK 0"
+    send_all("ana", ["UNVERIFY b2"])
+    expect send("ana", "MOVES") == one_move
+  })
+}
+
+test "nothing is moved off a disputed wire, even from a group that isn't in the dispute" {
+  with_server(() => {
+    add_street([("x1", 17, 500), ("x2", 17, 500)])
+    send_all("ana", ["VERIFY x1 t1/a", "VERIFY x2 t2/a"])
+    expect send("ana", "LOADS").contains("t1/a 2500 5 0")
+    expect send("ana", "MOVES") == "OK 0"
+  })
+}
+
+test "a transformer's other two wires are still evened out while one is disputed" {
+  with_server(() => {
+    add_street([])
+    send_all("ana", ["VERIFY c2 t2/a"])
+    expect send("ana", "MOVES") == one_move
   })
 }
