@@ -44,6 +44,11 @@ pub fn advise(entries: [Entry]) -> List<Advice> {
     )
   }
 
+  // No move starts from a disputed wire or ends on one.
+  claim every advice in result {
+    every move in advice.moves { avoids_disputes(move, advice.transformer, entries) }
+  }
+
   // No home is moved twice, even by two transformers' lists.
   claim if entries.all_distinct(entry => entry.id) {
     every i in 0..result.size {
@@ -185,6 +190,16 @@ spec fn starts_at_home(move: Move, transformer: Transformer, homes: [Entry]) -> 
     home.id == move.home
       and home.placement.wire() == Wire { transformer, phase: move.from }
       and home.watts == move.watts
+  }
+}
+
+// No home in a disputed group was verified on either of the move's wires.
+spec fn avoids_disputes(move: Move, transformer: Transformer, homes: [Entry]) -> Bool {
+  every home in homes {
+    if home.group?.name == :disputed and home.placement is :verified(wire) {
+      wire != Wire { transformer, phase: move.from }
+        and wire != Wire { transformer, phase: move.to }
+    }
   }
 }
 

@@ -74,22 +74,62 @@ fn real_load(homes: [RealHome], wire: Wire) -> Int {
   homes.filter(home => home.wire == wire).sum(home => home.watts)
 }
 
+// Makes the moves that MOVES lists, and returns how many there were.
+fn expect_moves_help(edit homes: List<RealHome>) -> Size {
+  listed = lines(:moves, homes.map(home => home.entry))
+  for line in listed {
+    [id, source, destination, watts] = line.words().list() else panic("a move has four words")
+    from = names.parse_wire(source) else panic("it's a wire")
+    to = names.parse_wire(destination) else panic("it's a wire")
+    moved = homes.find_where(home => home.entry.id == id) else panic("it's a home")
+    expect homes[moved].wire == from
+    expect watts.to_int() == Int(homes[moved].watts)
+
+    before = real_gap(homes, from, to)
+    homes[moved].wire = to
+    expect real_gap(homes, from, to) < before
+  }
+
+  listed.size
+}
+
 test "each move brings its phases' real loads closer, whatever the server can't see" (seed: u32) {
   var rng = random.new(seed), moves_made = 0
   for _ in 0..100 {
     var homes = draw_hillside(edit rng)
-    for line in lines(:moves, homes.map(home => home.entry)) {
-      [id, source, destination, watts] = line.words().list() else panic("a move has four words")
-      from = names.parse_wire(source) else panic("it's a wire")
-      to = names.parse_wire(destination) else panic("it's a wire")
-      moved = homes.find_where(home => home.entry.id == id) else panic("it's a home")
-      expect homes[moved].wire == from
-      expect watts.to_int() == Int(homes[moved].watts)
+    moves_made += expect_moves_help(edit homes)
+  }
 
-      before = real_gap(homes, from, to)
-      homes[moved].wire = to
-      expect real_gap(homes, from, to) < before
-      moves_made += 1
+  expect moves_made > 0
+}
+
+// A crew verifies an inferred home on some other wire, which puts its whole group in dispute.
+fn verify_wrongly(edit rng: random.Rng, edit homes: List<RealHome>) {
+  mistaken = rng.choice(homes.filter(home => home.entry.placement is :inferred(_))) else return
+  others = transformers.flat_map(loads.wires_of).filter(wire => wire != mistaken.wire)
+  for edit home in homes {
+    if home.entry.group != mistaken.entry.group { continue }
+    home.entry.group = home.entry.group.map(group => Group { ..group, name: :disputed })
+    if home.entry.id == mistaken.entry.id {
+      home.entry.placement = :verified(others[rng.below(others.size)])
+    } else if home.entry.placement is :inferred(_) {
+      home.entry.placement = :unassigned(:disputed)
+    }
+  }
+}
+
+test "a wrong verification that's disputed does no harm, and no move touches its wires" (
+  seed: u32,
+) {
+  var rng = random.new(seed), moves_made = 0
+  for _ in 0..100 {
+    var homes = draw_hillside(edit rng)
+    verify_wrongly(edit rng, edit homes)
+    entries = homes.map(home => home.entry)
+    moves_made += expect_moves_help(edit homes)
+    for suspect in lines(:suspects, entries) {
+      [_, wire, "verified", "disputed"] = suspect.words().list() else continue
+      expect not lines(:moves, entries).any(line => line.words().has(wire))
     }
   }
 

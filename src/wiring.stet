@@ -120,6 +120,19 @@ pub fn work_out(homes: [Facts]) -> List<Entry> {
     }
   }
 
+  // If two of its homes were verified on different wires, it's disputed.
+  claim every entry in result {
+    every other in result {
+      if entry.group is some(group)
+          and other.group?.number == group.number
+          and entry.placement is :verified(wire)
+          and other.placement is :verified(theirs)
+          and theirs != wire {
+        group.name == :disputed
+      }
+    }
+  }
+
   // Its wire and group come from a function that's never shown a record.
   spec located = locate(homes.map(home => home.trace), homes.map(home => home.verified))
   claim located.size == homes.size and every i in 0..homes.size {
@@ -217,6 +230,10 @@ fn place_all(verified: [Wire?], found: [Match]) -> List<Spot> {
     }
   }
 
+  claim every i in 0..verified.size {
+    if verified[i] is not none { result[i].group?.name != :unnamed }
+  }
+
   List.filled_by(verified.size, i => {
     (group, guess) = guess_for(found[i], verified, found)
     Spot { group, placement: if verified[i] is some(wire) { :verified(wire) } else { guess } }
@@ -245,6 +262,10 @@ fn name_group(verified: [Wire?], found: [Match], number: Size) -> GroupName {
   require found.size == verified.size
   claim every wire: Wire {
     (result == :named(wire)) == all_agree(verified, found, number, wire)
+  }
+
+  claim every i in 0..verified.size {
+    if found[i] == :group(number) and verified[i] is not none { result != :unnamed }
   }
 
   var name = GroupName.unnamed
