@@ -2,7 +2,6 @@
 
 ## Open questions
 - **Can a silent home on a move's source wire be exporting?** The allowance that the owner gave leaves such a home out, yet moves must always help, and its export could make one do harm. We keep the promise, and hold back just the moves that could then fail to help. If silent homes can be taken to draw power, `is_sure_to_help` in src/balance.stet can go, and a silent exporter becomes a fifth limit in README.md and in the proof.
-- **Should a disputed verification hold back moves?** `MOVES` trusts every verification, even one that `SUSPECTS` lists as `disputed`. If a 500 W home on t1/b was verified on t1/a by mistake, an even transformer gets the move `t1/a t1/b 500`. Counting disputed homes as in doubt would stop that, but it changes the owner's rule for the allowance.
 - **Should a home that exports be moved?** We only move homes that draw power. With phases at 3,000, 1,000 and 2,000 W, moving a 1,000 W export from the second to the first would even them out, and isn't suggested.
 - **Is one shared change enough?** Meters that round to whole volts, and see nothing for an hour but one step of the grid, match perfectly and all get one wire. Asking for several shared changes would stop that, and leave quiet wires unassigned for longer.
 - **How often do meters report?** SPEC.md doesn't say. We take one reading a minute, stamped by the meter's own clock, and compare the last 24 hours. A meter that reports less often stays `too_few`.
@@ -13,7 +12,7 @@
 - **Which load should be evened out?** We use each home's average over the last 24 hours, and not its evening peak. So a move can put two evening loads on one phase, and double its peak.
 
 ## Rules that always hold
-1. A connection verified by hand is never overruled by a guess.
+1. A connection verified by hand is never overruled by a guess. The home keeps its wire in every report, disputed or not.
 2. A home with too few readings stays unassigned, unless it was verified.
 3. A home with two equally good matches stays unassigned, unless it was verified.
 4. Each home appears in at most one group at any time. That group has another home in it, and is clearly closer than any other that `GROUPS` lists.
@@ -21,6 +20,7 @@
 6. A suggested move keeps a home on its transformer. Within the limits that README.md gives, it brings its two phases closer, wherever the unassigned homes turn out to be.
 7. What the server has confirmed survives a crash, and only a home's own meter can report for it.
 8. The utility's records never influence which wire or group a home is placed in.
+9. No suggested move starts from a disputed wire or ends on one.
 
 ## Other rules
 - The first reading for a minute is the one that's kept.

@@ -68,6 +68,8 @@ With little sway, the risk is that two strangers shower at the same times, so wa
 
 ### When a move is suggested
 
+A wire is *disputed* while a home that `SUSPECTS` lists as `disputed` is verified on it. No move starts from a disputed wire or ends on one. Moves between other wires, even on the same transformer, go on as usual.
+
 The server can't know where an unassigned home is, so it allows for the worst.
 
 - An unassigned home is *in doubt* for a transformer unless its record names another transformer. The record's phase doesn't matter. Without a record, it's in doubt for every transformer.
@@ -78,10 +80,10 @@ The server can't know where an unassigned home is, so it allows for the worst.
 So each move brings its two phases closer, wherever the unassigned homes turn out to be. A move can still do harm if:
 - a record names the wrong transformer
 - a silent home is heavier than any known on its transformer
-- a guess or a verification is wrong, so settle what `SUSPECTS` lists as `disputed` first
+- a guess is wrong, or a verification is wrong and nothing disputes it
 - some homes were never added
 
-**An empty `MOVES` can mean that too much is unassigned,** and not that the load is even. The last line of `LOADS` shows how much. Verifying homes or entering their records brings moves back.
+**An empty `MOVES` can mean a dispute, or that too much is unassigned,** and not that the load is even. `SUSPECTS` lists the disputes, and the moves come back once a crew settles them. The last line of `LOADS` shows how much is unassigned. Verifying those homes or entering their records brings moves back.
 
 ## For meters
 
@@ -122,8 +124,9 @@ Proved, of the wiring (src/wiring.stet, src/matches.stet and src/survey.stet):
 
 Proved, of the moves (src/moves.stet and src/moves_help.stet):
 - A move starts from its home's wire, shifts that home's own average load, and stays on its transformer. No home is moved twice. By the known loads, the moves together leave no phase heavier than the heaviest was.
+- No move starts from or ends on a wire where a home in a disputed group was verified. A group is disputed whenever two of its homes were verified on different wires.
 - A transformer's moves are worked out from all the homes placed on it, and all the unassigned ones.
-- When the crew makes them in order, each move brings its two phases' real loads closer. That holds wherever the unassigned homes are and whatever the silent ones draw or export, within the four limits under "When a move is suggested". It takes a home's average to be its real load, where that's known.
+- When the crew makes them in order, each move brings its two phases' real loads closer. That holds wherever the unassigned homes are and whatever the silent ones draw or export, within the four limits under "When a move is suggested". It takes every verification to be right, and a home's average to be its real load, where that's known.
 
 Proved, of a report's lines (src/reports.stet):
 - `WIRING` has one line for each entry, with its wire and whether that was verified.
@@ -141,7 +144,8 @@ Only tested:
 - That the groups are the real wires, and that most homes get one: leaving everyone out of the groups would satisfy the rules on ties and guesses. This was tried on simulated hillsides, with and without branches and a shared neutral, and never on real meters. The demo's hillside, which the runs of the built server use, has neither.
 - Picking out a home's recent readings, counting its changes, measuring the distance between two homes and the gap between phases, and judging whether their likeness may be chance.
 - Averaging a home's load, and deciding whose load is known.
-- Which reason an unassigned home is given, other than `too_few`, and whether a group is `unnamed` or `disputed`.
+- Which reason an unassigned home is given, other than `too_few`, and that a group is `disputed` only if its verifications disagree.
+- That the moves still help when one verification is wrong and disputed.
 - The 10% and 100 W tests on a move, that a move which qualifies is suggested, and the choice among those that do.
 - The lines of `SUSPECTS` and `LOADS`, and joining a report's lines into a reply.
 - Parsing, the check of a signature itself, that a command does make its change, and that a survey reads the latest state.

@@ -76,14 +76,18 @@ fn suggest(transformer: Transformer, homes: [Entry], unassigned: [Entry]) -> Lis
   // No home is moved twice.
   claim result.all_distinct(move => move.home)
 
+  // Neither of a move's wires is disputed.
+  claim every move in result { avoids_disputes(move, transformer, homes) }
+
   // A move shifts less than the gap that it's made across, at the smallest that the gap could be.
   claim every i in 0..result.size {
     0 < result[i].watts < smallest_gap(result[i], result[..i], transformer, homes, unassigned)
   }
 
   unplaced = find_unplaced(unassigned)
-  known = loads.wires_of(transformer).filter(wire => is_load_known(wire, homes, unplaced))
-  possible = possible_moves(transformer, homes, known.map(wire => wire.phase))
+  trusted = loads.wires_of(transformer)
+    .filter(wire => is_load_known(wire, homes, unplaced) and not is_disputed(wire, homes))
+  possible = possible_moves(transformer, homes, trusted.map(wire => wire.phase))
   balance.choose(
     known_totals(transformer, homes),
     find_doubt(transformer, homes, unassigned),
@@ -144,6 +148,7 @@ fn is_in_doubt(home: Entry, transformer: Transformer) -> Bool {
 
 fn possible_moves(transformer: Transformer, homes: [Entry], phases: [Phase]) -> List<Move> {
   claim every move in result { starts_at_home(move, transformer, homes) }
+  claim every move in result { phases.has(move.from) and phases.has(move.to) }
 
   var possible = List<Move>()
   for home in homes {
@@ -172,6 +177,11 @@ fn is_load_known(wire: Wire, homes: [Entry], unplaced: Unplaced) -> Bool {
     :some_homes => load.homes > 0
     :a_whole_group => false
   }
+}
+
+// One of the verifications in a dispute may be wrong, and then so is the load on its wire.
+fn is_disputed(wire: Wire, homes: [Entry]) -> Bool {
+  homes.any(home => home.is_disputed() and home.placement.wire() == wire)
 }
 
 // Each group keeps its first verified home, or its inferred homes could lose their wire.

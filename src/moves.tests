@@ -105,3 +105,12 @@ test "a silent home on the source only stops a move that its export could make u
 test "a transformer with no known load has no moves" {
   expect moves_among([alone_on(:a, none), stray_of(500)]).is_empty()
 }
+
+// ## Disputes
+
+test "a disputed wire's load still counts toward the average phase's" {
+  homes = homes_on(:a, [10_900, 100]) + homes_on(:b, [9_000])
+  group = Group { number: 2, name: :disputed }
+  expect moves_among(homes + [Entry { ..alone_on(:c, 39_999), group }]) == ["a1 to b"]
+  expect moves_among(homes + [Entry { ..alone_on(:c, 40_000), group }]).is_empty()
+}

@@ -105,9 +105,8 @@ fn record_error(entry: Entry) -> Text? {
   "{entry.id} {describe(entry.placement)} recorded {recorded}"
 }
 
-// The verification stands, but this home dips with one that was verified on another wire.
 fn dispute(entry: Entry) -> Text? {
-  if entry.placement is not :verified(_) or entry.group?.name != :disputed { return none }
+  if not entry.is_disputed() { return none }
   "{entry.id} {describe(entry.placement)} disputed"
 }
 

@@ -38,6 +38,9 @@ pub data Entry {
   watts: Watts? = none,
 }
 
+// The verification stands, but this home dips with one that was verified on another wire.
+pub fn Entry.is_disputed(self) -> Bool { @placement is :verified(_) and @group?.name == :disputed }
+
 pub fn work_out(homes: [Facts]) -> List<Entry> {
   // Each home has exactly one entry, and an entry has room for only one group.
   claim result.size == homes.size and every i in 0..homes.size { result[i].id == homes[i].id }
