@@ -567,3 +567,67 @@ test "a transformer's other two wires are still evened out while one is disputed
     expect send("ana", "MOVES") == one_move
   })
 }
+
+// ## Homes that share little
+
+// Adds a home of 500 W that dips at these readings.
+fn add_dipping(home: Str, now: Int, dips: [Int]) {
+  add_metered(home, 500, now, i => if dips.has(i) { "126" } else { "127" })
+}
+
+// Verifies p, and returns the replies to WIRING and GROUPS.
+fn judge_pair() -> Text {
+  send_all("ana", ["VERIFY p t1/a"])
+  "{send("ana", "WIRING")}\n{send("ana", "GROUPS")}"
+}
+
+const refused = "OK 2\np t1/a verified\nq - no_match\nOK 0"
+const accepted = "OK 2\np t1/a verified\nq t1/a inferred\nOK 1\nt1/a p q"
+
+test "two homes that share one step of the grid aren't put on one wire" {
+  with_server(() => {
+    now = seconds_now()
+    for home in ["p", "q"] {
+      add_metered(home, 500, now, i => if i < 90 { "127" } else { "126" })
+    }
+
+    expect judge_pair() == refused
+  })
+}
+
+test "one great step doesn't join two homes whose small dips differ" {
+  with_server(() => {
+    now = seconds_now()
+    for (home, period) in [("p", 7), ("q", 11)] {
+      add_metered(home, 500, now, i => {
+        volts = if i < 90 { 127 } else { 122 }
+        if i % period == 0 { "{volts - 1}.99" } else { "{volts}" }
+      })
+    }
+
+    expect judge_pair() == refused
+  })
+}
+
+fn expect_pair(p_dips: [Int], q_dips: [Int], expected: Str) {
+  with_server(() => {
+    now = seconds_now()
+    add_dipping("p", now, p_dips)
+    add_dipping("q", now, q_dips)
+    expect judge_pair() == expected
+  })
+}
+
+test "one shared dip isn't enough" { expect_pair([90], [90], refused) }
+
+test "two shared dips can be enough" { expect_pair([60, 120], [60, 120], accepted) }
+
+// That's 4.71 standard errors, and 3.70 with two minutes left out.
+test "a likeness is refused if it needs its two best minutes" {
+  expect_pair([10, 20, 30, 40, 50], [10, 20, 30, 40, 70], refused)
+}
+
+// That's 5.72 standard errors, and 4.71 with two minutes left out.
+test "a likeness is accepted if it can do without its two best minutes" {
+  expect_pair([10, 20, 30, 40, 50, 60], [10, 20, 30, 40, 60, 70], accepted)
+}
