@@ -73,9 +73,13 @@ fn plain_changes(recent: [Reading]) -> Map<Minute, F64> {
   changes
 }
 
-fn plain_distance(a: [Reading], b: [Reading]) -> F64? {
+fn shared_changes(a: [Reading], b: [Reading]) -> List<(F64, F64)> {
   b_changes = plain_changes(b)
-  pairs = plain_changes(a).filter_map((minute, x) => b_changes.get(minute).map(y => (x, y)))
+  plain_changes(a).filter_map((minute, x) => b_changes.get(minute).map(y => (x, y)))
+}
+
+fn plain_distance(a: [Reading], b: [Reading]) -> F64? {
+  pairs = shared_changes(a, b)
   scale = (pairs.sum(((x, _)) => x * x) * pairs.sum(((_, y)) => y * y)).sqrt()
   if pairs.size < 60 or scale == 0.0 { return none }
   10_000.0 * (1.0 - pairs.sum(((x, y)) => x * y) / scale)
@@ -126,4 +130,49 @@ test "one shared dip is enough for a perfect likeness, and a loose one needs man
     dipping_at(shared + [100, 110, 120]),
     dipping_at(shared + [200, 210, 220]),
   )
+}
+
+// How many standard errors the likeness is above none. It's 0 if either voltage never moves.
+fn plain_score(pairs: [(F64, F64)]) -> F64 {
+  total = pairs.sum(((x, y)) => x * y)
+  if total <= 0.0 { return 0.0 }
+  explained = total * total / (pairs.sum(((x, _)) => x * x) * pairs.sum(((_, y)) => y * y))
+  total / (pairs.sum(((x, y)) => x * x * y * y) * max(1.0 - explained, 0.0)).sqrt()
+}
+
+fn lower_score(a: [Reading], b: [Reading]) -> F64 {
+  pairs = shared_changes(a, b).sorted_by(((x, y)) => -x * y)
+  if pairs.size < 60 { 0.0 } else { min(plain_score(pairs), plain_score(pairs[2..])) }
+}
+
+// Each home misses some of the wire's dips and some readings, and has dips of its own.
+fn quiet_home(edit rng: random.Rng, wire_dips: [Int]) -> List<Reading> {
+  readings = series(wire_dips.size, i => {
+    own = if rng.chance(0.02) { rng.between(1, 200) } else { 0 }
+    12_700 - own - if rng.chance(0.9) { wire_dips[i] } else { 0 }
+  })
+
+  readings.filter(_ => rng.chance(0.98))
+}
+
+test "a likeness is beyond chance just when it's 4 standard errors, with and without its best two" (
+  seed: u32,
+) {
+  var rng = random.new(seed), passed = 0
+  for _ in 0..50 {
+    dips = List.filled_by(rng.between(60, 150), _ => {
+      if rng.chance(0.04) { rng.between(1, 400) } else { 0 }
+    })
+
+    a = quiet_home(edit rng, dips)
+    b = quiet_home(edit rng, dips)
+    score = lower_score(a, b)
+
+    // The real code rounds the correlation to four places, which can move a score by this much.
+    if (score - 4.0).abs() < 0.005 { continue }
+    expect is_beyond_chance(Trace(a, now), Trace(b, now)) == (score > 4.0)
+    if score > 4.0 { passed += 1 }
+  }
+
+  expect 0 < passed < 50
 }

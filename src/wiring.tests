@@ -1,6 +1,7 @@
 import random
 import ./hillside { House, now, Plan }
-import ./readings { Reading, Volts }
+import ./names { Transformer }
+import ./readings { Hundredths, Reading, Volts }
 import ./traces { Roughness }
 
 // The homes at the given positions are verified on their true wires.
@@ -370,4 +371,38 @@ test "two neighbors are still joined where most homes are alone on their phases"
   street = hillside.build(Plan { seed: each(1, 2, 3), wires: 9, transformer_sway: each(0.1, 4.0) })
   houses = List.filled_by(9, wire => street[6 * wire + 2]) + [street[21]]
   expect work_out(facts_of(houses, [0, 1, 2, 3]))[9].placement == :inferred(houses[3].wire)
+}
+
+// ## Homes that share little
+
+// The grid steps up or down, and may step back. Each home's own dips are in minutes of its own.
+fn strangers_in_one_step(edit rng: random.Rng, count: Size) -> List<House> {
+  minutes = rng.between(61, 300)
+  from = rng.between(1, minutes - 1)
+  until = from + rng.between(1, minutes)
+  step = rng.between(-1_000, 1_000)
+  List.filled_by(count, home => {
+    depth = [0, 1, 10, 100][rng.below(4)]
+    readings = List.filled_by(minutes, i => {
+      own = if i % (2 * count) == 2 * home and rng.chance(0.3) { depth } else { 0 }
+      centivolts = 12_700 - own + if from <= i < until { step } else { 0 }
+      Reading {
+        minute: now - minutes + 1 + i,
+        volts: Volts(Hundredths.units(centivolts)),
+        watts: 0,
+      }
+    })
+
+    House { wire: Wire { transformer: Transformer("t{home}"), phase: :a }, readings }
+  })
+}
+
+test "strangers who share one step or one dip of the grid are never grouped" (
+  seed: u32,
+  count: Few,
+) {
+  var rng = random.new(seed)
+  for entry in work_out(facts_of(strangers_in_one_step(edit rng, count), [0])) {
+    expect entry.group is none
+  }
 }
