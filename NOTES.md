@@ -3,7 +3,6 @@
 ## Open questions
 - **Can a silent home on a move's source wire be exporting?** The allowance that the owner gave leaves such a home out, yet moves must always help, and its export could make one do harm. We keep the promise, and hold back just the moves that could then fail to help. If silent homes can be taken to draw power, `is_sure_to_help` in src/balance.stet can go, and a silent exporter becomes a fifth limit in README.md and in the proof.
 - **Should a home that exports be moved?** We only move homes that draw power. With phases at 3,000, 1,000 and 2,000 W, moving a 1,000 W export from the second to the first would even them out, and isn't suggested.
-- **Is one shared change enough?** Meters that round to whole volts, and see nothing for an hour but one step of the grid, match perfectly and all get one wire. Asking for several shared changes would stop that, and leave quiet wires unassigned for longer.
 - **How often do meters report?** SPEC.md doesn't say. We take one reading a minute, stamped by the meter's own clock, and compare the last 24 hours. A meter that reports less often stays `too_few`.
 - **What are "too few readings" and "equally good"?** We ask for 60 minute-to-minute changes, and for a runner-up that's more than half as far again as the best match. No real readings were at hand, so check both against a street whose wiring is known.
 - **Does a match count if `GROUPS` doesn't list it?** A home may tie between a group and a lone home, or a cluster whose homes all tied or left. We keep it unassigned, since that other match may be a real wire. Letting it in would place a few more homes, and risk wrong guesses. But two neighbors that are as like a lone home as a verified one do get that wire, until the lone home is verified on another, since that's also how a fork in one wire looks.
@@ -31,7 +30,7 @@
 - If the hillside's voltages moved more than usual in the minutes that two homes share, the two count as that many times further apart.
 - Homes that correlate below 0.6 with a group, on average, never join it.
 - Once verified homes show how far apart phases are, a home joins a group only from within three quarters of that. If most homes have no neighbor within half of it, that's one quarter.
-- A home joins a group only if its likeness to the closest home there is 4 standard errors above none. A near-perfect likeness passes on one shared dip, and a loose one needs many.
+- A minute adds to a likeness by the product of the two homes' changes in it. Of minutes that add equally, the earlier is left out first.
 - An unassigned home's record is never suspected.
 - A verified home names a group only if its own readings clearly put it there.
 - Two branches of one wire may be separate groups, and each then needs a verified home. So may two stretches of a wire whose homes are over twice as close together as is usual on the hillside.

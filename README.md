@@ -51,6 +51,8 @@ A report's reply is `OK n` and then n lines.
 | `unnamed` | Nobody in its group is verified. Verifying one names them all. |
 | `disputed` | Its group's verified homes are on different wires. |
 
+**A likeness has to pass two tests for chance.** A home's likeness to the closest home in its group has to be 4 standard errors above none, and still be so with the two minutes that add most to it left out. It fails if either voltage never moves in the minutes that remain. The two homes need 60 shared minutes, counted before any are left out. So one step or one dip is never enough, and two dips can be. Strangers who share several steps of the grid, and little else, can still be grouped.
+
 **Start by verifying a home on all three phases of one transformer.** That tells the server how far apart phases are. Without it, if a transformer sways much more than its phases dip, and the readings are noisy or cover only an hour or two, it can take the three phases for one. And if most wires have just one meter, a swaying transformer or grid can make strangers look like neighbors.
 
 **Wires that branch need more visits,** since each branch may be a group of its own. And where a transformer sways far more than its branches dip, homes on two of its phases can still end up in one group. **So verify all three phases of any transformer that sways.** A mixed group then usually comes out `disputed`. These simulations had 4 V of sway from minute to minute:

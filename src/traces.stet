@@ -14,6 +14,9 @@ const max_change = 0.05
 // How many standard errors a correlation has to be above 0.
 const min_t_score = 4.0
 
+// One dip changes the voltage in two minutes, as it falls and as it rises.
+const spare_minutes = 2
+
 // One minus the correlation, in ten-thousandths. It's 0 for homes that move as one, about 10,000
 // for unrelated homes, and 20,000 for opposites.
 pub type Distance = u16 where it <= max_distance
@@ -85,18 +88,38 @@ pub fn distance(a: Trace, b: Trace, roughness: Roughness) -> Distance? {
 }
 
 // Over a few hours, two strangers' showers can fall in the same minutes and make them look alike.
-// This is the usual t-test of a correlation, with the minutes counted by how much each adds to it.
-// So a near-perfect likeness passes on a single dip, and a loose one needs many.
+// So can one step of the grid. A likeness has to hold even without the minutes that add most to it.
 pub fn is_beyond_chance(a: Trace, b: Trace) -> Bool {
+  if not passes_t_test(a, b) { return false }
+
+  // The weights stay, so these minutes still count toward the 60 that two homes have to share.
+  var a_rest = copy a, b_rest = copy b
+  for _ in 0..spare_minutes {
+    slot =
+      contributions(a_rest, b_rest).find_max_by(each => each) else panic("the window isn't empty")
+    a_rest.changes[slot] = 0
+    b_rest.changes[slot] = 0
+  }
+
+  passes_t_test(a_rest, b_rest)
+}
+
+// This is the usual t-test of a correlation, with the minutes counted by how much each adds to it.
+// So a near-perfect likeness passes on a single change, and a loose one needs many.
+fn passes_t_test(a: Trace, b: Trace) -> Bool {
   correlation = 1.0 - F64(distance(a, b, even) else return false) / 10_000.0
   var total = 0.0, squares = 0.0
-  for slot, change in a.changes {
-    product = F64(change) * F64(b.changes[slot])
+  for product in contributions(a, b) {
     total += product
     squares += product * product
   }
 
   total > min_t_score * (squares * (1.0 - correlation * correlation)).sqrt()
+}
+
+// What each minute adds to the likeness.
+fn contributions(a: Trace, b: Trace) -> List<F64> {
+  List.filled_by(window_minutes, slot => F64(a.changes[slot]) * F64(b.changes[slot]))
 }
 
 data Sums { count: F64, products: F64, a_squares: F64, b_squares: F64, roughness: F64 }

@@ -118,8 +118,9 @@ fn dipping_at(minutes: [Int]) -> Trace {
   )
 }
 
-test "one shared dip is enough for a perfect likeness, and a loose one needs many" {
-  expect is_beyond_chance(dipping_at([10]), dipping_at([10]))
+test "a perfect likeness needs two shared dips, and a loose one needs many" {
+  expect not is_beyond_chance(dipping_at([10]), dipping_at([10]))
+  expect is_beyond_chance(dipping_at([10, 20]), dipping_at([10, 20]))
   expect not is_beyond_chance(dipping_at([10]), dipping_at([20]))
   expect not is_beyond_chance(dipping_at([10]), dipping_at([]))
 
@@ -130,6 +131,12 @@ test "one shared dip is enough for a perfect likeness, and a loose one needs man
     dipping_at(shared + [100, 110, 120]),
     dipping_at(shared + [200, 210, 220]),
   )
+}
+
+test "the 60 shared minutes are counted before any are left out" {
+  day = series(window_minutes, i => 12_700 - dip(i, 7))
+  expect is_beyond_chance(Trace(day, now), Trace(day[..61], now))
+  expect not is_beyond_chance(Trace(day, now), Trace(day[..60], now))
 }
 
 // How many standard errors the likeness is above none. It's 0 if either voltage never moves.
