@@ -631,3 +631,17 @@ test "a likeness is refused if it needs its two best minutes" {
 test "a likeness is accepted if it can do without its two best minutes" {
   expect_pair([10, 20, 30, 40, 50, 60], [10, 20, 30, 40, 60, 70], accepted)
 }
+
+// That's 3.79 standard errors. r is closer to each of them, but it ties between them and s.
+test "a pair that's refused alone is still refused beside homes that aren't in its group" {
+  with_server(() => {
+    now = seconds_now()
+    add_dipping("p", now, [10, 20, 30, 40, 50, 60])
+    add_dipping("q", now, [10, 20, 30, 40, 70, 80])
+    expect judge_pair() == refused
+
+    add_dipping("r", now, [10, 20, 30, 40, 50, 60, 70, 80, 90, 100])
+    add_dipping("s", now, [50, 60, 70, 80, 90, 100])
+    expect judge_pair() == "OK 4\np t1/a verified\nq - no_match\nr - tied\ns - no_match\nOK 0"
+  })
+}
