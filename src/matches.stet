@@ -325,6 +325,21 @@ pub spec fn is_clearly_closer(
   to_anchor is some(near) and 2 * far > 3 * near and far - near > 10
 }
 
+// Whether `other` is another home in this home's group, and none there is closer.
+pub spec fn is_closest_in_group(
+  home: Int,
+  other: Int,
+  groups: [Size?],
+  distances: Distances,
+) -> Bool {
+  some(some(number)) = groups.get(home) else return false
+  members(groups, number).has(other)
+    and distances.at(home, other) is some(near)
+    and every member in members(groups, number) {
+      if distances.at(home, member) is some(far) { near <= far }
+    }
+}
+
 spec fn members(groups: [Size?], number: Int) -> [Int] {
   range_list(0, groups.size).filter(i => groups.get(i) is some(some(n)) and n == number)
 }

@@ -93,6 +93,20 @@ pub fn work_out(homes: [Facts]) -> List<Entry> {
     }
   }
 
+  // A home in a group passes both tests for chance with the closest other home that's listed there.
+  claim every i in 0..homes.size {
+    if result[i].group is not none {
+      any j in 0..homes.size {
+        matches.is_closest_in_group(
+          i,
+          j,
+          group_numbers(result),
+          Distances(homes.map(home => home.trace)),
+        ) and traces.is_beyond_chance(homes[i].trace, homes[j].trace)
+      }
+    }
+  }
+
   // A home that's in no group stays unassigned, unless it was verified.
   claim every i in 0..homes.size {
     if result[i].group is none and homes[i].verified is none {

@@ -406,3 +406,47 @@ test "strangers who share one step or one dip of the grid are never grouped" (
     expect entry.group is none
   }
 }
+
+// Three hours at 127 V, with a dip of 1 V at each of these readings.
+fn dipping_at(dips: [Int]) -> House {
+  readings = List.filled_by(181, i => Reading {
+    minute: now - 180 + i,
+    volts: if dips.has(i) { 126 } else { 127 },
+    watts: 0,
+  })
+
+  House { wire: Wire { transformer: "t1", phase: :a }, readings }
+}
+
+fn expect_beyond_chance(homes: [Facts], entries: [Entry]) {
+  roughness = Roughness(homes.map(home => home.trace))
+  for home, entry in entries {
+    if entry.group is none { continue }
+    to_others = List.filled_by(homes.size, other => {
+      if other == home or entries[other].group != entry.group { return Int.max_value() }
+      Int(
+        traces.distance(homes[home].trace, homes[other].trace, roughness) else traces.max_distance
+      )
+    })
+
+    closest = to_others.find_min_by(distance => distance) else panic("there are homes")
+    expect closest != home and entries[closest].group == entry.group
+    expect traces.is_beyond_chance(homes[home].trace, homes[closest].trace)
+  }
+}
+
+// With so few dips to choose from, many likenesses are near the limit.
+test "each home in a group is beyond chance with the closest home that's listed there" {
+  set_time_limit(120s)
+  var rng = random.new(1), listed = 0
+  for _ in 0..1_000 {
+    times = List.filled_by(rng.between(8, 16), i => 10 + 10 * i)
+    houses = List.filled_by(rng.between(3, 8), _ => dipping_at(times.filter(_ => rng.chance(0.6))))
+    homes = facts_of(houses, [0])
+    entries = work_out(homes)
+    expect_beyond_chance(homes, entries)
+    listed += entries.count(entry => entry.group is not none)
+  }
+
+  expect listed > 1_000
+}
