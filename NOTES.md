@@ -20,6 +20,7 @@
 7. What the server has confirmed survives a crash, and only a home's own meter can report for it.
 8. The utility's records never influence which wire or group a home is placed in.
 9. No suggested move starts from a disputed wire or ends on one.
+10. Every home on a line of `GROUPS` passes both tests for chance with the closest other home on that line.
 
 ## Other rules
 - The first reading for a minute is the one that's kept.
@@ -30,6 +31,8 @@
 - If the hillside's voltages moved more than usual in the minutes that two homes share, the two count as that many times further apart.
 - Homes that correlate below 0.6 with a group, on average, never join it.
 - Once verified homes show how far apart phases are, a home joins a group only from within three quarters of that. If most homes have no neighbor within half of it, that's one quarter.
+- A home also has to pass the tests for chance with the closest home in the cluster that it first chose, unless that home has fewer changes than it has. So a new meter that fails seldom takes older neighbors with it.
+- A home that leaves a group isn't tried again in that report, even if the home that it failed with leaves too. Of homes that are equally close, just one is tested.
 - A minute adds to a likeness by the product of the two homes' changes in it. Of minutes that add equally, the earlier is left out first.
 - An unassigned home's record is never suspected.
 - A verified home names a group only if its own readings clearly put it there.

@@ -51,7 +51,7 @@ A report's reply is `OK n` and then n lines.
 | `unnamed` | Nobody in its group is verified. Verifying one names them all. |
 | `disputed` | Its group's verified homes are on different wires. |
 
-**A likeness has to pass two tests for chance.** A home's likeness to the closest home in its group has to be 4 standard errors above none, and still be so with the two minutes that add most to it left out. It fails if either voltage never moves in the minutes that remain. The two homes need 60 shared minutes, counted before any are left out. So one step or one dip is never enough, and two dips can be. Strangers who share several steps of the grid, and little else, can still be grouped.
+**A likeness has to pass two tests for chance.** A home's likeness to the closest other home on its line of `GROUPS` has to be 4 standard errors above none, and still be so with the two minutes that add most to it left out. It fails if either voltage never moves in the minutes that remain. The two homes need 60 shared minutes, counted before any are left out. So one step or one dip is never enough, and two dips can be. Strangers who share several steps of the grid, and little else, can still be grouped.
 
 **Start by verifying a home on all three phases of one transformer.** That tells the server how far apart phases are. Without it, if a transformer sways much more than its phases dip, and the readings are noisy or cover only an hour or two, it can take the three phases for one. And if most wires have just one meter, a swaying transformer or grid can make strangers look like neighbors.
 
@@ -106,7 +106,7 @@ Once the readings are on disk, the reply is `OK TAG added repeated untimely`, wh
 Each report starts afresh from what's saved (src/survey.stet), and no guess is ever stored.
 
 1. **traces** and **distances** correlate the voltage changes of every two homes, allowing for how rough the minutes that they share were.
-2. **clusters** proposes groups, with a second look at any whose homes are unusually close, and **matches** lets a home into one only if it's a clear winner. It then matches each home against the groups that result, and takes a home out if its own no longer wins clearly, until the groups hold still.
+2. **clusters** proposes groups, with a second look at any whose homes are unusually close, and **matches** lets a home into one only if it's a clear winner. It then matches each home against the groups that result, and takes a home out if its own no longer wins clearly, or if its likeness to the closest home there may be chance, until the groups hold still.
 3. **wiring** names the groups and places the homes.
 4. **loads**, **moves** and **balance** find the moves.
 
@@ -119,6 +119,7 @@ Proved, of the wiring (src/wiring.stet, src/matches.stet and src/survey.stet):
 - A verified home is placed on the wire that it was verified on, and no guess is marked as verified.
 - A home that isn't verified, and has fewer than 60 changes, is unassigned and in no group.
 - A home with two equally good matches is in no group. Its own group has another home in it, correlates with it by at least 0.6 on average, and is clearly closer than every other listed group that it can be compared with. The cluster that it first chose was also clearly ahead of the others that were proposed, and within three quarters of the gap between phases, if that's known (or correlated by 0.999). A home that's in no group, and isn't verified, is unassigned.
+- Every home in a group has passed the check for chance with the closest other home in that group. That the check works out its two tests rightly is only tested.
 - A home whose wire is guessed is clearly closer to a verified home in its group than to any home verified on another wire that it can be compared with. If it can't be compared with that home in its group, its average distance to the group stands in.
 - A home that isn't verified gets a wire exactly when a home in its group was verified on that wire, and none on another.
 - Entering, changing or clearing a record changes no home's wire or group.

@@ -44,25 +44,40 @@ pub fn find(homes: [Trace], verified: [Wire?], across_phases: [(Size, Size)]) ->
     has_no_rival(home, numbers(result), verified, Distances(homes))
   }
 
+  // It passes the tests for chance with the closest home in the group that's returned.
+  claim every home in 0..homes.size { has_evidence(home, numbers(result), homes, Distances(homes)) }
+
   distances = Distances(homes)
   Proposal { groups, reach } = propose(distances, across_phases)
   first = List.filled_by(homes.size, home => {
     own = choose(homes[home].change_count, to_each(groups, home, distances), reach)
-    if own is :group(number) and may_be_chance(home, groups[number], homes, distances) {
+    if own is :group(number) and leaves_first(home, groups[number], homes, distances) {
       :no_match
     } else {
       own
     }
   })
 
-  settle(first, groups.size, verified, distances, reach)
+  settle(first, homes, groups.size, verified, distances, reach)
 }
 
 // Goes by the home in the group that's most like this one.
 fn may_be_chance(home: Size, group: [Size], homes: [Trace], distances: Distances) -> Bool {
-  (nearest, _) =
-    closest(group.map(other => distances.between(home, other))) else panic("it matched this group")
-  not traces.is_beyond_chance(homes[home], homes[group[nearest]])
+  other = closest_in(group, home, distances) else return true
+  not traces.is_beyond_chance(homes[home], homes[other])
+}
+
+// A new meter may have seen too little to pass with anyone. It leaves before its older neighbors
+// are tested, or those that it's closest to would fail along with it.
+fn leaves_first(home: Size, cluster: [Size], homes: [Trace], distances: Distances) -> Bool {
+  other = closest_in(cluster, home, distances) else panic("it matched this cluster")
+  homes[home].change_count <= homes[other].change_count
+    and not traces.is_beyond_chance(homes[home], homes[other])
+}
+
+fn closest_in(group: [Size], home: Size, distances: Distances) -> Size? {
+  (nearest, _) = try closest(group.map(other => distances.between(home, other)))
+  group[nearest]
 }
 
 data Proposal { groups: List<List<Size>>, reach: Distance }
@@ -86,6 +101,7 @@ fn phase_gap(distances: Distances, across_phases: [(Size, Size)]) -> Distance? {
 // a home isn't let in just because its other good match broke up.
 fn settle(
   first: [Match],
+  homes: [Trace],
   group_count: Size,
   verified: [Wire?],
   distances: Distances,
@@ -93,6 +109,7 @@ fn settle(
 ) -> List<Match> {
   require verified.size == first.size
   claim every home in 0..first.size { has_no_rival(home, numbers(result), verified, distances) }
+  claim every home in 0..first.size { has_evidence(home, numbers(result), homes, distances) }
   claim is_thinned(result, first)
   claim if reach <= 4_000 {
     every home in 0..first.size { is_clearly_placed(home, numbers(result), distances) }
@@ -100,7 +117,7 @@ fn settle(
 
   var found = copy first
   loop {
-    next = match_again(found, group_count, verified, distances, reach)
+    next = match_again(found, homes, group_count, verified, distances, reach)
     if next == found { return found }
     found = next
   }
@@ -108,6 +125,7 @@ fn settle(
 
 fn match_again(
   found: [Match],
+  homes: [Trace],
   group_count: Size,
   verified: [Wire?],
   distances: Distances,
@@ -120,6 +138,10 @@ fn match_again(
   }
 
   claim every home in 0..found.size {
+    if result[home] == found[home] { has_evidence(home, numbers(found), homes, distances) }
+  }
+
+  claim every home in 0..found.size {
     if result[home] == found[home] and reach <= 4_000 {
       is_clearly_placed(home, numbers(found), distances)
     }
@@ -127,6 +149,7 @@ fn match_again(
 
   groups = list_groups(found, group_count)
   List.filled_by(found.size, home => match found[home] {
+    :group(own) if may_be_chance(home, groups[own], homes, distances) => :no_match
     :group(own) if is_torn(home, own, found, groups[own], verified, distances) => :tied
     :group(own) => confirm(own, to_each(groups, home, distances), reach)
     else => found[home]
@@ -323,6 +346,15 @@ pub spec fn is_clearly_closer(
   }
 
   to_anchor is some(near) and 2 * far > 3 * near and far - near > 10
+}
+
+// If the home is in a group, it's beyond chance with the closest other home there.
+spec fn has_evidence(home: Int, groups: [Size?], homes: [Trace], distances: Distances) -> Bool {
+  some(some(_)) = groups.get(home) else return true
+  home < homes.size and any other in 0..homes.size {
+    is_closest_in_group(home, other, groups, distances)
+      and traces.is_beyond_chance(homes[home], homes[other])
+  }
 }
 
 // Whether `other` is another home in this home's group, and none there is closer.

@@ -450,3 +450,12 @@ test "each home in a group is beyond chance with the closest home that's listed 
 
   expect listed > 1_000
 }
+
+// Each old meter is as close to the new one as to the other.
+test "a new meter that has seen one dip doesn't cost its neighbors their wire" {
+  var houses = List.filled(3, dipping_at([30, 60, 90, 150]))
+  houses[0].readings.retain(reading => reading.minute > now - 70)
+  entries = work_out(facts_of(houses, [1]))
+  expect entries[0].placement == :unassigned(:no_match)
+  expect entries[2].placement == :inferred(houses[1].wire)
+}
