@@ -47,15 +47,21 @@ A report's reply is `OK n` and then n lines.
 |-|-|
 | `too_few` | It has under 60 minute-to-minute changes in the last 24 hours. |
 | `no_match` | No group is close enough, or the likeness rests on so few shared dips that it may be chance, or no other home stayed in the group that it chose. |
-| `tied` | Another match is at most half as far again as the one that it chose, or is closer. That may be a lone home, or a cluster that broke up, which `GROUPS` doesn't list. Or a home verified on another wire is about as close as the nearest verified home in its group. |
+| `tied` | Another match is at most half as far again as the one that it chose, or is closer. That may be a lone home, or a cluster that broke up. Or a home verified on another wire is about as close as the nearest verified home in its group. |
 | `unnamed` | Nobody in its group is verified. Verifying one names them all. |
 | `disputed` | Its group's verified homes are on different wires. |
 
+**A match that `GROUPS` doesn't list still makes a tie,** since it may be a real wire. But neighbors that are as like an unverified lone home as a verified one still get the verified home's wire, since that's also how a fork in one wire looks.
+
+**A majority doesn't settle a dispute.** Each verified home keeps its wire, and the rest of the group stays unassigned until a crew settles it.
+
 **A likeness has to pass two tests for chance.** A home's likeness to the closest other home on its line of `GROUPS` has to be 4 standard errors above none, and still be so with the two minutes that add most to it left out. It fails if either voltage never moves in the minutes that remain. The two homes need 60 shared minutes, counted before any are left out. So one step or one dip is never enough, and two dips can be. Strangers who share several steps of the grid, and little else, can still be grouped.
 
-**Start by verifying a home on all three phases of one transformer.** That tells the server how far apart phases are. Without it, if a transformer sways much more than its phases dip, and the readings are noisy or cover only an hour or two, it can take the three phases for one. And if most wires have just one meter, a swaying transformer or grid can make strangers look like neighbors.
+The thresholds are fixed: 60 changes, half as far again, and 4 standard errors.
 
-**Wires that branch need more visits,** since each branch may be a group of its own. And where a transformer sways far more than its branches dip, homes on two of its phases can still end up in one group. **So verify all three phases of any transformer that sways.** A mixed group then usually comes out `disputed`. These simulations had 4 V of sway from minute to minute:
+**Start by verifying a home on all three phases of one transformer.** That tells the server how far apart phases are. Without it, if a transformer sways much more than its phases dip, and the readings are noisy or cover only an hour or two, it can take the three phases for one. And if most wires have just one meter, a swaying transformer or grid can make strangers look like neighbors. Don't stop at a transformer that sways far more than the rest, or most homes on the others stay unassigned.
+
+**Wires that branch need more visits,** since each branch may be a group of its own. And where a transformer sways far more than its branches dip, homes on two of its phases can still end up in one group. **So verify all three phases of any transformer that sways.** A mixed group then usually comes out `disputed`, but wrong guesses under heavy sway remain a limit. These simulations had 4 V of sway from minute to minute:
 
 | Hillside | Verified | Wrong guesses |
 |-|-|-|
@@ -66,11 +72,13 @@ A report's reply is `OK n` and then n lines.
 | Three swaying transformers, with one home on each wire | Three phases of one, and one of another | 10 on 200 hillsides |
 | The grid sways for the only 80 minutes that one wire's meters have run | Each other wire | 1 on 100 hillsides |
 
-With little sway, the risk is that two strangers shower at the same times, so wait for some hours of readings. On hillsides of 14 homes, many alone on their branches, that put two wires in one group on 1 in 3,000 after 100 minutes, and on none of 60,000 after 200.
+With little sway, the risk is that two strangers shower at the same times, so wait for some hours of readings. On hillsides of 14 homes, many alone on their branches, that put two wires in one group on 1 in 60,000 after 100 minutes, and on none of 60,000 after 200.
 
 ### When a move is suggested
 
 A wire is *disputed* while a home that `SUSPECTS` lists as `disputed` is verified on it. No move starts from a disputed wire or ends on one. Moves between other wires, even on the same transformer, go on as usual.
+
+A home that exports, on average, is never moved. Loads are 24-hour averages, so a move can raise a phase's evening peak.
 
 The server can't know where an unassigned home is, so it allows for the worst.
 
@@ -93,7 +101,7 @@ A meter sends `--meters` a datagram of up to 1,400 bytes, with one or more readi
 
     SIGNATURE HOME TIME VOLTS WATTS [TIME VOLTS WATTS ...]
 
-Send one reading a minute, best as that minute's averages. `TIME` is in Unix seconds, so meters need their clocks set. `VOLTS` is from 0 to 1000 with up to two decimals, and `WATTS` is whole and at most a million either way. `SIGNATURE` is the HMAC-SHA-256, in hex, of everything after the first space, and its key is the 32 characters that `ADD` gave. In bash, with those in `KEY`:
+Send one reading a minute, best as that minute's averages. A meter that reports less often stays `too_few`. `TIME` is in Unix seconds, so meters need their clocks set. `VOLTS` is from 0 to 1000 with up to two decimals, and `WATTS` is whole and at most a million either way. `SIGNATURE` is the HMAC-SHA-256, in hex, of everything after the first space, and its key is the 32 characters that `ADD` gave. In bash, with those in `KEY`:
 
     text="casa-nova $(date +%s) 126.8 450"
     signature=$(printf %s "$text" | openssl dgst -sha256 -hmac "$KEY" -r | cut -c1-64)
