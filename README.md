@@ -90,7 +90,7 @@ The server can't know where an unassigned home is, so it allows for the worst.
 So each move brings its two phases closer, wherever the unassigned homes turn out to be. A move can still do harm if:
 - a record names the wrong transformer
 - a silent home is heavier than any known on its transformer
-- a guess is wrong, or a verification is wrong and nothing disputes it
+- a guess is wrong, or a verification is wrong and nothing disputes it, or all the verifications in a dispute are wrong
 - some homes were never added
 
 **An empty `MOVES` can mean a dispute, or that too much is unassigned,** and not that the load is even. `SUSPECTS` lists the disputes, and the moves come back once a crew settles them. The last line of `LOADS` shows how much is unassigned. Verifying those homes or entering their records brings moves back.
