@@ -165,8 +165,8 @@ fn quiet_home(edit rng: random.Rng, wire_dips: [Int]) -> List<Reading> {
 test "a likeness is beyond chance just when it's 4 standard errors, with and without its best two" (
   seed: u32,
 ) {
-  var rng = random.new(seed), passed = 0
-  for _ in 0..50 {
+  var rng = random.new(seed), passed = 0, refused = 0
+  while passed < 5 or refused < 45 {
     dips = List.filled_by(rng.between(60, 150), _ => {
       if rng.chance(0.04) { rng.between(1, 400) } else { 0 }
     })
@@ -178,8 +178,6 @@ test "a likeness is beyond chance just when it's 4 standard errors, with and wit
     // The real code rounds the correlation to four places, which can move a score by this much.
     if (score - 4.0).abs() < 0.005 { continue }
     expect is_beyond_chance(Trace(a, now), Trace(b, now)) == (score > 4.0)
-    if score > 4.0 { passed += 1 }
+    if score > 4.0 { passed += 1 } else { refused += 1 }
   }
-
-  expect 0 < passed < 50
 }
