@@ -14,6 +14,9 @@ None.
 8. The utility's records never influence which wire or group a home is placed in.
 9. No suggested move starts from a disputed wire or ends on one.
 10. Every home on a line of `GROUPS` passes both tests for chance with the closest other home on that line.
+11. `VISITS`, without a transformer, counts every unassigned home on exactly one line, whatever is marked.
+12. A line of `VISITS` names a marked home only if all its choices are marked, and then it says `skipped`.
+13. Marks survive a crash, and never change any other report.
 
 ## Other rules
 - The first reading for a minute is the one that's kept.
@@ -35,4 +38,7 @@ None.
 - The average phase's load, and the choice among the moves that qualify, go by the known loads with no allowance taken off.
 - A phase with no named group takes part in moves only if all its homes' loads are known and no home is unassigned as `unnamed` or `disputed`. If it has no homes at all, no home may be unassigned.
 - A group's first verified home isn't suggested for a move while the group has inferred homes.
+- A verified home that's in no group is on no line of `VISITS`, whatever its readings.
+- A dispute's choices go by how many homes of that group were verified on each wire. Those in other groups don't count.
+- `VISITS` takes the marks from the same moment as the groups and the loads.
 - Reports are worked out one at a time, so one may wait for another.
