@@ -8,6 +8,7 @@ import ./rejection { Rejection }
 import ./reports
 import ./state { database, MeterKey, State }
 import ./survey
+import ./visits
 
 // Returns the reply.
 pub fn run(request: Request) -> Text {
@@ -37,11 +38,16 @@ pub fn run(request: Request) -> Text {
     }
     :report(report) => {
       entries = survey.run()
-      lines = cores.compute(() => reports.lines(report, entries)) else fail Rejection.busy
-      (["OK {lines.size}"] + lines).join("\n")
+      listing(cores.compute(() => reports.lines(report, entries)) else fail Rejection.busy)
+    }
+    :visits => {
+      entries = survey.run()
+      listing(cores.compute(() => visits.lines(entries)) else fail Rejection.busy)
     }
   }
 }
+
+fn listing(lines: [Text]) -> Text { (["OK {lines.size}"] + lines).join("\n") }
 
 fn save(apply: pure fn(edit State) fails Rejection uses nothing) -> Text {
   database.change(rules.no_caller(), (state, _) => apply(edit state))

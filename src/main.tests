@@ -246,7 +246,7 @@ fn send_all(engineer: Str, requests: [Str]) {
 
 test "a report on no homes is empty" {
   with_server(() => {
-    for request in ["WIRING", "GROUPS", "SUSPECTS", "MOVES"] {
+    for request in ["WIRING", "GROUPS", "SUSPECTS", "MOVES", "VISITS"] {
       expect send("ana", request) == "OK 0"
     }
   })
@@ -643,5 +643,75 @@ test "a pair that's refused alone is still refused beside homes that aren't in i
     add_dipping("r", now, [10, 20, 30, 40, 50, 60, 70, 80, 90, 100])
     add_dipping("s", now, [50, 60, 70, 80, 90, 100])
     expect judge_pair() == "OK 4\np t1/a verified\nq - no_match\nr - tied\ns - no_match\nOK 0"
+  })
+}
+
+// ## Visits
+
+const line_a = "a2 unchecked 1500 3 0"
+const line_b = "b2 unchecked 500 1 0"
+const line_c = "c2 unchecked 750 1 0"
+const line_x = "x1 unnamed 451 2 0"
+const line_y = "y no_match 600 1 0"
+const line_z = "z too_few 0 1 1"
+
+// Adds an unnamed pair, a home that matches nobody and a silent one to the street.
+fn add_street_with_strays() {
+  add_street([("x1", 17, 200), ("x2", 17, -251), ("y", 19, 600)])
+  _ = add_home("ana", "z")
+}
+
+fn expect_lines(request: Str, expected: [Str]) {
+  expect send("ana", request).lines() == ["OK {expected.size}"] + expected
+}
+
+test "a group with one verified home is listed until a second is verified" {
+  with_server(() => {
+    add_street([])
+    expect_lines("VISITS", [line_a, line_c, line_b])
+    send_all("ana", ["VERIFY a2 t1/a"])
+    expect_lines("VISITS", [line_c, line_b])
+    send_all("ana", ["VERIFY b2 t1/b", "VERIFY c2 t1/c"])
+    expect_lines("VISITS", [])
+  })
+}
+
+test "unassigned homes are visited before unchecked groups, the most watts first" {
+  with_server(() => {
+    add_street_with_strays()
+    expect_lines("VISITS", [line_y, line_x, line_z, line_a, line_c, line_b])
+    send_all("ana", ["VERIFY x1 t1/b"])
+    expect_lines("VISITS", [line_y, line_z, line_a, line_c, line_b, "x2 unchecked 251 1 0"])
+  })
+}
+
+test "a dispute starts with the verification that fewest others agree with" {
+  with_server(() => {
+    add_street([])
+    send_all("ana", ["VERIFY a2 t1/a", "VERIFY a3 t1/b"])
+    expect_lines("VISITS", ["a3 disputed 500 1 0", line_c, line_b])
+    send_all("ana", ["UNVERIFY a3"])
+    expect_lines("VISITS", [line_c, line_b])
+  })
+}
+
+test "a dispute comes first even if it counts no home, and equal watts go by name" {
+  with_server(() => {
+    add_street([("y", 19, 600), ("w", 23, 600)])
+    send_all("ana", ["VERIFY b2 t2/a"])
+    expect_lines("VISITS", ["b1 disputed 0 0 0", "w no_match 600 1 0", line_y, line_a, line_c])
+  })
+}
+
+test "VISITS orders names as WIRING does" {
+  with_server(() => {
+    for home in ["a_1", "a2", "B", "a10", "a", "a.1", "a-1", "aa", "9"] {
+      _ = add_home("ana", home)
+    }
+
+    in_order = ["9", "a", "a-1", "a.1", "a10", "a2", "a_1", "aa", "b"]
+    expect send("ana", "WIRING") == "OK 9\n" + in_order.map(home => "{home} - too_few").join("\n")
+    expect send("ana", "VISITS")
+      == "OK 9\n" + in_order.map(home => "{home} too_few 0 1 1").join("\n")
   })
 }

@@ -12,6 +12,7 @@ pub type Request =
   | unverify(HomeId)
   | moved(HomeId, Wire)
   | report(Report)
+  | visits
 
 pub fn parse(line: [u8]) -> Request {
   text = line.utf8() else fail Rejection.unknown
@@ -29,6 +30,7 @@ pub fn parse(line: [u8]) -> Request {
     ["SUSPECTS"] => :report(:suspects)
     ["LOADS"] => :report(:loads)
     ["MOVES"] => :report(:moves)
+    ["VISITS"] => :visits
     [word, ..] if is_command(word) => fail Rejection.args
     else => fail Rejection.unknown
   }
@@ -36,7 +38,7 @@ pub fn parse(line: [u8]) -> Request {
 
 fn is_command(word: Str) -> Bool {
   word is "ADD" | "REMOVE" | "REKEY" | "RECORD" | "VERIFY" | "UNVERIFY" | "MOVED" | "WIRING"
-    | "GROUPS" | "SUSPECTS" | "LOADS" | "MOVES"
+    | "GROUPS" | "SUSPECTS" | "LOADS" | "MOVES" | "VISITS"
 }
 
 fn parse_home(word: Str) -> HomeId { names.parse_home(word) else fail Rejection.bad }

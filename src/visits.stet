@@ -1,0 +1,71 @@
+// Works out where a crew's next visit would do the most good.
+import ./names { HomeId }
+import ./wiring { Entry, Group, Reason }
+
+// A group is unchecked if its name rests on one verification.
+type Need = unassigned(Reason) | unchecked
+
+// What one visit is about.
+type Subject = group(Group) | single(HomeId)
+
+data Visit { home: HomeId, need: Need, counted: List<Entry> }
+
+pub fn lines(entries: [Entry]) -> List<Text> { plan(entries).map(describe) }
+
+fn plan(entries: [Entry]) -> List<Visit> {
+  entries.group_by(subject_of)
+    .values()
+    .filter_map(homes => visit_for(homes))
+    .sorted_by(visit => (tier(visit.need), -known_watts(visit.counted), visit.home[..]))
+}
+
+fn subject_of(entry: Entry) -> Subject {
+  if entry.group is some(group) { :group(group) } else { :single(entry.id) }
+}
+
+// Disputes come first, since they stop moves.
+table tier(need: Need) -> Int {
+  :unassigned(:disputed) => 0
+  :unassigned(_)         => 1
+  :unchecked             => 2
+}
+
+// `homes` are those of one subject.
+fn visit_for(homes: [Entry]) -> Visit? {
+  need = try need_of(homes)
+  home = choices(need, homes).first()
+    else panic("a group has two homes, and a disputed one has two that are verified")
+  Visit { home, need, counted: homes.filter(each => not is_verified(each)) }
+}
+
+fn need_of(homes: [Entry]) -> Need? {
+  first = try homes.first()
+  match first.group?.name {
+    some(:disputed) => :unassigned(:disputed)
+    some(:unnamed) => :unassigned(:unnamed)
+    some(:named(_)) => if homes.count(is_verified) == 1 { :unchecked } else { none }
+    none => if first.placement is :unassigned(reason) { :unassigned(reason) } else { none }
+  }
+}
+
+// In a dispute, the verifications that fewest others agree with are the likeliest to be wrong.
+fn choices(need: Need, homes: [Entry]) -> List<HomeId> {
+  if need != :unassigned(:disputed) {
+    return homes.filter(home => not is_verified(home)).map(home => home.id).sorted()
+  }
+
+  verified = homes.filter(is_verified)
+  on_wire = verified.group_by(home => home.placement)
+  verified.sorted_by(home => (on_wire[home.placement].size, home.id[..])).map(home => home.id)
+}
+
+fn is_verified(home: Entry) -> Bool { home.placement is :verified(_) }
+
+// Signs are dropped, so that an export doesn't hide its neighbors' load.
+fn known_watts(homes: [Entry]) -> Int { homes.sum(home => (home.watts else 0).abs()) }
+
+fn describe(visit: Visit) -> Text {
+  reason = if visit.need is :unassigned(why) { why.name } else { "unchecked" }
+  unknown = visit.counted.count(home => home.watts is none)
+  "{visit.home} {reason} {known_watts(visit.counted)} {visit.counted.size} {unknown}"
+}
