@@ -40,9 +40,9 @@ pub fn run(request: Request) -> Text {
       entries = survey.run()
       listing(cores.compute(() => reports.lines(report, entries)) else fail Rejection.busy)
     }
-    :visits => {
+    :visits(transformer) => {
       entries = survey.run()
-      listing(cores.compute(() => visits.lines(entries)) else fail Rejection.busy)
+      listing(cores.compute(() => visits.lines(entries, transformer)) else fail Rejection.busy)
     }
   }
 }

@@ -700,6 +700,7 @@ test "a dispute comes first even if it counts no home, and equal watts go by nam
     add_street([("y", 19, 600), ("w", 23, 600)])
     send_all("ana", ["VERIFY b2 t2/a"])
     expect_lines("VISITS", ["b1 disputed 0 0 0", "w no_match 600 1 0", line_y, line_a, line_c])
+    expect_lines("VISITS t2", ["b1 disputed 0 0 0", "w no_match 600 1 0", line_y])
   })
 }
 
@@ -713,5 +714,28 @@ test "VISITS orders names as WIRING does" {
     expect send("ana", "WIRING") == "OK 9\n" + in_order.map(home => "{home} - too_few").join("\n")
     expect send("ana", "VISITS")
       == "OK 9\n" + in_order.map(home => "{home} too_few 0 1 1").join("\n")
+  })
+}
+
+test "a transformer's visits are those with a home that's placed on it or in doubt for it" {
+  with_server(() => {
+    add_street_with_strays()
+    send_all("ana", ["RECORD x1 t2/a", "RECORD x2 t2/b", "RECORD y t1/c"])
+    expect_lines("VISITS t1", [line_y, line_z, line_a, line_c, line_b])
+    expect_lines("VISITS T2", [line_x, line_z])
+    expect_lines("VISITS t9", [line_z])
+    send_all("ana", ["RECORD x2 -"])
+    expect_lines("VISITS t1", [line_y, line_x, line_z, line_a, line_c, line_b])
+
+    // A home that's placed isn't in doubt, whatever its record says.
+    send_all("ana", ["RECORD a2 t9/a"])
+    expect_lines("VISITS t9", [line_x, line_z])
+  })
+}
+
+test "VISITS takes one transformer at most, and not a wire" {
+  with_server(() => {
+    expect send("ana", "VISITS t1 t2") == "ERR args"
+    expect send("ana", "VISITS t1/a") == "ERR bad"
   })
 }

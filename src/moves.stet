@@ -141,8 +141,8 @@ fn load_in_doubt(transformer: Transformer, unassigned: [Entry], heaviest: Int) -
   })
 }
 
-// A record is trusted for its transformer, but not for its phase.
-fn is_in_doubt(home: Entry, transformer: Transformer) -> Bool {
+// An unassigned home's record is trusted for its transformer, but not for its phase.
+pub fn is_in_doubt(home: Entry, transformer: Transformer) -> Bool {
   if home.recorded is some(wire) { wire.transformer == transformer } else { true }
 }
 

@@ -20,6 +20,7 @@ fn is_name(text: Str) -> Bool {
 
 // Case is ignored, so that one home can't be entered under two spellings.
 pub fn parse_home(word: Str) -> HomeId? { HomeId.of(word.lower_ascii()) }
+pub fn parse_transformer(word: Str) -> Transformer? { Transformer.of(word.lower_ascii()) }
 
 pub fn parse_wire(word: Str) -> Wire? {
   lower = word.lower_ascii()

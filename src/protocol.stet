@@ -1,5 +1,5 @@
 // Parses an engineer's line into a request. README.md lists the commands.
-import ./names { HomeId, Wire }
+import ./names { HomeId, Transformer, Wire }
 import ./rejection { Rejection }
 import ./reports { Report }
 
@@ -12,7 +12,7 @@ pub type Request =
   | unverify(HomeId)
   | moved(HomeId, Wire)
   | report(Report)
-  | visits
+  | visits(Transformer?)
 
 pub fn parse(line: [u8]) -> Request {
   text = line.utf8() else fail Rejection.unknown
@@ -30,7 +30,8 @@ pub fn parse(line: [u8]) -> Request {
     ["SUSPECTS"] => :report(:suspects)
     ["LOADS"] => :report(:loads)
     ["MOVES"] => :report(:moves)
-    ["VISITS"] => :visits
+    ["VISITS"] => :visits(none)
+    ["VISITS", transformer] => :visits(parse_transformer(transformer))
     [word, ..] if is_command(word) => fail Rejection.args
     else => fail Rejection.unknown
   }
@@ -43,3 +44,7 @@ fn is_command(word: Str) -> Bool {
 
 fn parse_home(word: Str) -> HomeId { names.parse_home(word) else fail Rejection.bad }
 fn parse_wire(word: Str) -> Wire { names.parse_wire(word) else fail Rejection.bad }
+
+fn parse_transformer(word: Str) -> Transformer {
+  names.parse_transformer(word) else fail Rejection.bad
+}

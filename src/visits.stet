@@ -1,5 +1,6 @@
 // Works out where a crew's next visit would do the most good.
-import ./names { HomeId }
+import ./moves
+import ./names { HomeId, Transformer }
 import ./wiring { Entry, Group, Reason }
 
 // A group is unchecked if its name rests on one verification.
@@ -10,13 +11,23 @@ type Subject = group(Group) | single(HomeId)
 
 data Visit { home: HomeId, need: Need, counted: List<Entry> }
 
-pub fn lines(entries: [Entry]) -> List<Text> { plan(entries).map(describe) }
+// With a transformer, these are only the lines that may be about its homes.
+pub fn lines(entries: [Entry], transformer: Transformer?) -> List<Text> {
+  plan(entries, transformer).map(describe)
+}
 
-fn plan(entries: [Entry]) -> List<Visit> {
+fn plan(entries: [Entry], transformer: Transformer?) -> List<Visit> {
   entries.group_by(subject_of)
     .values()
+    .filter(homes => homes.any(home => may_be_on(transformer, home)))
     .filter_map(homes => visit_for(homes))
     .sorted_by(visit => (tier(visit.need), -known_watts(visit.counted), visit.home[..]))
+}
+
+fn may_be_on(transformer: Transformer?, home: Entry) -> Bool {
+  wanted = transformer else return true
+  wire = home.placement.wire() else return moves.is_in_doubt(home, wanted)
+  wire.transformer == wanted
 }
 
 fn subject_of(entry: Entry) -> Subject {
