@@ -7,7 +7,7 @@ import ./readings { minute_of }
 import ./rejection { Rejection }
 import ./reports
 import ./state { database, MeterKey, State }
-import ./survey
+import ./survey { Survey }
 import ./visits
 
 // Returns the reply.
@@ -16,7 +16,7 @@ pub fn run(request: Request) -> Text {
   claim before reports.lines(_, entries) {
     entries.all_distinct(entry => entry.id)
       and last survey.run returned surveyed
-      and surveyed == entries
+      and surveyed.entries == entries
   }
 
   // A verification is made, replaced or withdrawn only when an engineer asks for just that.
@@ -36,13 +36,16 @@ pub fn run(request: Request) -> Text {
       now = minute_of(Clock.now())
       save(state => state.note_move(id, wire, now))
     }
+    :skip(id) => save(state => state.set_skipped(id, true))
+    :unskip(id) => save(state => state.set_skipped(id, false))
     :report(report) => {
-      entries = survey.run()
+      entries = survey.run().entries
       listing(cores.compute(() => reports.lines(report, entries)) else fail Rejection.busy)
     }
     :visits(transformer) => {
-      entries = survey.run()
-      listing(cores.compute(() => visits.lines(entries, transformer)) else fail Rejection.busy)
+      Survey { entries, skipped } = survey.run()
+      lines = cores.compute(() => visits.lines(entries, skipped, transformer))
+      listing(lines else fail Rejection.busy)
     }
   }
 }

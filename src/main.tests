@@ -690,6 +690,10 @@ test "a dispute starts with the verification that fewest others agree with" {
     add_street([])
     send_all("ana", ["VERIFY a2 t1/a", "VERIFY a3 t1/b"])
     expect_lines("VISITS", ["a3 disputed 500 1 0", line_c, line_b])
+    send_all("ana", ["SKIP a3"])
+    expect_lines("VISITS", ["a1 disputed 500 1 0", line_c, line_b])
+    expect send("ana", "VERIFY a3 t1/a") == "ERR verified"
+    expect_lines("VISITS", ["a1 disputed 500 1 0", line_c, line_b])
     send_all("ana", ["UNVERIFY a3"])
     expect_lines("VISITS", [line_c, line_b])
   })
@@ -737,5 +741,129 @@ test "VISITS takes one transformer at most, and not a wire" {
   with_server(() => {
     expect send("ana", "VISITS t1 t2") == "ERR args"
     expect send("ana", "VISITS t1/a") == "ERR bad"
+  })
+}
+
+// ## Homes that a crew can't get into
+
+test "a line names its first unmarked choice, or else comes last, and marks survive a crash" {
+  with_server(() => {
+    add_street_with_strays()
+    send_all("ana", ["SKIP x1"])
+    with_x2 = [line_y, "x2 unnamed 451 2 0", line_z, line_a, line_c, line_b]
+    expect_lines("VISITS", with_x2)
+
+    send_all("ana", ["SKIP x2"])
+    with_neither = [line_y, line_z, line_a, line_c, line_b, "x1 unnamed 451 2 0 skipped"]
+    expect_lines("VISITS", with_neither)
+
+    power_loss()
+    start([])
+    sign_in("rui")
+    expect send("rui", "VISITS") == "OK 6\n" + with_neither.join("\n")
+    send_all("rui", ["UNSKIP x2"])
+    expect send("rui", "VISITS") == "OK 6\n" + with_x2.join("\n")
+  })
+}
+
+test "a mark outlasts a new key and a record, but not a verification or the home's removal" {
+  with_server(() => {
+    add_street_with_strays()
+    send_all("ana", ["SKIP y", "SKIP z"])
+    expect send("ana", "REKEY y").starts_with("OK ")
+    send_all("ana", ["RECORD y t1/a"])
+    expect_lines("VISITS", [
+      line_x,
+      line_a,
+      line_c,
+      line_b,
+      "y no_match 600 1 0 skipped",
+      "z too_few 0 1 1 skipped",
+    ])
+
+    send_all("ana", ["VERIFY y t1/a", "UNVERIFY y", "REMOVE z"])
+    _ = add_home("ana", "z")
+    expect_lines("VISITS", [line_y, line_x, line_z, line_a, line_c, line_b])
+  })
+}
+
+test "a verified home's mark is cleared by VERIFY or MOVED on the same wire, and not by UNVERIFY" {
+  (request, mark) =
+    each(("VERIFY casa t1/a", ""), ("MOVED casa t1/a", ""), ("UNVERIFY casa", " skipped"))
+
+  with_server(() => {
+    _ = add_home("ana", "casa")
+    send_all("ana", ["VERIFY casa t1/a", "SKIP Casa", request, "UNVERIFY casa"])
+    expect send("ana", "VISITS") == "OK 1\ncasa too_few 0 1 1{mark}"
+  })
+}
+
+test "a mark can be set or cleared twice, and a marked home is still counted and moved" {
+  with_server(() => {
+    add_street([])
+    send_all("ana", ["SKIP a2", "SKIP a2", "UNSKIP a3"])
+    expect_lines("VISITS", ["a3 unchecked 1500 3 0", line_c, line_b])
+    expect send("ana", "MOVES") == one_move
+  })
+}
+
+test "SKIP and UNSKIP take one home that exists" {
+  command = each("SKIP", "UNSKIP")
+  with_server(() => {
+    expect send("ana", "{command} nobody") == "ERR missing"
+    expect send("ana", command) == "ERR args"
+    expect send("ana", "{command} a b") == "ERR args"
+    expect send("ana", "{command} a/b") == "ERR bad"
+  })
+}
+
+test "with the disk full, a mark is confirmed only if there's nothing to change" {
+  with_server(() => {
+    for home in ["open", "shut"] { _ = add_home("ana", home) }
+    send_all("ana", ["SKIP shut"])
+    set_disk_fault(:full)
+    send_all("ana", ["SKIP shut", "UNSKIP open"])
+    expect send("ana", "SKIP open") == "ERR down"
+  })
+}
+
+test "whatever fails, a confirmed mark is kept" {
+  with_server(() => {
+    _ = add_home("ana", "casa")
+    reply = simulate(() => send("ana", "SKIP casa"))
+    sign_in("rui")
+    listing = send("rui", "VISITS")
+    expect listing == "OK 1\ncasa too_few 0 1 1 skipped"
+      or (listing == "OK 1\ncasa too_few 0 1 1" and reply != "OK")
+  })
+}
+
+// The second crew finds nothing to change, while the first one's change may not be on disk yet.
+test "whatever fails, a mark that two crews set at once is kept if either was told OK" {
+  with_server(() => {
+    _ = add_home("ana", "casa")
+    sign_in("rui")
+    replies = simulate(() => tasks.map(["ana", "rui"], name => send(name, "SKIP casa")))
+    power_loss()
+    start([])
+    expect send("later", "AUTH {token_of("rui")}") == "OK rui"
+    listing = send("later", "VISITS")
+    expect listing == "OK 1\ncasa too_few 0 1 1 skipped"
+      or (listing == "OK 1\ncasa too_few 0 1 1" and not replies.has("OK"))
+  })
+}
+
+test "when crews skip and ask at once, each sees its own mark, and neither is lost" {
+  with_server(() => {
+    sign_in("rui")
+    for name in ["ana", "rui"] { _ = add_home(name, "by-{name}") }
+    simulate(only: [], () => {
+      _ = tasks.map(["ana", "rui"], name => {
+        send_all(name, ["SKIP by-{name}"])
+        expect send(name, "VISITS").contains("by-{name} too_few 0 1 1 skipped")
+      })
+    })
+
+    expect_lines("VISITS", ["by-ana too_few 0 1 1 skipped", "by-rui too_few 0 1 1 skipped"])
   })
 }

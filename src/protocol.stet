@@ -11,6 +11,8 @@ pub type Request =
   | verify(HomeId, Wire)
   | unverify(HomeId)
   | moved(HomeId, Wire)
+  | skip(HomeId)
+  | unskip(HomeId)
   | report(Report)
   | visits(Transformer?)
 
@@ -25,6 +27,8 @@ pub fn parse(line: [u8]) -> Request {
     ["VERIFY", home, wire] => :verify(parse_home(home), parse_wire(wire))
     ["UNVERIFY", home] => :unverify(parse_home(home))
     ["MOVED", home, wire] => :moved(parse_home(home), parse_wire(wire))
+    ["SKIP", home] => :skip(parse_home(home))
+    ["UNSKIP", home] => :unskip(parse_home(home))
     ["WIRING"] => :report(:wiring)
     ["GROUPS"] => :report(:groups)
     ["SUSPECTS"] => :report(:suspects)
@@ -38,8 +42,8 @@ pub fn parse(line: [u8]) -> Request {
 }
 
 fn is_command(word: Str) -> Bool {
-  word is "ADD" | "REMOVE" | "REKEY" | "RECORD" | "VERIFY" | "UNVERIFY" | "MOVED" | "WIRING"
-    | "GROUPS" | "SUSPECTS" | "LOADS" | "MOVES" | "VISITS"
+  word is "ADD" | "REMOVE" | "REKEY" | "RECORD" | "VERIFY" | "UNVERIFY" | "MOVED" | "SKIP"
+    | "UNSKIP" | "WIRING" | "GROUPS" | "SUSPECTS" | "LOADS" | "MOVES" | "VISITS"
 }
 
 fn parse_home(word: Str) -> HomeId { names.parse_home(word) else fail Rejection.bad }

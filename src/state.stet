@@ -15,6 +15,7 @@ pub data Home {
   recorded: Wire? = none,    // What the utility's records say, which may be wrong.
   verified: Wire? = none,    // What a crew found by hand.
   moved_at: Minute? = none,  // When a crew last put it on another wire.
+  is_skipped: Bool = false,  // Whether VISITS should name another home, if it can.
 }
 
 // A row for each reading would take too much memory, and a row for each day too long to rewrite.
@@ -82,6 +83,19 @@ pub fn State.set_record(edit self, id: HomeId, recorded: Wire?) {
   @homes.put(id, Home { ..@home(id), recorded })
 }
 
+pub fn State.set_skipped(edit self, id: HomeId, is_skipped: Bool) {
+  // Nothing changes but this home's mark.
+  claim identical(@hours, old @hours) and @homes.differs_only_at(old @homes, id)
+  claim match (old @homes).row(id) {
+    some(home) => succeeds and @homes.row(id) == Home { ..home, is_skipped }
+    none => fails and identical(@homes, old @homes)
+  }
+
+  // With nothing to change, nothing is written, so a full disk doesn't get in the way.
+  home = @home(id)
+  if home.is_skipped != is_skipped { @homes.put(id, Home { ..home, is_skipped }) }
+}
+
 pub fn State.verify(edit self, id: HomeId, wire: Wire) {
   // One crew's finding never silently replaces another's.
   claim if (old @homes).row(id) is some(home) and home.verified is some(earlier) {
@@ -93,7 +107,7 @@ pub fn State.verify(edit self, id: HomeId, wire: Wire) {
 
   home = @home(id)
   if home.verified is some(earlier) and earlier != wire { fail Rejection.verified }
-  @homes.put(id, Home { ..home, verified: wire })
+  @homes.put(id, Home { ..home, verified: wire, is_skipped: false })
 }
 
 pub fn State.unverify(edit self, id: HomeId) {
@@ -109,7 +123,7 @@ pub fn State.note_move(edit self, id: HomeId, wire: Wire, now: Minute) {
     @homes.row(id) is some(after) and after.verified == wire and after.moved_at == now
   }
 
-  @homes.put(id, Home { ..@home(id), verified: wire, moved_at: now })
+  @homes.put(id, Home { ..@home(id), verified: wire, moved_at: now, is_skipped: false })
 }
 
 // ## Readings

@@ -14,29 +14,37 @@ pub shared port Turns = Semaphore
 
 pub fn new_turns() -> Semaphore { Semaphore.new(1) }
 
-pub fn run() -> List<Entry> {
-  claim if succeeds { result.all_distinct(entry => entry.id) }
+// The marks are kept apart from the entries, so that only VISITS is ever shown them.
+pub data Survey { entries: List<Entry>, skipped: Set<HomeId> }
+
+pub fn run() -> Survey {
+  claim if succeeds { result.entries.all_distinct(entry => entry.id) }
   claim if succeeds {
-    any survey_now() returned some(entries) { result == entries }
+    any survey_now() returned some(survey) { identical(result, survey) }
   }
 
-  entries = semaphore.with_permit(Turns, () => survey_now()) catch _ { fail Rejection.busy }
-  entries else fail Rejection.busy
+  survey = semaphore.with_permit(Turns, () => survey_now()) catch _ { fail Rejection.busy }
+  survey else fail Rejection.busy
 }
 
 // Returns none if it was canceled. Meters are served while it runs.
-fn survey_now() -> List<Entry>? {
-  claim if succeeds and result is some(entries) { entries.all_distinct(entry => entry.id) }
+fn survey_now() -> Survey? {
+  claim if succeeds and result is some(survey) { survey.entries.all_distinct(entry => entry.id) }
 
   // Nothing is changed between one step and the next.
-  claim if succeeds and result is some(entries) {
-    any gather_facts(_, _) returned homes { entries == wiring.work_out(homes) }
+  claim if succeeds and result is some(survey) {
+    any gather_facts(_, _) returned homes { survey.entries == wiring.work_out(homes) }
   }
 
   saved = database.state()
   now = minute_of(Clock.now())
+  skipped = skipped_homes(saved)
   homes = try cores.compute(() => gather_facts(saved, now))
-  cores.compute(() => wiring.work_out(homes))
+  Survey { entries: try cores.compute(() => wiring.work_out(homes)), skipped }
+}
+
+fn skipped_homes(saved: State) -> Set<HomeId> {
+  Set.of(saved.homes.all().to_list().filter(((_, home)) => home.is_skipped).map(((id, _)) => id))
 }
 
 fn gather_facts(saved: State, now: Minute) -> List<Facts> {

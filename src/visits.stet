@@ -9,19 +9,21 @@ type Need = unassigned(Reason) | unchecked
 // What one visit is about.
 type Subject = group(Group) | single(HomeId)
 
-data Visit { home: HomeId, need: Need, counted: List<Entry> }
+data Visit { home: HomeId, need: Need, counted: List<Entry>, is_skipped: Bool }
 
 // With a transformer, these are only the lines that may be about its homes.
-pub fn lines(entries: [Entry], transformer: Transformer?) -> List<Text> {
-  plan(entries, transformer).map(describe)
+pub fn lines(entries: [Entry], skipped: Set<HomeId>, transformer: Transformer?) -> List<Text> {
+  plan(entries, skipped, transformer).map(describe)
 }
 
-fn plan(entries: [Entry], transformer: Transformer?) -> List<Visit> {
+fn plan(entries: [Entry], skipped: Set<HomeId>, transformer: Transformer?) -> List<Visit> {
   entries.group_by(subject_of)
     .values()
     .filter(homes => homes.any(home => may_be_on(transformer, home)))
-    .filter_map(homes => visit_for(homes))
-    .sorted_by(visit => (tier(visit.need), -known_watts(visit.counted), visit.home[..]))
+    .filter_map(homes => visit_for(homes, skipped))
+    .sorted_by(visit => {
+      (visit.is_skipped, tier(visit.need), -known_watts(visit.counted), visit.home[..])
+    })
 }
 
 fn may_be_on(transformer: Transformer?, home: Entry) -> Bool {
@@ -42,11 +44,13 @@ table tier(need: Need) -> Int {
 }
 
 // `homes` are those of one subject.
-fn visit_for(homes: [Entry]) -> Visit? {
+fn visit_for(homes: [Entry], skipped: Set<HomeId>) -> Visit? {
   need = try need_of(homes)
-  home = choices(need, homes).first()
-    else panic("a group has two homes, and a disputed one has two that are verified")
-  Visit { home, need, counted: homes.filter(each => not is_verified(each)) }
+  in_order = choices(need, homes)
+  first = in_order.first() else panic("a group has two homes, and a dispute two that are verified")
+  home = in_order.first_where(id => not skipped.has(id)) else first
+  counted = homes.filter(each => not is_verified(each))
+  Visit { home, need, counted, is_skipped: skipped.has(home) }
 }
 
 fn need_of(homes: [Entry]) -> Need? {
@@ -78,5 +82,6 @@ fn known_watts(homes: [Entry]) -> Int { homes.sum(home => (home.watts else 0).ab
 fn describe(visit: Visit) -> Text {
   reason = if visit.need is :unassigned(why) { why.name } else { "unchecked" }
   unknown = visit.counted.count(home => home.watts is none)
-  "{visit.home} {reason} {known_watts(visit.counted)} {visit.counted.size} {unknown}"
+  mark = if visit.is_skipped { " skipped" } else { "" }
+  "{visit.home} {reason} {known_watts(visit.counted)} {visit.counted.size} {unknown}{mark}"
 }
