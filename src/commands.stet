@@ -25,6 +25,11 @@ pub fn run(request: Request) -> Text {
   claim before State.unverify(_, id) { request == :unverify(id) }
   claim before State.remove_home(_, id) { request == :remove(id) }
 
+  // So is a mark set or cleared.
+  claim before State.set_skipped(_, id, is_skipped) {
+    request == if is_skipped { :skip(id) } else { :unskip(id) }
+  }
+
   match request {
     :add(id) => save_with_new_key((state, key) => state.add_home(id, key))
     :rekey(id) => save_with_new_key((state, key) => state.set_key(id, key))

@@ -24,6 +24,9 @@ claim never uses state.State.note_move except [commands.run]
 claim never uses state.State.unverify except [commands.run]
 claim never uses state.State.remove_home except [commands.run]
 
+// The same goes for a mark.
+claim never uses state.State.set_skipped except [commands.run]
+
 data Options is cli.Cli {
   listen: net.Address,  // where engineers connect, over TCP
   meters: net.Address,  // where meters send their readings, over UDP

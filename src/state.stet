@@ -40,8 +40,10 @@ pub fn State.add_home(edit self, id: HomeId, key: MeterKey) {
   claim @homes.differs_only_at(old @homes, id)
   claim if (old @homes).row(id) is not none { fails and identical(@homes, old @homes) }
 
-  // A new home isn't verified.
-  claim if succeeds { @homes.row(id) is some(home) and home.verified is none }
+  // A new home isn't verified or marked.
+  claim if succeeds {
+    @homes.row(id) is some(home) and home.verified is none and not home.is_skipped
+  }
 
   if @homes.has(id) { fail Rejection.exists }
   if @homes.size() >= max_homes { fail Rejection.full }
@@ -105,6 +107,10 @@ pub fn State.verify(edit self, id: HomeId, wire: Wire) {
   claim if succeeds { @homes.row(id) is some(after) and after.verified == wire }
   claim @homes.differs_only_at(old @homes, id)
 
+  // It clears the home's mark, unless it's refused.
+  claim if succeeds { @homes.row(id) is some(after) and not after.is_skipped }
+  claim if fails { identical(@homes, old @homes) }
+
   home = @home(id)
   if home.verified is some(earlier) and earlier != wire { fail Rejection.verified }
   @homes.put(id, Home { ..home, verified: wire, is_skipped: false })
@@ -112,6 +118,7 @@ pub fn State.verify(edit self, id: HomeId, wire: Wire) {
 
 pub fn State.unverify(edit self, id: HomeId) {
   claim @homes.differs_only_at(old @homes, id)
+  claim @homes.row(id)?.is_skipped == (old @homes).row(id)?.is_skipped
 
   @homes.put(id, Home { ..@home(id), verified: none })
 }
@@ -122,6 +129,8 @@ pub fn State.note_move(edit self, id: HomeId, wire: Wire, now: Minute) {
   claim if succeeds {
     @homes.row(id) is some(after) and after.verified == wire and after.moved_at == now
   }
+
+  claim if succeeds { @homes.row(id) is some(after) and not after.is_skipped }
 
   @homes.put(id, Home { ..@home(id), verified: wire, moved_at: now, is_skipped: false })
 }

@@ -44,6 +44,8 @@ fn survey_now() -> Survey? {
 }
 
 fn skipped_homes(saved: State) -> Set<HomeId> {
+  claim every id: HomeId { result.has(id) == (saved.homes.row(id)?.is_skipped == true) }
+
   Set.of(saved.homes.all().to_list().filter(((_, home)) => home.is_skipped).map(((id, _)) => id))
 }
 
@@ -117,6 +119,18 @@ pub fn key_changes_nothing(edit saved: State, id: HomeId, key: MeterKey, now: Mi
 
   before = gather_facts(saved, now)
   saved.set_key(id, key) catch _ {}
+  after = gather_facts(saved, now)
+  prove identical(before, after)
+  wiring.work_out(before) == wiring.work_out(after)
+}
+
+// The other five reports are made from the entries alone, so a mark changes none of them.
+pub fn mark_changes_nothing(edit saved: State, id: HomeId, is_skipped: Bool, now: Minute) -> Bool
+    fails nothing {
+  claim result
+
+  before = gather_facts(saved, now)
+  saved.set_skipped(id, is_skipped) catch _ {}
   after = gather_facts(saved, now)
   prove identical(before, after)
   wiring.work_out(before) == wiring.work_out(after)
