@@ -19,6 +19,14 @@ pub fn run(request: Request) -> Text {
       and surveyed.entries == entries
   }
 
+  // So is VISITS, with the marks of that same survey.
+  claim before visits.lines(entries, skipped, _) {
+    visits.is_wiring_list(entries)
+      and last survey.run returned surveyed
+      and surveyed.entries == entries
+      and surveyed.skipped == skipped
+  }
+
   // A verification is made, replaced or withdrawn only when an engineer asks for just that.
   claim before State.verify(_, id, wire) { request == :verify(id, wire) }
   claim before State.note_move(_, id, wire, _) { request == :moved(id, wire) }

@@ -19,6 +19,7 @@ pub data Survey { entries: List<Entry>, skipped: Set<HomeId> }
 
 pub fn run() -> Survey {
   claim if succeeds { result.entries.all_distinct(entry => entry.id) }
+  claim if succeeds { wiring.named_groups_are_placed(result.entries) }
   claim if succeeds {
     any survey_now() returned some(survey) { identical(result, survey) }
   }
@@ -30,10 +31,20 @@ pub fn run() -> Survey {
 // Returns none if it was canceled. Meters are served while it runs.
 fn survey_now() -> Survey? {
   claim if succeeds and result is some(survey) { survey.entries.all_distinct(entry => entry.id) }
+  claim if succeeds and result is some(survey) { wiring.named_groups_are_placed(survey.entries) }
 
   // Nothing is changed between one step and the next.
   claim if succeeds and result is some(survey) {
     any gather_facts(_, _) returned homes { survey.entries == wiring.work_out(homes) }
+  }
+
+  // The marks come from the same state as the entries.
+  claim if succeeds and result is some(survey) {
+    any gather_facts(state, _) returned _ {
+      every id: HomeId {
+        survey.skipped.has(id) == (state.homes.row(id)?.is_skipped == true)
+      }
+    }
   }
 
   saved = database.state()

@@ -137,6 +137,8 @@ pub fn work_out(homes: [Facts]) -> List<Entry> {
     }
   }
 
+  claim named_groups_are_placed(result)
+
   // If two of its homes were verified on different wires, it's disputed.
   claim every entry in result {
     every other in result {
@@ -302,6 +304,13 @@ fn name_group(verified: [Wire?], found: [Match], number: Size) -> GroupName {
   }
 
   name
+}
+
+// No home is left unassigned in a group that has a wire.
+pub spec fn named_groups_are_placed(entries: [Entry]) -> Bool {
+  every entry in entries {
+    if entry.group?.name is some(:named(_)) { entry.placement is not :unassigned(_) }
+  }
 }
 
 spec fn group_numbers(entries: [Entry]) -> [Size?] { entries.map(entry => entry.group?.number) }
