@@ -17,6 +17,7 @@ pub fn Distances.new(homes: [Trace]) -> Distances {
   roughness = Roughness(homes)
   var rows = List.filled_by(homes.size, home => List<Distance?>.filled(home, none))
   for first in 0..homes.size by block_size {
+    // The rows of the earlier blocks are finished.
     invariant every a in 0..min(first, homes.size) {
       every b in 0..a { rows[a][b] == traces.distance(homes[a], homes[b], roughness) }
     }

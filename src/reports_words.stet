@@ -46,6 +46,7 @@ proof fn one_line_each(listed: [Text], groups: [Group], entries: [Entry]) {
   }
 
   if entries.all_distinct(entry => entry.id) {
+    // Each word belongs to a home of that line's group, and a home has only one group.
     prove every i in 0..groups.size {
       every word in homes_in(listed[i]) {
         any entry in entries { entry.id.bytes == word and entry.group == groups[i] }
