@@ -102,7 +102,7 @@ def main(port, token):
     populate(engineer, port, {"t1/a": 6, "t1/b": 4, "t1/c": 2}, minutes=360)
     engineer.ask("ADD casa-nova")
     engineer.ask("RECORD casa-02 t1/c")
-    for name in ["WIRING", "GROUPS", "SUSPECTS", "LOADS", "MOVES"]:
+    for name in ["WIRING", "GROUPS", "SUSPECTS", "LOADS", "MOVES", "VISITS"]:
         print(name, *engineer.report(name), sep="\n  ")
 
 

@@ -60,6 +60,17 @@ def check_moves(truth, loads, moves):
         assert max(phases) - min(phases) <= 0.1 * sum(phases) / 3, (transformer, phases)
 
 
+def expected_visits(wiring, skipped):
+    """Each wire has one verified home, so it gets one line. This leaves out the watts."""
+    inferred = {}
+    for home, wire, how in wiring:
+        if how == "inferred":
+            inferred.setdefault(wire, []).append(home)
+    return sorted(
+        [min(set(homes) - skipped), "unchecked", str(len(homes)), "0"] for homes in inferred.values()
+    )
+
+
 server = start_server()
 try:
     transformers = range(HOMES // sum(HOMES_ON_PHASE.values()))
@@ -70,6 +81,7 @@ try:
     truth = populate(engineer, PORT, plan, minutes=1420)
     engineer.ask("RECORD casa-01 t0/a")
     engineer.ask("RECORD casa-02 t0/b")
+    engineer.ask("SKIP casa-01")
     done(f"sent the readings of {len(truth)} homes")
 
     server.kill()
@@ -78,8 +90,15 @@ try:
     done("restarted after a kill")
 
     send_junk()
-    assert sorted((home, wire) for home, wire, _ in fetch("WIRING")) == sorted(truth.items())
+    wiring = fetch("WIRING")
+    assert sorted((home, wire) for home, wire, _ in wiring) == sorted(truth.items())
     done("got the true wiring")
+
+    visits = fetch("VISITS")
+    watts = [int(line.pop(2)) for line in visits]
+    assert watts == sorted(watts, reverse=True)
+    assert sorted(visits) == expected_visits(wiring, skipped={"casa-01"})
+    done("got the visits, with the mark from before the kill")
 
     with concurrent.futures.ThreadPoolExecutor(4) as pool:
         groups, suspects, loads, moves = pool.map(fetch, ["GROUPS", "SUSPECTS", "LOADS", "MOVES"])
