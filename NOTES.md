@@ -38,7 +38,5 @@ None.
 - The average phase's load, and the choice among the moves that qualify, go by the known loads with no allowance taken off.
 - A phase with no named group takes part in moves only if all its homes' loads are known and no home is unassigned as `unnamed` or `disputed`. If it has no homes at all, no home may be unassigned.
 - A group's first verified home isn't suggested for a move while the group has inferred homes.
-- A verified home that's in no group is on no line of `VISITS`, whatever its readings.
-- A dispute's choices go by how many homes of that group were verified on each wire. Those in other groups don't count.
-- `VISITS` takes the marks from the same moment as the groups and the loads.
+- A `SKIP` or `UNSKIP` with nothing to change gets `OK` even when the disk is full.
 - Reports are worked out one at a time, so one may wait for another.

@@ -1,6 +1,6 @@
 # Which Wire Feeds This House
 
-A server that works out which transformer and phase each home is on. Meters send voltage and load over UDP. The server groups the homes whose voltages dip together, and names each group from the homes that a crew verified by hand. Engineers connect over TCP, and get a wiring list, suspected record errors, and moves that would even out the load.
+A server that works out which transformer and phase each home is on. Meters send voltage and load over UDP. The server groups the homes whose voltages dip together, and names each group from the homes that a crew verified by hand. Engineers connect over TCP, and get a wiring list, suspected record errors, moves that would even out the load, and the homes that a crew should visit next.
 
 ## Running it
 
@@ -28,6 +28,8 @@ Connect to `--listen`, and send one command on each line. A name has up to 64 le
 | `VERIFY home wire` | Enters what a crew found by hand. |
 | `UNVERIFY home` | Withdraws that. |
 | `MOVED home wire` | Says that a crew has just rewired the home. This verifies it on its new wire, and its earlier voltages are no longer compared. |
+| `SKIP home` | Marks a home, so that `VISITS` names another if it can. |
+| `UNSKIP home` | Clears that mark. |
 
 The reply is `OK` once the change is on disk, or `ERR` and a word from src/rejection.stet. The connection is closed after `ERR unknown`, `ERR denied` (a wrong token) and `ERR down` (the change may or may not have been saved).
 
@@ -42,6 +44,7 @@ A report's reply is `OK n` and then n lines.
 | | `casa-04 t1/a verified disputed` | It dips with a home that was verified on another wire. |
 | `LOADS` | `t1/a 2300 6 0` | Average watts, homes, and how many of those have no known load. The last line, `-`, is for the unassigned. |
 | `MOVES` | `casa-03 t1/a t1/c 400` | Move this home from one wire to the other, which shifts this many watts. Make the moves in order. |
+| `VISITS` | `casa-07 unchecked 1281 3 0` | The home to visit, why, and the watts, homes and unknown loads that the visit is for. See "Which home to visit next". |
 
 | Unassigned as | Because |
 |-|-|
@@ -73,6 +76,51 @@ The thresholds are fixed: 60 changes, half as far again, and 4 standard errors.
 | The grid sways for the only 80 minutes that one wire's meters have run | Each other wire | 1 on 100 hillsides |
 
 With little sway, the risk is that two strangers shower at the same times, so wait for some hours of readings. On hillsides of 14 homes, many alone on their branches, that put two wires in one group on 1 in 60,000 after 100 minutes, and on none of 60,000 after 200.
+
+### Which home to visit next
+
+Each line of `VISITS` is one visit, written as `home reason watts homes unknown`.
+
+| Reason | One line for each | It counts | Its choices of home to visit, in order |
+|-|-|-|-|
+| `disputed` | disputed group | the group's unassigned homes, if any | its verified homes: those whose wire has the fewest of them first, and then by name |
+| `unnamed` | unnamed group | all its homes | those homes, by name |
+| `tied`, `no_match` or `too_few` | home that `WIRING` gives that reason | that home | that home |
+| `unchecked` | named group with just one verified home | its inferred homes | those homes, by name |
+
+`homes` is how many homes the line counts, `unknown` is how many of those have no known load, and `watts` adds up the known loads, each without its sign. Disputes come first, since they stop moves, and `unchecked` lines come last. Within each of those three parts, the most watts come first, and equal watts go by the name of the home to visit.
+
+A crew takes the first line, enters what it finds, and asks again, since one visit can change other lines:
+
+| At the home, the crew | It sends |
+|-|-|
+| finds the wire of a home that wasn't verified | `VERIFY home wire` |
+| finds that a disputed verification was wrong | `UNVERIFY home`, and then `VERIFY home wire` |
+| finds that a disputed verification was right | `SKIP home`, to get the next choice |
+| can't get in | `SKIP home`, and `UNSKIP home` once it can |
+
+    > VISITS
+    OK 2
+    x1 unnamed 451 2 0
+    a2 unchecked 1500 3 0
+    > SKIP x1                  Nobody is home.
+    OK
+    > VISITS
+    OK 2
+    x2 unnamed 451 2 0
+    a2 unchecked 1500 3 0
+    > VERIFY x2 t1/b           That names the group, and leaves it to be checked.
+    OK
+    > VISITS
+    OK 2
+    a2 unchecked 1500 3 0
+    x1 unchecked 200 1 0 skipped
+
+A line names the first of its choices that isn't marked. If all are marked, it names the first and ends with `skipped`. Such lines follow all the others, in the same order among themselves. A marked home is still counted, and no other report takes any notice of marks. Besides `UNSKIP`, only `REMOVE` and a `VERIFY` or `MOVED` that's accepted clear a home's mark, even if the wire is unchanged.
+
+`VISITS t1` gives only the lines whose group, or single home, includes a home that's placed on t1 or is in doubt for it (see below).
+
+**An empty list doesn't mean that every verification was checked.** A verified home that's in no group gets no line. And if every verification in a dispute is right, the group mixes two wires, and its line stays, as `skipped`.
 
 ### When a move is suggested
 
@@ -117,6 +165,7 @@ Each report starts afresh from what's saved (src/survey.stet), and no guess is e
 2. **clusters** proposes groups, with a second look at any whose homes are unusually close, and **matches** lets a home into one only if it's a clear winner. It then matches each home against the groups that result, and takes a home out if its own no longer wins clearly, or if its likeness to the closest home there may be chance, until the groups hold still.
 3. **wiring** names the groups and places the homes.
 4. **loads**, **moves** and **balance** find the moves.
+5. **visits** lists the visits, from the same entries and the marks.
 
 ## How sure it is
 
@@ -131,13 +180,18 @@ Proved, of the wiring (src/wiring.stet, src/matches.stet and src/survey.stet):
 - A home whose wire is guessed is clearly closer to a verified home in its group than to any home verified on another wire that it can be compared with. If it can't be compared with that home in its group, its average distance to the group stands in.
 - A home that isn't verified gets a wire exactly when a home in its group was verified on that wire, and none on another.
 - Entering, changing or clearing a record changes no home's wire or group.
-- No entry depends on a meter's key.
+- No entry depends on a meter's key or a mark. The five reports other than `VISITS` are made from the entries alone.
 
 Proved, of the moves (src/moves.stet and src/moves_help.stet):
 - A move starts from its home's wire, shifts that home's own average load, and stays on its transformer. No home is moved twice. By the known loads, the moves together leave no phase heavier than the heaviest was.
 - No move starts from or ends on a wire where a home in a disputed group was verified. A group is disputed whenever two of its homes were verified on different wires.
 - A transformer's moves are worked out from all the homes placed on it, and all the unassigned ones.
 - When the crew makes them in order, each move brings its two phases' real loads closer. That holds wherever the unassigned homes are and whatever the silent ones draw or export, within the four limits under "When a move is suggested". It takes every verification to be right, and a home's average to be its real load, where that's known.
+
+Proved, of the visits (src/visits.stet):
+- Without a transformer, every unassigned home is counted on exactly one line, whatever is marked. A line counts just the unverified homes of its group, or its single home.
+- A line names one of its choices. That home is marked only if all the choices are, and just then the line says `skipped`. Such lines come after all the others.
+- A line's three numbers are those of the homes that it counts, and the marks are read from the same saved state as the homes.
 
 Proved, of a report's lines (src/reports.stet):
 - `WIRING` has one line for each entry, with its wire and whether that was verified.
@@ -146,7 +200,8 @@ Proved, of a report's lines (src/reports.stet):
 
 Proved, of changes:
 - `VERIFY` never replaces an earlier verification. Only `VERIFY`, `MOVED`, `UNVERIFY` and `REMOVE` change a verification, and only that of the home that they name. That's claimed of each method in src/state.stet that edits, so a new one needs a claim too.
-- A new home isn't verified, and `MOVED` verifies a home on its new wire.
+- A new home isn't verified or marked, and `MOVED` verifies a home on its new wire.
+- `SKIP` and `UNSKIP` change only their own home's mark. An accepted `VERIFY` or `MOVED` clears it, and a refused `VERIFY`, `UNVERIFY`, `REKEY`, `RECORD` and readings leave it alone.
 - `REMOVE` deletes no other home's readings, and the sweep of old readings deletes no hour that's still in the window.
 - Readings are saved only for the home that a datagram names, and only if the check of its signature passed with that home's current key.
 - No command runs on a connection before a token has been accepted on it.
@@ -158,8 +213,9 @@ Only tested:
 - Which reason an unassigned home is given, other than `too_few`, and that a group is `disputed` only if its verifications disagree.
 - That the moves still help when one verification is wrong and disputed.
 - The 10% and 100 W tests on a move, that a move which qualifies is suggested, and the choice among those that do.
+- In `VISITS`, a line's reason, which groups are `unchecked`, the order of a line's choices, the rest of the lines' order, and which lines a transformer gets. These are compared with a plain version.
 - The lines of `SUSPECTS` and `LOADS`, and joining a report's lines into a reply.
 - Parsing, the check of a signature itself, that a command does make its change, and that a survey reads the latest state.
-- That confirmed readings and verifications survive crashes, power failures and disk faults, and that engineers and meters can act at once.
+- That confirmed readings, verifications and marks survive crashes, power failures and disk faults, and that engineers and meters can act at once.
 
 `slow/full_size.sh tmp/main` runs the built server with 5,000 homes, in a minute or two.
