@@ -45,7 +45,16 @@ fn plan(entries: [Entry], skipped: Set<HomeId>, transformer: Transformer?) -> Li
     }
   }
 
-  gather(entries, skipped, transformer).sorted_by(visit => {
+  visits = gather(entries, skipped, transformer)
+
+  // A home belongs to one subject, and no two visits share one.
+  prove every entry in entries {
+    every visit in visits {
+      visit.counted.has(entry) == (visit.subject == subject_of(entry) and not is_verified(entry))
+    }
+  }
+
+  visits.sorted_by(visit => {
     (visit.is_skipped, tier(visit.need), -known_watts(visit.counted), visit.home[..])
   })
 }
@@ -56,13 +65,13 @@ fn gather(entries: [Entry], skipped: Set<HomeId>, transformer: Transformer?) -> 
   claim if transformer is none and is_wiring_list(entries) {
     every entry in entries {
       if entry.placement is :unassigned(_) {
-        any visit in result { visit.subject == subject_of(entry) }
+        any visit in result { belongs_to(visit.subject, entry) }
       }
     }
   }
 
   by_subject = entries.group_by(subject_of)
-  prove every subject, homes in by_subject { are_homes_of(subject, homes, entries) }
+  prove every subject, homes in by_subject { homes == homes_of(subject, entries) }
   by_subject.filter_map((subject, homes) => {
     if not homes.any(home => may_be_on(transformer, home)) { return none }
     visit_for(subject, homes, skipped)
@@ -89,7 +98,7 @@ table tier(need: Need) -> Int {
 fn visit_for(subject: Subject, homes: [Entry], skipped: Set<HomeId>) -> Visit? {
   claim if result is some(visit) { visit.subject == subject }
   claim every entries: List<Entry> {
-    if are_homes_of(subject, homes, entries) {
+    if homes == homes_of(subject, entries) {
       match result {
         some(visit) => is_right(visit, entries, skipped)
         none => not is_wiring_list(entries)

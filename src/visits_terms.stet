@@ -16,7 +16,7 @@ spec fn is_well_chosen(visit: Visit, entries: [Entry], skipped: Set<HomeId>) -> 
 }
 
 spec fn is_choice(entry: Entry, visit: Visit) -> Bool {
-  subject_of(entry) == visit.subject
+  belongs_to(visit.subject, entry)
     and (entry.placement is :verified(_)) == (visit.need == :unassigned(:disputed))
 }
 
@@ -42,12 +42,8 @@ spec fn spells(line: [u8], visit: Visit) -> Bool {
 }
 
 spec fn counts_its_own(visit: Visit, entries: [Entry]) -> Bool {
-  every entry: Entry {
-    visit.counted.has(entry)
-      == (entries.has(entry)
-        and subject_of(entry) == visit.subject
-        and entry.placement is not :verified(_))
-  }
+  visit.counted
+    == homes_of(visit.subject, entries).filter(entry => entry.placement is not :verified(_))
 }
 
 // What `plan` claims of each visit.
@@ -57,8 +53,13 @@ spec fn is_right(visit: Visit, entries: [Entry], skipped: Set<HomeId>) -> Bool {
     and is_well_chosen(visit, entries, skipped)
 }
 
-spec fn are_homes_of(subject: Subject, homes: [Entry], entries: [Entry]) -> Bool {
-  every entry: Entry {
-    homes.has(entry) == (entries.has(entry) and subject_of(entry) == subject)
+spec fn homes_of(subject: Subject, entries: [Entry]) -> [Entry] {
+  entries.filter(entry => belongs_to(subject, entry))
+}
+
+spec fn belongs_to(subject: Subject, entry: Entry) -> Bool {
+  match subject {
+    :group(group) => entry.group == group
+    :single(id) => entry.group is none and entry.id == id
   }
 }
