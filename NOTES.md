@@ -1,7 +1,7 @@
 # Notes
 
 ## Open questions
-None.
+- Should `MOVES t1/a` say when it has left a move out? A move off t1/a may help only after an earlier move off another wire, which that crew isn't given. Rule 6 then keeps it out of the reply, and the ticket's reply has no place to say so. So `OK 0` can mean that another wire has to go first, which `MOVES t1` shows.
 
 ## Rules that always hold
 1. A connection verified by hand is never overruled by a guess. The home keeps its wire in every report, disputed or not.
@@ -9,7 +9,7 @@ None.
 3. A home with two equally good matches stays unassigned, unless it was verified.
 4. Each home appears in at most one group at any time. That group has another home in it, and is clearly closer than any other that `GROUPS` lists.
 5. A home is only guessed to be on a wire if a home in its group was verified there, and none elsewhere.
-6. A suggested move keeps a home on its transformer. Within the limits that README.md gives, it brings its two phases closer, wherever the unassigned homes turn out to be.
+6. A suggested move keeps a home on its transformer. Within the limits that README.md gives, it brings its two phases closer, wherever the unassigned homes turn out to be. That holds for a crew that makes just the moves of one reply, in order.
 7. What the server has confirmed survives a crash, and only a home's own meter can report for it.
 8. The utility's records never influence which wire or group a home is placed in.
 9. No suggested move starts from a disputed wire or ends on one.
@@ -17,6 +17,8 @@ None.
 11. `VISITS`, without a transformer, counts every unassigned home on exactly one line, whatever is marked.
 12. A line of `VISITS` names a marked home only if all its choices are marked, and then it says `skipped`.
 13. Marks survive a crash, and never change any other report.
+14. With an argument, `MOVES` gives no line that plain `MOVES` lacks, and keeps their order.
+15. `MOVES t1` names no other transformer, and `MOVES t1/a` takes no home off any other wire.
 
 ## Other rules
 - The first reading for a minute is the one that's kept.
@@ -38,5 +40,6 @@ None.
 - The average phase's load, and the choice among the moves that qualify, go by the known loads with no allowance taken off.
 - A phase with no named group takes part in moves only if all its homes' loads are known and no home is unassigned as `unnamed` or `disputed`. If it has no homes at all, no home may be unassigned.
 - A group's first verified home isn't suggested for a move while the group has inferred homes.
+- `MOVES t1` gives all of plain `MOVES`'s lines for t1. `MOVES t1/a` gives those that start from t1/a, but for any that would break rule 6. The 10% and 100 W tests aren't applied again.
 - A `SKIP` or `UNSKIP` with nothing to change gets `OK` even when the disk is full.
 - Reports are worked out one at a time, so one may wait for another.
