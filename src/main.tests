@@ -867,3 +867,77 @@ test "when crews skip and ask at once, each sees its own mark, and neither is lo
     expect_lines("VISITS", ["by-ana too_few 0 1 1 skipped", "by-rui too_few 0 1 1 skipped"])
   })
 }
+
+// ## Moves for a crew that's sent to one place
+
+const move_a = "a2 t1/a t1/b 500"
+const move_e = "e2 t2/b t2/a 400"
+
+// Homes of one period that are called a1, a2 and so on, with these watts.
+fn row(letter: Str, period: Int, watts: [Int]) -> List<(Text, Int, Int)> {
+  List.filled_by(watts.size, i => ("{letter}{i + 1}", period, watts[i]))
+}
+
+// Takes the watts of the homes on t1's phases. Those of t2 carry 800, 1,600 and 1,200 W.
+fn add_two_transformers(
+  a: [Int] = [500; 4],
+  b: [Int] = [500; 2],
+  c: [Int] = [750; 2],
+  extra: [(Text, Int, Int)] = [],
+) {
+  on_t1 = row("a", 7, a) + row("b", 11, b) + row("c", 13, c)
+  on_t2 = row("d", 17, [400; 2]) + row("e", 19, [400; 4]) + row("f", 23, [600; 2])
+  homes = on_t1 + on_t2 + extra
+  add_periodic(homes.map(home => (home.0[..], home.1, home.2)))
+  send_all("ana", ["VERIFY d1 t2/a", "VERIFY e1 t2/b", "VERIFY f1 t2/c"])
+}
+
+test "a transformer's moves are its own lines of MOVES" {
+  with_server(() => {
+    add_two_transformers()
+    expect_lines("MOVES", [move_a, move_e])
+    expect_lines("MOVES t1", [move_a])
+    expect_lines("MOVES T2", [move_e])
+    expect_lines("MOVES t9", [])
+    expect_lines("MOVES t", [])
+  })
+}
+
+test "one place's moves keep their order" {
+  with_server(() => {
+    add_two_transformers(a: [500; 8], c: [500; 2])
+    in_order = [move_a, "a3 t1/a t1/c 500", "a4 t1/a t1/b 500", "a5 t1/a t1/c 500"]
+    expect_lines("MOVES t1", in_order)
+  })
+}
+
+test "two wires of a transformer can each have a move" {
+  with_server(() => {
+    add_two_transformers(a: [500; 6], c: [500; 6])
+    expect_lines("MOVES t1", [move_a, "c2 t1/c t1/b 500"])
+  })
+}
+
+test "one place's moves allow for the homes in doubt for it" {
+  with_server(() => {
+    add_two_transformers(extra: [("y1", 29, 600)])
+    expect_lines("MOVES t1", [])
+    send_all("ana", ["RECORD y1 t2/c"])
+    expect_lines("MOVES t1", [move_a])
+    expect_lines("MOVES t2", [])
+  })
+}
+
+test "MOVES takes one place at most" {
+  with_server(() => {
+    for place in ["t1/d", "t1/", "/a", "t1/a/b", "t?", "t".repeat(65)] {
+      expect send("ana", "MOVES {place}") == "ERR bad"
+    }
+
+    for places in ["t1 t2", "t1/a t1/b", "t1/d t1/d", "t1 t2 t3"] {
+      expect send("ana", "MOVES {places}") == "ERR args"
+    }
+
+    expect_lines("MOVES t1", [])
+  })
+}

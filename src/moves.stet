@@ -17,6 +17,18 @@ fn find_unplaced(unassigned: [Entry]) -> Unplaced {
 // One transformer's moves, in the order in which to make them.
 pub data Advice { transformer: Transformer, moves: List<Move> }
 
+// Where a crew is sent.
+pub type Scope = hillside | transformer(Transformer)
+
+// The moves for a crew that makes no others.
+pub fn advise_for(scope: Scope, entries: [Entry]) -> List<Advice> {
+  all = advise(entries)
+  match scope {
+    :hillside => all
+    :transformer(transformer) => all.filter(advice => advice.transformer == transformer)
+  }
+}
+
 pub fn advise(entries: [Entry]) -> List<Advice> {
   // Each transformer that has a home gets one list of moves.
   claim result.all_distinct(advice => advice.transformer)

@@ -33,7 +33,8 @@ pub fn parse(line: [u8]) -> Request {
     ["GROUPS"] => :report(:groups)
     ["SUSPECTS"] => :report(:suspects)
     ["LOADS"] => :report(:loads)
-    ["MOVES"] => :report(:moves)
+    ["MOVES"] => :report(:moves(:hillside))
+    ["MOVES", transformer] => :report(:moves(:transformer(parse_transformer(transformer))))
     ["VISITS"] => :visits(none)
     ["VISITS", transformer] => :visits(parse_transformer(transformer))
     [word, ..] if is_command(word) => fail Rejection.args

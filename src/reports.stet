@@ -3,11 +3,11 @@ part reports_words
 
 import ./balance { Move }
 import ./loads { Load }
-import ./moves { Advice }
+import ./moves { Advice, Scope }
 import ./names { Transformer, Wire }
 import ./wiring { Entry, Group, GroupName, Placement }
 
-pub type Report = wiring | groups | suspects | loads | moves
+pub type Report = wiring | groups | suspects | loads | moves(Scope)
 
 pub fn lines(report: Report, entries: [Entry]) -> List<Text> {
   // WIRING has a line for each entry, with its wire and whether that was verified.
@@ -33,14 +33,17 @@ pub fn lines(report: Report, entries: [Entry]) -> List<Text> {
   }
 
   // MOVES has a line for each move that's advised for these entries, in order, and no others.
-  claim if report is :moves { result == moves.advise(entries).flat_map(move_lines) }
+  claim if report is :moves(:hillside) { result == moves.advise(entries).flat_map(move_lines) }
+  claim if report is :moves(scope) {
+    result == moves.advise_for(scope, entries).flat_map(move_lines)
+  }
 
   match report {
     :wiring => entries.map(entry => "{entry.id} {describe(entry.placement)}")
     :groups => group_lines(entries)
     :suspects => entries.filter_map(record_error) + entries.filter_map(dispute)
     :loads => load_lines(entries)
-    :moves => moves.advise(entries).flat_map(move_lines)
+    :moves(scope) => moves.advise_for(scope, entries).flat_map(move_lines)
   }
 }
 

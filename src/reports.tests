@@ -76,7 +76,7 @@ fn real_load(homes: [RealHome], wire: Wire) -> Int {
 
 // Makes the moves that MOVES lists, and returns how many there were.
 fn expect_moves_help(edit homes: List<RealHome>) -> Size {
-  listed = lines(:moves, homes.map(home => home.entry))
+  listed = lines(:moves(:hillside), homes.map(home => home.entry))
   for line in listed {
     [id, source, destination, watts] = line.words().list() else panic("a move has four words")
     from = names.parse_wire(source) else panic("it's a wire")
@@ -129,7 +129,7 @@ test "a wrong verification that's disputed does no harm, and no move touches its
     moves_made += expect_moves_help(edit homes)
     for suspect in lines(:suspects, entries) {
       [_, wire, "verified", "disputed"] = suspect.words().list() else continue
-      expect not lines(:moves, entries).any(line => line.words().has(wire))
+      expect not lines(:moves(:hillside), entries).any(line => line.words().has(wire))
     }
   }
 
