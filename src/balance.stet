@@ -48,11 +48,28 @@ pub fn choose(start: Totals, doubt: Doubt, possible: [Move]) -> List<Move> {
     }
 
     move = best_move(totals, doubt, remaining) else return chosen
-    totals[Int(move.from)] -= move.watts
-    totals[Int(move.to)] += move.watts
+    make(move, edit totals)
     remaining.retain(other => other.home != move.home)
     chosen.push(move)
   }
+}
+
+// Leaves out each move that might not help, once just the earlier ones that are kept have been
+// made.
+pub fn keep_helpful(start: Totals, doubt: Doubt, moves: [Move]) -> List<Move> {
+  var totals = start, kept = List<Move>()
+  for move in moves {
+    if not is_sure_to_help(move, totals, doubt) { continue }
+    make(move, edit totals)
+    kept.push(move)
+  }
+
+  kept
+}
+
+fn make(move: Move, edit totals: Totals) {
+  totals[Int(move.from)] -= move.watts
+  totals[Int(move.to)] += move.watts
 }
 
 fn best_move(totals: Totals, doubt: Doubt, possible: [Move]) -> Move? {

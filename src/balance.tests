@@ -47,3 +47,11 @@ test "wherever the crew stops, the load is more even than before" (homes: List<(
     expect history[i].sum(watts => watts * watts) < history[i - 1].sum(watts => watts * watts)
   }
 }
+
+test "a move that's left out neither stops later ones nor counts as made, and a kept one does" {
+  moves = [("too-big", 600), ("first", 200), ("used-up", 100), ("last", 99)].map(
+    ((home, watts)) => Move { home: HomeId(home), watts: Watts(watts), from: :a, to: :b }
+  )
+  kept = keep_helpful([500, 0, 0], Doubt { unassigned: 0, silent: [0; 3] }, moves)
+  expect kept.map(move => move.home[..]) == ["first", "last"]
+}

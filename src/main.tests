@@ -903,11 +903,22 @@ test "a transformer's moves are its own lines of MOVES" {
   })
 }
 
+test "a wire's moves are those that start from it, and not those that end on it" {
+  with_server(() => {
+    add_two_transformers()
+    expect_lines("MOVES t1/a", [move_a])
+    expect_lines("MOVES T2/B", [move_e])
+    for wire in ["t1/b", "t2/a", "t9/a"] { expect_lines("MOVES {wire}", []) }
+  })
+}
+
 test "one place's moves keep their order" {
   with_server(() => {
     add_two_transformers(a: [500; 8], c: [500; 2])
     in_order = [move_a, "a3 t1/a t1/c 500", "a4 t1/a t1/b 500", "a5 t1/a t1/c 500"]
     expect_lines("MOVES t1", in_order)
+    expect_lines("MOVES t1/a", in_order)
+    expect_lines("MOVES t1/c", [])
   })
 }
 
@@ -915,6 +926,8 @@ test "two wires of a transformer can each have a move" {
   with_server(() => {
     add_two_transformers(a: [500; 6], c: [500; 6])
     expect_lines("MOVES t1", [move_a, "c2 t1/c t1/b 500"])
+    expect_lines("MOVES t1/a", [move_a])
+    expect_lines("MOVES t1/c", ["c2 t1/c t1/b 500"])
   })
 }
 
@@ -922,9 +935,35 @@ test "one place's moves allow for the homes in doubt for it" {
   with_server(() => {
     add_two_transformers(extra: [("y1", 29, 600)])
     expect_lines("MOVES t1", [])
+    expect_lines("MOVES t1/a", [])
     send_all("ana", ["RECORD y1 t2/c"])
     expect_lines("MOVES t1", [move_a])
+    expect_lines("MOVES t1/a", [move_a])
     expect_lines("MOVES t2", [])
+  })
+}
+
+test "one place's moves take no notice of a mark, and end once they've been made" {
+  with_server(() => {
+    add_two_transformers()
+    send_all("ana", ["SKIP a2"])
+    expect_lines("MOVES t1/a", [move_a])
+    send_all("ana", ["MOVED a2 t1/b"])
+    expect_lines("MOVES t1/a", [])
+    expect_lines("MOVES t1", [])
+    expect_lines("MOVES t2/b", [move_e])
+  })
+}
+
+// Made alone, a2's move would turn a gap of 100 W into one of 300 W.
+test "a wire's crew isn't given a move that only helps after another wire's, until that's made" {
+  with_server(() => {
+    add_two_transformers(a: [1_200, 200], b: [600, 700], c: [0, 0])
+    expect_lines("MOVES t1", ["b2 t1/b t1/c 700", "a2 t1/a t1/b 200"])
+    expect_lines("MOVES t1/a", [])
+    expect_lines("MOVES t1/b", ["b2 t1/b t1/c 700"])
+    send_all("ana", ["MOVED b2 t1/c"])
+    expect_lines("MOVES t1/a", ["a2 t1/a t1/b 200"])
   })
 }
 
@@ -939,5 +978,6 @@ test "MOVES takes one place at most" {
     }
 
     expect_lines("MOVES t1", [])
+    expect_lines("MOVES t1/a", [])
   })
 }

@@ -18,7 +18,7 @@ fn find_unplaced(unassigned: [Entry]) -> Unplaced {
 pub data Advice { transformer: Transformer, moves: List<Move> }
 
 // Where a crew is sent.
-pub type Scope = hillside | transformer(Transformer)
+pub type Scope = hillside | transformer(Transformer) | wire(Wire)
 
 // The moves for a crew that makes no others.
 pub fn advise_for(scope: Scope, entries: [Entry]) -> List<Advice> {
@@ -26,7 +26,21 @@ pub fn advise_for(scope: Scope, entries: [Entry]) -> List<Advice> {
   match scope {
     :hillside => all
     :transformer(transformer) => all.filter(advice => advice.transformer == transformer)
+    :wire(wire) => all
+      .filter(advice => advice.transformer == wire.transformer)
+      .map(advice => Advice { ..advice, moves: keep_off_wire(wire, advice.moves, entries) })
   }
+}
+
+// A move off this wire may help only after one off another, which this crew won't make.
+fn keep_off_wire(wire: Wire, moves: [Move], entries: [Entry]) -> List<Move> {
+  homes = entries.filter(entry => entry.placement.wire()?.transformer == wire.transformer)
+  unassigned = entries.filter(entry => entry.placement is :unassigned(_))
+  balance.keep_helpful(
+    known_totals(wire.transformer, homes),
+    find_doubt(wire.transformer, homes, unassigned),
+    moves.filter(move => move.from == wire.phase),
+  )
 }
 
 pub fn advise(entries: [Entry]) -> List<Advice> {

@@ -114,3 +114,33 @@ test "a disputed wire's load still counts toward the average phase's" {
   expect moves_among(homes + [Entry { ..alone_on(:c, 39_999), group }]) == ["a1 to b"]
   expect moves_among(homes + [Entry { ..alone_on(:c, 40_000), group }]).is_empty()
 }
+
+// ## One wire's moves
+
+fn moves_for(scope: Scope, entries: [Entry]) -> List<Text> {
+  advise_for(scope, entries)
+    .flat_map(advice => advice.moves.map(move => "{move.home} to {move.to.name}"))
+}
+
+// Phase a's move is to b, which b's own move lightens first. Without that, b carries 1,300 W.
+fn chain(watts_on_a: Watts) -> List<Entry> {
+  homes_on(:a, [Watts(watts_on_a - 200), 200]) + homes_on(:b, [600, 700]) + homes_on(:c, [0])
+}
+
+test "a wire keeps a move that narrows its gap at all, and not one that only reverses it" {
+  for watts in [1_500, 1_501] {
+    expect moves_for(:hillside, chain(Watts(watts))) == ["b1 to c", "a1 to b"]
+  }
+
+  expect moves_for(:wire(wire(:a)), chain(1_500)).is_empty()
+  expect moves_for(:wire(wire(:a)), chain(1_501)) == ["a1 to b"]
+}
+
+test "a wire's move has to help by itself wherever the homes in doubt are" {
+  for watts in [1_550, 1_551] {
+    expect moves_for(:hillside, chain(Watts(watts)) + [stray_of(50)]) == ["b1 to c", "a1 to b"]
+  }
+
+  expect moves_for(:wire(wire(:a)), chain(1_550) + [stray_of(50)]).is_empty()
+  expect moves_for(:wire(wire(:a)), chain(1_551) + [stray_of(50)]) == ["a1 to b"]
+}

@@ -1,4 +1,5 @@
 // Parses an engineer's line into a request. README.md lists the commands.
+import ./moves { Scope }
 import ./names { HomeId, Transformer, Wire }
 import ./rejection { Rejection }
 import ./reports { Report }
@@ -34,7 +35,7 @@ pub fn parse(line: [u8]) -> Request {
     ["SUSPECTS"] => :report(:suspects)
     ["LOADS"] => :report(:loads)
     ["MOVES"] => :report(:moves(:hillside))
-    ["MOVES", transformer] => :report(:moves(:transformer(parse_transformer(transformer))))
+    ["MOVES", place] => :report(:moves(parse_scope(place)))
     ["VISITS"] => :visits(none)
     ["VISITS", transformer] => :visits(parse_transformer(transformer))
     [word, ..] if is_command(word) => fail Rejection.args
@@ -52,4 +53,8 @@ fn parse_wire(word: Str) -> Wire { names.parse_wire(word) else fail Rejection.ba
 
 fn parse_transformer(word: Str) -> Transformer {
   names.parse_transformer(word) else fail Rejection.bad
+}
+
+fn parse_scope(word: Str) -> Scope {
+  if word.has('/') { :wire(parse_wire(word)) } else { :transformer(parse_transformer(word)) }
 }
