@@ -75,8 +75,8 @@ fn real_load(homes: [RealHome], wire: Wire) -> Int {
 }
 
 // Makes the moves that MOVES lists, and returns how many there were.
-fn expect_moves_help(edit homes: List<RealHome>) -> Size {
-  listed = lines(:moves(:hillside), homes.map(home => home.entry))
+fn expect_moves_help(edit homes: List<RealHome>, scope: Scope = :hillside) -> Size {
+  listed = lines(:moves(scope), homes.map(home => home.entry))
   for line in listed {
     [id, source, destination, watts] = line.words().list() else panic("a move has four words")
     from = names.parse_wire(source) else panic("it's a wire")
@@ -134,4 +134,81 @@ test "a wrong verification that's disputed does no harm, and no move touches its
   }
 
   expect moves_made > 0
+}
+
+// ## Moves for a crew that's sent to one place
+
+const wires: List<Wire> = transformers.flat_map(loads.wires_of)
+
+// A quarter of these have a wrong verification.
+fn draw_any_hillside(edit rng: random.Rng) -> List<RealHome> {
+  var homes = draw_hillside(edit rng)
+  if rng.chance(0.25) { verify_wrongly(edit rng, edit homes) }
+  homes
+}
+
+// A plain version of one wire's moves. It takes the lines of plain MOVES that start from the wire,
+// and makes each one that helps on the worst hillside that the entries allow.
+fn plain_moves_off(source: Wire, entries: [Entry]) -> List<Text> {
+  var homes = copy entries, listed = List<Text>()
+  for line in lines(:moves(:hillside), entries) {
+    [id, from, to, _] = line.words().list() else panic("a move has four words")
+    if from != "{source}" { continue }
+    destination = names.parse_wire(to) else panic("it's a wire")
+    var after = copy homes
+    for edit home in after {
+      if home.id == id { home.placement = :verified(destination) }
+    }
+
+    if worst_gap(after, source, destination).abs() < worst_gap(homes, source, destination) {
+      homes = after
+      listed.push(line)
+    }
+  }
+
+  listed
+}
+
+// Whatever the server can't see lightens the source, or loads the destination.
+fn worst_gap(homes: [Entry], from: Wire, to: Wire) -> Int {
+  heaviest = homes
+      .filter(home => home.placement.wire()?.transformer == from.transformer)
+      .map(home => (home.watts else 0).abs())
+      .max()
+    else 0
+  homes.sum(home => match home.placement.wire() {
+    some(wire) if wire == from => home.watts else -heaviest
+    some(wire) if wire == to => -(home.watts else heaviest)
+    some(_) => 0
+    none if home.recorded is some(wire) and wire.transformer != from.transformer => 0
+    none => -(home.watts else heaviest).abs()
+  })
+}
+
+test "a transformer gets just the lines of MOVES that name it" (seed: u32) {
+  var rng = random.new(seed)
+  for _ in 0..20 {
+    entries = draw_any_hillside(edit rng).map(home => home.entry)
+    for transformer in transformers {
+      expect lines(:moves(:transformer(transformer)), entries)
+        == lines(:moves(:hillside), entries).filter(line => line.contains(" {transformer}/"))
+    }
+  }
+}
+
+// Few hillsides have a move that needs another wire's, so this draws until it has met one.
+test "a wire gets all its lines that really help when no other wire's are made" (seed: u32) {
+  var rng = random.new(seed), has_left_one_out = false
+  while not has_left_one_out {
+    homes = draw_any_hillside(edit rng)
+    entries = homes.map(home => home.entry)
+    var moves_made = 0
+    for wire in wires {
+      expect lines(:moves(:wire(wire)), entries) == plain_moves_off(wire, entries)
+      var rewired = copy homes
+      moves_made += expect_moves_help(edit rewired, :wire(wire))
+    }
+
+    has_left_one_out = moves_made < lines(:moves(:hillside), entries).size
+  }
 }
