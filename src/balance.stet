@@ -57,8 +57,28 @@ pub fn choose(start: Totals, doubt: Doubt, possible: [Move]) -> List<Move> {
 // Leaves out each move that might not help, once just the earlier ones that are kept have been
 // made.
 pub fn keep_helpful(start: Totals, doubt: Doubt, moves: [Move]) -> List<Move> {
+  // No move is added, changed or put out of order.
+  claim is_picked_from(result, moves)
+
+  // Those that are kept all help, and none is left out if they all did.
+  claim all_fit(start, doubt, result)
+  claim if all_fit(start, doubt, moves) { result == moves }
+
+  // No phase ends up heavier than the heaviest was, or lighter than the lightest was.
+  claim if every move in moves { move.watts > 0 } {
+    every phase: Phase { is_within(load_after(start, result, phase), start) }
+  }
+
   var totals = start, kept = List<Move>()
-  for move in moves {
+  for at, move in moves {
+    invariant every phase: Phase { totals[Int(phase)] == load_after(start, kept, phase) }
+    invariant is_picked_from(kept, moves[..at])
+    invariant all_fit(start, doubt, kept)
+    invariant if all_fit(start, doubt, moves) { kept == moves[..at] }
+    invariant if every each in moves { each.watts > 0 } {
+      every phase: Phase { is_within(totals[Int(phase)], start) }
+    }
+
     if not is_sure_to_help(move, totals, doubt) { continue }
     make(move, edit totals)
     kept.push(move)
@@ -120,4 +140,37 @@ spec fn most_hidden(doubt: Doubt, move: Move) -> Int {
 
 spec fn is_within(watts: Int, totals: Totals) -> Bool {
   min(totals[0], min(totals[1], totals[2])) <= watts <= max(totals[0], max(totals[1], totals[2]))
+}
+
+// Each move is smaller than the gap that it's made across, however the doubt turns out.
+pub spec fn all_fit(start: Totals, doubt: Doubt, moves: [Move]) -> Bool {
+  every i in 0..moves.size {
+    moves[i].watts < gap_after(start, moves[..i], moves[i]) - most_hidden(doubt, moves[i])
+  }
+}
+
+// Leaving some moves out of `all` gives `picked`.
+pub spec fn is_picked_from(picked: [Move], all: [Move]) -> Bool {
+  claim if picked == all { result }
+  claim if result {
+    every move in picked { all.has(move) }
+  }
+
+  claim if result and all.all_distinct(move => move.home) { picked.all_distinct(move => move.home) }
+
+  last = all.last() else return picked.size == 0
+  earlier = all[..all.size - 1]
+  is_picked_from(picked, earlier)
+    or (picked.last() == last and is_picked_from(picked[..picked.size - 1], earlier))
+}
+
+pub proof fn picked_from_filtered(picked: [Move], all: [Move], keeps: fn(Move) -> Bool) {
+  claim if is_picked_from(picked, all.filter(keeps)) { is_picked_from(picked, all) }
+
+  if all.size > 0 {
+    picked_from_filtered(picked, all[..all.size - 1], keeps)
+    if picked.size > 0 {
+      picked_from_filtered(picked[..picked.size - 1], all[..all.size - 1], keeps)
+    }
+  }
 }

@@ -22,6 +22,45 @@ pub type Scope = hillside | transformer(Transformer) | wire(Wire)
 
 // The moves for a crew that makes no others.
 pub fn advise_for(scope: Scope, entries: [Entry]) -> List<Advice> {
+  // No move is given that the whole hillside's list lacks, and they keep their order.
+  claim result.all_distinct(advice => advice.transformer)
+  claim if advise(entries) returns all {
+    every advice in result {
+      any whole in all {
+        whole.transformer == advice.transformer
+          and balance.is_picked_from(advice.moves, whole.moves)
+      }
+    }
+  }
+
+  // The hillside gets every move, and a transformer all of its own and no other's.
+  claim if scope is :hillside { result == advise(entries) }
+  claim if scope is :transformer(transformer) {
+    result == advise(entries).filter(advice => advice.transformer == transformer)
+  }
+
+  // A wire's crew only takes homes off that wire.
+  claim if scope is :wire(wire) {
+    every advice in result {
+      advice.transformer == wire.transformer and every move in advice.moves {
+        move.from == wire.phase and starts_at_home(move, wire.transformer, entries)
+      }
+    }
+  }
+
+  // It gets all the moves off that wire, unless one isn't safe without the other wires' moves.
+  claim if scope is :wire(wire) and advise(entries) returns all {
+    every whole in all {
+      if whole.transformer == wire.transformer
+          and are_safe_among(off(wire, whole.moves), wire.transformer, entries) {
+        any advice in result { advice.moves == off(wire, whole.moves) }
+      }
+    }
+  }
+
+  // These moves are safe by themselves.
+  claim every advice in result { are_safe_among(advice.moves, advice.transformer, entries) }
+
   all = advise(entries)
   match scope {
     :hillside => all
@@ -34,13 +73,35 @@ pub fn advise_for(scope: Scope, entries: [Entry]) -> List<Advice> {
 
 // A move off this wire may help only after one off another, which this crew won't make.
 fn keep_off_wire(wire: Wire, moves: [Move], entries: [Entry]) -> List<Move> {
+  proved require are_safe_among(moves, wire.transformer, entries)
+  claim balance.is_picked_from(result, moves)
+  claim every move in result { move.from == wire.phase }
+  claim are_safe_among(result, wire.transformer, entries)
+  claim if are_safe_among(off(wire, moves), wire.transformer, entries) {
+    result == off(wire, moves)
+  }
+
   homes = entries.filter(entry => entry.placement.wire()?.transformer == wire.transformer)
   unassigned = entries.filter(entry => entry.placement is :unassigned(_))
-  balance.keep_helpful(
-    known_totals(wire.transformer, homes),
-    find_doubt(wire.transformer, homes, unassigned),
-    moves.filter(move => move.from == wire.phase),
-  )
+  prove homes == loads.placed_on(wire.transformer, entries) and unassigned == unassigned_in(entries)
+  totals = known_totals(wire.transformer, homes)
+  doubt = find_doubt(wire.transformer, homes, unassigned)
+  own = moves.filter(move => move.from == wire.phase)
+  kept = balance.keep_helpful(totals, doubt, own)
+  proof balance.picked_from_filtered(kept, moves, move => move.from == wire.phase)
+  prove every move in kept {
+    starts_at_home(move, wire.transformer, homes) and move.watts > 0
+  }
+
+  prove every i in 0..kept.size {
+    kept[i].watts < smallest_gap(kept[i], kept[..i], wire.transformer, homes, unassigned)
+  }
+
+  prove if are_safe(own, wire.transformer, homes, unassigned) {
+    balance.all_fit(totals, doubt, own)
+  }
+
+  kept
 }
 
 pub fn advise(entries: [Entry]) -> List<Advice> {
@@ -255,3 +316,9 @@ spec fn are_safe(
       and 0 < moves[i].watts < smallest_gap(moves[i], moves[..i], transformer, homes, unassigned)
   }
 }
+
+spec fn are_safe_among(moves: [Move], transformer: Transformer, entries: [Entry]) -> Bool {
+  are_safe(moves, transformer, loads.placed_on(transformer, entries), unassigned_in(entries))
+}
+
+spec fn off(wire: Wire, moves: [Move]) -> [Move] { moves.filter(move => move.from == wire.phase) }

@@ -6,11 +6,12 @@ pub spec data Truth { wire: Wire, watts: Int }
 
 // Wherever the unassigned homes are, and whatever the silent ones draw or export, each move brings
 // its two phases closer. The real loads are those of all the homes, on the wires where the crew has
-// left them, and take no notice of the watts that a move names.
-pub proof fn moves_help(entries: [Entry], truth: fn(Entry) -> Truth) {
+// left them, and take no notice of the watts that a move names. The crew makes just its scope's
+// moves.
+pub proof fn moves_help(scope: Scope, entries: [Entry], truth: fn(Entry) -> Truth) {
   require entries.all_distinct(entry => entry.id)
 
-  claim if advise(entries) returns all {
+  claim if advise_for(scope, entries) returns all {
     every advice in all {
       if are_within_limits(entries, truth, advice.transformer) {
         every i, move in advice.moves {
@@ -21,7 +22,7 @@ pub proof fn moves_help(entries: [Entry], truth: fn(Entry) -> Truth) {
     }
   }
 
-  if advise(entries) returns all {
+  if advise_for(scope, entries) returns all {
     prove every advice in all {
       if are_within_limits(entries, truth, advice.transformer) {
         every i, move in advice.moves {
