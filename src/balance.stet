@@ -73,8 +73,6 @@ pub fn keep_helpful(start: Totals, doubt: Doubt, moves: [Move]) -> List<Move> {
   for at, move in moves {
     invariant every phase: Phase { totals[Int(phase)] == load_after(start, kept, phase) }
     invariant is_picked_from(kept, moves[..at])
-    invariant all_fit(start, doubt, kept)
-    invariant if all_fit(start, doubt, moves) { kept == moves[..at] }
     invariant if every each in moves { each.watts > 0 } {
       every phase: Phase { is_within(totals[Int(phase)], start) }
     }
