@@ -107,6 +107,15 @@ try:
     check_moves(truth, loads, moves)
     done("got four more reports at once")
 
+    on_t1 = [move for move in moves if move[1].startswith("t1/")]
+    assert on_t1 and fetch("MOVES t1") == on_t1
+    done("got one transformer's moves")
+
+    # Phase a is so much the heaviest that none of its moves needs another wire's.
+    off_a = [move for move in on_t1 if move[1] == "t1/a"]
+    assert off_a and fetch("MOVES t1/a") == off_a
+    done("got one wire's moves")
+
     server.terminate()
     assert server.wait(30) == 0
 finally:
