@@ -43,7 +43,7 @@ A report's reply is `OK n` and then n lines.
 | `SUSPECTS` | `casa-02 t1/a inferred recorded t1/c` | The record disagrees with the wiring list. |
 | | `casa-04 t1/a verified disputed` | It dips with a home that was verified on another wire. |
 | `LOADS` | `t1/a 2300 6 0` | Average watts, homes, and how many of those have no known load. The last line, `-`, is for the unassigned. |
-| `MOVES` | `casa-03 t1/a t1/c 400` | Move this home from one wire to the other, which shifts this many watts. Make the moves in order. |
+| `MOVES` | `casa-03 t1/a t1/c 400` | Move this home from one wire to the other, which shifts this many watts. Make the moves in order. `MOVES t1` and `MOVES t1/a` give one crew's share (see "Moves for one transformer or wire"). |
 | `VISITS` | `casa-07 unchecked 1281 3 0` | The home to visit, why, and the watts, homes and unknown loads that the visit is for. See "Which home to visit next". |
 
 | Unassigned as | Because |
@@ -143,6 +143,29 @@ So each move brings its two phases closer, wherever the unassigned homes turn ou
 
 **An empty `MOVES` can mean a dispute, or that too much is unassigned,** and not that the load is even. `SUSPECTS` lists the disputes, and the moves come back once a crew settles them. The last line of `LOADS` shows how much is unassigned. Verifying those homes or entering their records brings moves back.
 
+### Moves for one transformer or wire
+
+`MOVES t1` gives the lines of plain `MOVES` that are on t1. `MOVES t1/a` is for a crew that's sent to take load off t1/a, and gives only moves that start from it. The lines are unchanged, and keep their order. A place that nobody has named, or that has nothing to move, gets `OK 0`.
+
+    > MOVES
+    OK 3
+    b2 t1/b t1/c 700
+    a2 t1/a t1/b 200
+    e2 t2/b t2/a 400
+    > MOVES t1
+    OK 2
+    b2 t1/b t1/c 700
+    a2 t1/a t1/b 200
+    > MOVES t1/b
+    OK 1
+    b2 t1/b t1/c 700
+    > MOVES t1/a
+    OK 0
+
+**A wire's list leaves out a move that needs another wire's move first.** Here t1's phases carry 1,400, 1,300 and 0 W, so moving a2 before b2 would turn a gap of 100 W into one of 300 W. `MOVES t1/a` lists it once `MOVED b2 t1/c` has been entered. A move is left out just when it isn't sure to bring its two phases closer, after only the earlier moves in the same reply. One that's sure to help stays, even if it would then miss the 10% or the 100 W test.
+
+**Have one list in hand for a transformer at a time.** Each wire's list assumes that no other home there is moved meanwhile. To work on two of its wires, use `MOVES t1`, or enter the first crew's moves and then ask again.
+
 ## For meters
 
 A meter sends `--meters` a datagram of up to 1,400 bytes, with one or more readings:
@@ -182,11 +205,12 @@ Proved, of the wiring (src/wiring.stet, src/matches.stet and src/survey.stet):
 - Entering, changing or clearing a record changes no home's wire or group.
 - No entry depends on a meter's key or a mark. The five reports other than `VISITS` are made from the entries alone.
 
-Proved, of the moves (src/moves.stet and src/moves_help.stet):
+Proved, of the moves (src/moves.stet and src/moves_help.stet), with or without an argument:
 - A move starts from its home's wire, shifts that home's own average load, and stays on its transformer. No home is moved twice. By the known loads, the moves together leave no phase heavier than the heaviest was.
 - No move starts from or ends on a wire where a home in a disputed group was verified. A group is disputed whenever two of its homes were verified on different wires.
 - A transformer's moves are worked out from all the homes placed on it, and all the unassigned ones.
-- When the crew makes them in order, each move brings its two phases' real loads closer. That holds wherever the unassigned homes are and whatever the silent ones draw or export, within the four limits under "When a move is suggested". It takes every verification to be right, and a home's average to be its real load, where that's known.
+- When the crew makes just one reply's moves, in order, each move brings its two phases' real loads closer. That holds wherever the unassigned homes are and whatever the silent ones draw or export, within the four limits under "When a move is suggested". It takes every verification to be right, and a home's average to be its real load, where that's known.
+- With an argument, the moves are among those of plain `MOVES`, in the same order. A transformer gets all of its own, and no other's. A wire's moves only take homes off that wire, and it gets all such moves if they're all sure to help without the other wires'.
 
 Proved, of the visits (src/visits.stet):
 - Without a transformer, every unassigned home is counted on exactly one line, whatever is marked. A line counts just the unverified homes of its group, or its single home.
@@ -213,6 +237,7 @@ Only tested:
 - Which reason an unassigned home is given, other than `too_few`, and that a group is `disputed` only if its verifications disagree.
 - That the moves still help when one verification is wrong and disputed.
 - The 10% and 100 W tests on a move, that a move which qualifies is suggested, and the choice among those that do.
+- That a wire which loses one move still gets every other that's sure to help. This is compared with a plain version.
 - In `VISITS`, a line's reason, which groups are `unchecked`, the order of a line's choices, the rest of the lines' order, and which lines a transformer gets. These are compared with a plain version.
 - The lines of `SUSPECTS` and `LOADS`, and joining a report's lines into a reply.
 - Parsing, the check of a signature itself, that a command does make its change, and that a survey reads the latest state.
