@@ -126,7 +126,7 @@ A line names the first of its choices that isn't marked. If all are marked, it n
 
 A wire is *disputed* while a home that `SUSPECTS` lists as `disputed` is verified on it. No move starts from a disputed wire or ends on one. Moves between other wires, even on the same transformer, go on as usual.
 
-A home that exports, on average, is never moved. Loads are 24-hour averages, so a move can raise a phase's evening peak.
+A home that exports, on average, is never moved. A home's load is the average of its readings in the last 24 hours, which may be as few as 60. So a move can raise a phase's evening peak.
 
 The server can't know where an unassigned home is, so it allows for the worst.
 
@@ -192,25 +192,32 @@ Each report starts afresh from what's saved (src/survey.stet), and no guess is e
 
 ## How sure it is
 
-The proofs cover the calls that return, and take the store's word for what its tables do.
+The proofs cover the calls that return, and trust the store to keep what it's given. They also start from two things that the server measures, and that are only tested: how close two homes are, and each home's load. REVIEWS.md has cases in which each of those misleads.
+
+Below, *clearly closer* means that the other is more than half as far again. A home is only set against those that it can be compared with, which takes 60 shared changes.
 
 Proved, of the wiring (src/wiring.stet, src/matches.stet and src/survey.stet):
-- Each saved home gets exactly one entry, and a report is made from those entries as they are.
+- Each saved home is placed or left unassigned exactly once, and every report starts from that list.
 - A verified home is placed on the wire that it was verified on, and no guess is marked as verified.
-- A home that isn't verified, and has fewer than 60 changes, is unassigned and in no group.
-- A home with two equally good matches is in no group. Its own group has another home in it, correlates with it by at least 0.6 on average, and is clearly closer than every other listed group that it can be compared with. The cluster that it first chose was also clearly ahead of the others that were proposed, and within three quarters of the gap between phases, if that's known (or correlated by 0.999). A home that's in no group, and isn't verified, is unassigned.
-- Every home in a group has passed the check for chance with the closest other home in that group. That the check works out its two tests rightly is only tested.
-- A home whose wire is guessed is clearly closer to a verified home in its group than to any home verified on another wire that it can be compared with. If it can't be compared with that home in its group, its average distance to the group stands in.
+- A home that isn't verified is unassigned if it's in no group, and is in no group if it has fewer than 60 changes.
+- A home's group has another home in it, correlates with it by at least 0.6 on average, and is clearly closer than every other group in `GROUPS`. So a home with two equally good groups is in neither.
+- The cluster that a grouped home first chose was clearly closer than every other, lone homes included. If the gap between phases is known, it was within three quarters of that, or else correlated by 0.999.
+- Every home in a group has passed the check for chance with the closest other home in that group.
 - A home that isn't verified gets a wire exactly when a home in its group was verified on that wire, and none on another.
-- Entering, changing or clearing a record changes no home's wire or group.
-- No entry depends on a meter's key or a mark. The five reports other than `VISITS` are made from the entries alone.
+- Such a home is clearly closer to a verified home in its group than to any that was verified on another wire. If it can't be compared with the one in its group, its average distance to the group stands in.
+- No record, mark or meter's key affects a home's wire or group. Marks affect only `VISITS`, and keys affect no report.
 
 Proved, of the moves (src/moves.stet and src/moves_help.stet), with or without an argument:
 - A move starts from its home's wire, shifts that home's own average load, and stays on its transformer. No home is moved twice. By the known loads, the moves together leave no phase heavier than the heaviest was.
 - No move starts from or ends on a wire where a home in a disputed group was verified. A group is disputed whenever two of its homes were verified on different wires.
 - A transformer's moves are worked out from all the homes placed on it, and all the unassigned ones.
-- When the crew makes just one reply's moves, in order, each move brings its two phases' real loads closer. That holds wherever the unassigned homes are and whatever the silent ones draw or export, within the four limits under "When a move is suggested". It takes every verification to be right, and a home's average to be its real load, where that's known.
-- With an argument, the moves are among those of plain `MOVES`, in the same order. A transformer gets all of its own, and no other's. A wire's moves only take homes off that wire, and it gets all such moves if they're all sure to help without the other wires'.
+- When a crew makes just one reply's moves, in order, each brings its two phases closer, wherever the unassigned homes are. The proof assumes that:
+  - every home was added, and every guess and verification is right
+  - an unassigned home's record, if it has one, names the right transformer
+  - no silent home draws or exports more than the largest known load on its transformer
+  - each known load is the home's real load. **That can be far off after a blackout, or while a meter is new, and a move can then do harm** (see REVIEWS.md).
+- With an argument, the moves are among those of plain `MOVES`, in the same order. `MOVES t1` gets all of t1's, and no others.
+- `MOVES t1/a` only takes homes off t1/a. It gets every such move if they're all sure to help without the other wires' moves.
 
 Proved, of the visits (src/visits.stet):
 - Without a transformer, every unassigned home is counted on exactly one line, whatever is marked. A line counts just the unverified homes of its group, or its single home.
@@ -218,14 +225,14 @@ Proved, of the visits (src/visits.stet):
 - A line's three numbers are those of the homes that it counts, and the marks are read from the same saved state as the homes.
 
 Proved, of a report's lines (src/reports.stet):
-- `WIRING` has one line for each entry, with its wire and whether that was verified.
+- `WIRING` has one line for each home, with its wire and whether that was verified.
 - `GROUPS` names no home twice. Each line has just one group's homes, under its wire if it has one, and no group is left out.
 - `MOVES` has just the moves above, in order.
 
 Proved, of changes:
 - `VERIFY` never replaces an earlier verification. Only `VERIFY`, `MOVED`, `UNVERIFY` and `REMOVE` change a verification, and only that of the home that they name. That's claimed of each method in src/state.stet that edits, so a new one needs a claim too.
 - A new home isn't verified or marked, and `MOVED` verifies a home on its new wire.
-- `SKIP` and `UNSKIP` change only their own home's mark. An accepted `VERIFY` or `MOVED` clears it, and a refused `VERIFY`, `UNVERIFY`, `REKEY`, `RECORD` and readings leave it alone.
+- `SKIP` and `UNSKIP` change only their own home's mark. An accepted `VERIFY` or `MOVED` clears it. `UNVERIFY`, `REKEY`, `RECORD`, readings and a refused `VERIFY` leave it alone.
 - `REMOVE` deletes no other home's readings, and the sweep of old readings deletes no hour that's still in the window.
 - Readings are saved only for the home that a datagram names, and only if the check of its signature passed with that home's current key.
 - No command runs on a connection before a token has been accepted on it.
@@ -236,11 +243,11 @@ Only tested:
 - Averaging a home's load, and deciding whose load is known.
 - Which reason an unassigned home is given, other than `too_few`, and that a group is `disputed` only if its verifications disagree.
 - That the moves still help when one verification is wrong and disputed.
-- The 10% and 100 W tests on a move, that a move which qualifies is suggested, and the choice among those that do.
+- That a move which qualifies is suggested: an empty `MOVES` would satisfy the rules on moves. The same goes for the 10% and 100 W tests, and the choice among the moves that pass them.
 - That a wire which loses one move still gets every other that's sure to help. This is compared with a plain version.
 - In `VISITS`, a line's reason, which groups are `unchecked`, the order of a line's choices, the rest of the lines' order, and which lines a transformer gets. These are compared with a plain version.
 - The lines of `SUSPECTS` and `LOADS`, and joining a report's lines into a reply.
-- Parsing, the check of a signature itself, that a command does make its change, and that a survey reads the latest state.
+- Parsing, the check of a signature itself, that a command does make its change, that the report and the place are the ones that were asked for, and that a report reads the latest state.
 - That confirmed readings, verifications and marks survive crashes, power failures and disk faults, and that engineers and meters can act at once.
 
 `slow/full_size.sh tmp/main` runs the built server with 5,000 homes, in a minute or two.
