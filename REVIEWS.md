@@ -1,5 +1,59 @@
 # Reviews
 
+## 2027-01-08, second review, at 9d77820
+
+Two more bugs, both seen in the built server. The code hasn't changed since the first review, below, so its findings are still open.
+
+In the inputs here, a home has 181 readings of 500 W, a minute apart and ending now, and they count from 0. It reads 127 V, less each of its dips. A dip *at p* comes at the multiples of p.
+
+### Bug 3: one verified meter with a slow clock gives wrong wires on other transformers
+
+**Input.** There are twelve homes, and each one's record is right. Those on t1 dip 4 V at 4, and those on t2 dip 4 V at 5. Each also dips 1 V with its own wire:
+
+| Homes | Wire | 1 V at | Verified |
+|-|-|-|-|
+| a1, a2 | t1/a | 7 | a1 |
+| b1, b2 | t1/b | 11 | b1 |
+| c1, c2 | t1/c | 13 | c1 |
+| d1, d2 | t2/a | 17 | d1 |
+| e1, e2 | t2/b | 19 | |
+| f1, f2 | t2/c | 23 | |
+
+c1's clock is a minute slow, so each of its times is 60 seconds early. The server accepts them all.
+
+**Right answer.** Only t1/c suffers. t2 has three groups, and e1, e2, f1 and f2 are `unnamed`. The server gives just that for t2 when c1's clock is right, and also when it's slow but c1 isn't verified. So this isn't README.md's limit under heavy sway: the readings do tell the wires apart. A true verification on t1, the very one that README.md says to start with, shouldn't merge t2's wires.
+
+**What it did.** `GROUPS` gave `t2/a d1 d2 e1 e2 f1 f2`, so four homes were `inferred` on the wrong wire. `SUSPECTS` listed their four right records as errors, and `LOADS` gave t2 3,000, 0 and 0 W, where each phase has 1,000. It also disputed a1 and b1, which were both right. No report pointed to c1.
+
+- Verifying c2 as well doesn't help. But if both are verified and the slow clock is c2's, no home gets a wrong wire. So the result turns on the homes' names.
+- One crew's mistake does the same with every clock right: let c1 be a home from elsewhere (4 V at 9, and 1 V at 29) that's verified on t1/c.
+- On 20 simulated hillsides of 72 homes, whose four transformers each sway by 4 V, one slow clock made 324 of 794 guesses wrong, on 16 hillsides. Only 3 showed a dispute. No guess was wrong with that clock right, or with its home unverified, or with a sway of 3 V or less.
+
+### Bug 4: with a stuck meter, one wrong verification unassigns every home, and its dispute vanishes
+
+**Input.** a1 to a3 dip 1 V at 7, b1 to b3 at 11, and c2 and c3 at 13. In that order, the eight also dip 0.3 V at 17, 19, 23, 29, 31, 37, 43 and 47. c1's meter is stuck at 127 V. a1, b1 and c1 are rightly verified on t1/a, t1/b and t1/c. A crew then makes a mistake: `VERIFY a2 t1/b`.
+
+**Right answer.** a1 and a2 dip together, so `SUSPECTS` lists both as `disputed`, and b2 and b3 keep t1/b. The server gives that when c1's meter works (1 V at 13, and 0.3 V at 41). It also groups all eight homes rightly with c1 stuck, until the mistake. A stuck meter "matches nobody" (NOTES.md), so it says nothing about the others. Unlike in bug 2, all the histories are equally long.
+
+**What it did.** `GROUPS` and `SUSPECTS` were empty, and every unverified home was `no_match`. `VISITS` sent a crew to those five, and never to a2. Once they were all rightly verified, `VISITS` and `SUSPECTS` were empty, `LOADS` gave 1,000, 2,000 and 1,500 W for an even transformer, and `MOVES` gave `a2 t1/b t1/a 500`.
+
+### For the owner to decide
+
+These follow on from the first review's seven.
+
+8. **Making a suggested move can take other homes off their wire, and withdraw the remaining moves.** a1 to a6 dip 1 V at 7, and a*n* also dips 0.4 V at each of the first *n* − 1 of 11, 13, 17, 19 and 23, like homes along one cable. a3 draws 1,000 W and the rest 300 W. t1/b and t1/c each have two homes of 100 W, and each wire's first home is verified. `MOVES` gave four lines, starting with `a3 t1/a t1/b 1000`. After `MOVED a3 t1/b`, a2 was `no_match`, a4 to a6 were `unnamed`, and `MOVES` was empty, with 1,500, 1,200 and 200 W on the wires. Entering the moves unassigned some home on 11 of 150 simulated hillsides, and never gave a wrong wire. NOTES.md allows two stretches of a wire to be separate groups, but nothing warns that a move can split one.
+9. **A report is still worked out after its caller has hung up.** With 5,000 homes, one report took 6 seconds. After 12 callers had each asked for `WIRING` and closed, the next engineer waited 80 seconds. NOTES.md says that one report may wait for another, but a script that times out and retries can keep everyone waiting.
+10. **`MOVED` can't be undone.** After a mistyped `MOVED a1 t1/b`, then `UNVERIFY a1` and `VERIFY a1 t1/a`, a1's earlier voltages were still ignored. So its three neighbors stayed `unnamed`, and `MOVES` was empty. `MOVED a1 t1/a`, to the wire that it's already on, does the same.
+11. **Meters that report right at the turn of the minute lose their wires.** With times of :59, :00 or :01 at random, 5 of 15 homes were inferred, and the rest were `tied` or `no_match`. With :29, :30 or :31, all 15 were. README.md asks only for one reading a minute and a clock that's set.
+
+### What else was tried, with no bug found
+
+- **Crews:** on 150 simulated hillsides, a crew followed `VISITS` from no verifications to the end, and then made `MOVES`'s first line until there was none. No wire was wrong, all 566 moves helped, and no home was moved twice.
+- **Meters:** slow clocks on calm transformers, two in one building, loose connections, and new ones among old. Meters that refresh only every 5 or 15 minutes gave 1 wrong guess in about 700.
+- **Callers:** a client that closes its sending side, 2,000 commands at once followed by a bad line, the 5,001st home, and floods of forged and replayed datagrams.
+- **Storage:** writes that fail for lack of room and then work again, a data folder reached through a link, one replaced while in use (`ERR down`), and data saved by the build from before `SKIP`.
+- **Size:** 5,000 meters sending 1,400 readings each, one to a datagram, while reports ran. That took 270 MB, and a restart under a second. Five hillsides of about 5,000 homes, with 10 to 1,666 on a wire, took about 5 seconds a report.
+
 ## 2027-01-08, at c8cbae5
 
 Two bugs, both seen in the built server.
