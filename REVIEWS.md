@@ -2,7 +2,7 @@
 
 ## 2027-01-08, second review, at 9d77820
 
-Two more bugs, both seen in the built server. The code hasn't changed since the first review, below, so its findings are still open.
+Three more bugs, all seen in the built server. The code hasn't changed since the first review, below, so its findings are still open.
 
 In the inputs here, a home has 181 readings of 500 W, a minute apart and ending now, and they count from 0. It reads 127 V, less each of its dips. A dip *at p* comes at the multiples of p.
 
@@ -36,6 +36,14 @@ c1's clock is a minute slow, so each of its times is 60 seconds early. The serve
 **Right answer.** a1 and a2 dip together, so `SUSPECTS` lists both as `disputed`, and b2 and b3 keep t1/b. The server gives that when c1's meter works (1 V at 13, and 0.3 V at 41). It also groups all eight homes rightly with c1 stuck, until the mistake. A stuck meter "matches nobody" (NOTES.md), so it says nothing about the others. Unlike in bug 2, all the histories are equally long.
 
 **What it did.** `GROUPS` and `SUSPECTS` were empty, and every unverified home was `no_match`. `VISITS` sent a crew to those five, and never to a2. Once they were all rightly verified, `VISITS` and `SUSPECTS` were empty, `LOADS` gave 1,000, 2,000 and 1,500 W for an even transformer, and `MOVES` gave `a2 t1/b t1/a 500`.
+
+### Bug 5: deleted readings stay in the data folder
+
+**Input.** A dozen meters send a day of readings, and go on with one a minute. Another home sends five readings of 654,321 W that are just about to leave the window. The server keeps running.
+
+**Right answer.** "Readings are deleted within about 70 minutes of leaving the 24-hour window" (NOTES.md). src/expiry.stet gives the reason: they show when people are at home. So they should be gone from the disk too.
+
+**What it did.** 76 minutes after the last one left, when I stopped watching, data/state.0 still held all five, unencrypted, with the home's name and their minutes, volts and watts. The file hadn't been rewritten since the run's first minute, and `stet doc saved_state.Options` allows a day for that. Likewise, five minutes after a `REMOVE`, which "forgets a home and its readings", the files still had that home's rows and its key. A restart erased those. No report shows any of this, so it matters only if someone reads or copies the folder.
 
 ### For the owner to decide
 
