@@ -1,7 +1,7 @@
 # Notes
 
 ## Open questions
-- Should `MOVES t1/a` say when it has left a move out? A move off t1/a may help only after an earlier move off another wire, which that crew isn't given. Rule 6 then keeps it out of the reply, and the ticket's reply has no place to say so. So `OK 0` can mean that another wire has to go first, which `MOVES t1` shows.
+None.
 
 ## Rules that always hold
 1. A connection verified by hand is never overruled by a guess. The home keeps its wire in every report, disputed or not.
@@ -40,6 +40,6 @@
 - The average phase's load, and the choice among the moves that qualify, go by the known loads with no allowance taken off.
 - A phase with no named group takes part in moves only if all its homes' loads are known and no home is unassigned as `unnamed` or `disputed`. If it has no homes at all, no home may be unassigned.
 - A group's first verified home isn't suggested for a move while the group has inferred homes.
-- `MOVES t1` gives all of plain `MOVES`'s lines for t1. `MOVES t1/a` gives those that start from t1/a, but for any that would break rule 6. The 10% and 100 W tests aren't applied again.
+- `MOVES t1` gives all of plain `MOVES`'s lines for t1. `MOVES t1/a` gives those that start from t1/a, but for any that would break rule 6. It doesn't say when it has left one out. The 10% and 100 W tests aren't applied again.
 - A `SKIP` or `UNSKIP` with nothing to change gets `OK` even when the disk is full.
 - Reports are worked out one at a time, so one may wait for another.
