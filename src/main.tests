@@ -6,6 +6,7 @@ import server/scenarios {
   checkpoint, power_loss, send_sigterm, set_disk_fault, start, udp_connect_to, write_bytes,
 }
 import ./hillside { Plan }
+import ./readings { Hundredths }
 
 with scenarios
 
@@ -405,13 +406,17 @@ test "whatever fails, a confirmed verification is kept" {
 
 // ## Moves while some of the load is in doubt
 
-// Sends 181 readings, a minute apart and ending at `now`. They're counted from 0.
-fn add_metered(home: Str, watts: Int, now: Int, volts_at: fn(Int) -> Text) {
+// Adds a home whose readings are a minute apart and end at `now`. They're counted from 0.
+fn add_series(home: Str, count: Size, now: Int, volts_and_watts: fn(Int) -> Text) {
   key = add_home("ana", home)
-  fields = List.filled_by(181, i => "{now - 60 * (180 - i)} {volts_at(i)} {watts}")
+  fields = List.filled_by(count, i => "{now - 60 * (count - 1 - i)} {volts_and_watts(i)}")
   for batch in fields.chunks(50) {
     expect report(home, key, batch.join(" ")) == "OK {batch.size} 0 0"
   }
+}
+
+fn add_metered(home: Str, watts: Int, now: Int, volts_at: fn(Int) -> Text) {
+  add_series(home, 181, now, i => "{volts_at(i)} {watts}")
 }
 
 // Each home has a name, a period and its watts, and dips on every multiple of its period.
@@ -421,6 +426,10 @@ fn add_periodic(homes: [(Str, Int, Int)]) {
     add_metered(home, watts, now, i => if i % period == 0 { "126" } else { "127" })
   }
 
+  verify_t1()
+}
+
+fn verify_t1() {
   send_all("ana", ["VERIFY a1 t1/a", "VERIFY b1 t1/b", "VERIFY c1 t1/c"])
 }
 
@@ -979,5 +988,89 @@ test "MOVES takes one place at most" {
 
     expect_lines("MOVES t1", [])
     expect_lines("MOVES t1/a", [])
+  })
+}
+
+// ## Blackouts
+
+// The voltage falls by this much at each multiple of the period.
+data Dip { period: Int, centivolts: Int = 100 }
+
+fn volts_at(reading: Int, dips: [Dip]) -> Hundredths {
+  Hundredths.units(
+    12_700 - dips.filter(dip => reading % dip.period == 0).sum(dip => dip.centivolts)
+  )
+}
+
+// Homes whose names start with the same letter are on one wire.
+table wire_dip(letter: u8) -> Dip {
+  'a'  => Dip { period: 7 }
+  'b'  => Dip { period: 11 }
+  'c'  => Dip { period: 13 }
+  'd'  => Dip { period: 17 }
+  'e'  => Dip { period: 19 }
+  else => Dip { period: 23 }
+}
+
+fn live(home: Str, reading: Int, watts: Int) -> Text {
+  "{volts_at(reading, [wire_dip(home[0])])} {watts}"
+}
+
+fn homes_on(letter: Str, count: Size) -> List<Text> {
+  List.filled_by(count, i => "{letter}{i + 1}")
+}
+
+test "a wire that was dead for ten hours doesn't look light" {
+  with_server(() => {
+    now = seconds_now()
+    for home in homes_on("a", 6) {
+      add_series(home, 1_430, now, i => if 720 <= i <= 1_319 { "0 0" } else { live(home, i, 500) })
+    }
+
+    for home in homes_on("b", 5) + homes_on("c", 5) {
+      add_series(home, 1_430, now, i => live(home, i, 500))
+    }
+
+    verify_t1()
+    expect_lines("LOADS", ["t1/a 3000 6 0", "t1/b 2500 5 0", "t1/c 2500 5 0", "- 0 0 0"])
+    expect_lines("MOVES", [])
+  })
+}
+
+// From reading `first` on, the four homes on t1/a draw nothing, at these volts.
+fn add_blown_fuse(first: Int, volts: Str) {
+  now = seconds_now()
+  for home in homes_on("a", 4) {
+    add_series(home, 181, now, i => if i >= first { "{volts} 0" } else { live(home, i, 500) })
+  }
+
+  for home in homes_on("b", 5) + homes_on("c", 5) {
+    add_series(home, 181, now, i => live(home, i, 200))
+  }
+
+  verify_t1()
+}
+
+test "load is taken off a heavy wire whose fuse is still blown" {
+  with_server(() => {
+    add_blown_fuse(91, "49.99")
+    expect send("ana", "LOADS").lines().has("t1/a 2000 4 0")
+    expect_lines("MOVES t1/a", ["a2 t1/a t1/b 500"])
+  })
+}
+
+test "a reading of 50 V counts" {
+  with_server(() => {
+    add_blown_fuse(91, "50")
+    expect send("ana", "LOADS").lines().has("t1/a 1004 4 0")
+  })
+}
+
+test "a blackout is still the first reading for its minute" {
+  with_server(() => {
+    key = add_home("ana", "casa")
+    now = seconds_now()
+    expect report("casa", key, "{now} 0 0") == "OK 1 0 0"
+    expect report("casa", key, "{now} 127 500") == "OK 0 1 0"
   })
 }
