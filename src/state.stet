@@ -26,6 +26,8 @@ pub type State {
   hours: store.Table<(HomeId, Hour), HourOfReadings> = store.Table(),
 }
 
+pub fn State.new() -> State { State {} }
+
 pub State is store.Tables
 
 pub State is saved_state.Stored {
@@ -187,6 +189,9 @@ fn State.add_reading(edit self, id: HomeId, reading: Reading) -> Bool {
 
 // Returns the home's readings that are in the window, oldest first.
 pub fn State.recent_readings(self, id: HomeId, now: Minute) -> List<Reading> {
+  // Reports have no other way to the readings, so none of them sees a blackout.
+  claim every reading in result { reading.volts >= 50 }
+
   var recent = List<Reading>()
   for row in @hours.all().under(id) { recent.extend(row.value().in_order) }
   recent.retain(reading => window_start(now) <= reading.minute <= now)
