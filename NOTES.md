@@ -19,12 +19,13 @@ None.
 13. Marks survive a crash, and never change any other report.
 14. With an argument, `MOVES` gives no line that plain `MOVES` lacks, and keeps their order.
 15. `MOVES t1` names no other transformer, and `MOVES t1/a` takes no home off any other wire.
+16. In every report, a minute that reads under 50 V is like a minute with no reading.
 
 ## Other rules
-- The first reading for a minute is the one that's kept.
+- The first reading for a minute is the one that's kept, even if it's under 50 V.
 - A reading is untimely, and dropped, if it's 24 hours old or more than 2 minutes ahead of the server's clock.
 - Readings are deleted within about 70 minutes of leaving the 24-hour window.
-- A reading under 50 V is a blackout, and gives no change. A change of over 5% counts as 5%.
+- A change of over 5% counts as 5%.
 - Two homes are compared only on the minutes that both have, and only if there are 60. A meter whose voltage never moves matches nobody.
 - If the hillside's voltages moved more than usual in the minutes that two homes share, the two count as that many times further apart.
 - Homes that correlate below 0.6 with a group, on average, never join it.

@@ -180,6 +180,8 @@ Send one reading a minute, best as that minute's averages. A meter that reports 
 
 Once the readings are on disk, the reply is `OK TAG added repeated untimely`, which is the signature's first 8 digits and three counts. `ERR TAG bad` means that a reading was malformed, and none was kept. After `ERR TAG down` or silence, send it again, which is always safe. A datagram that isn't signed with its home's key gets no reply.
 
+A reading under 50 V is a blackout. It's kept and acknowledged like any other, but counts for nothing in any report, whatever its watts.
+
 ## How it works
 
 Each report starts afresh from what's saved (src/survey.stet), and no guess is ever stored.
@@ -215,7 +217,7 @@ Proved, of the moves (src/moves.stet and src/moves_help.stet), with or without a
   - every home was added, and every guess and verification is right
   - an unassigned home's record, if it has one, names the right transformer
   - no silent home draws or exports more than the largest known load on its transformer
-  - each known load is the home's real load. **That can be far off after a blackout, or while a meter is new, and a move can then do harm** (see REVIEWS.md).
+  - each known load is the home's real load. **That can be far off while a meter is new, and a move can then do harm** (see REVIEWS.md).
 - With an argument, the moves are among those of plain `MOVES`, in the same order. `MOVES t1` gets all of t1's, and no others.
 - `MOVES t1/a` only takes homes off t1/a. It gets every such move if they're all sure to help without the other wires' moves.
 

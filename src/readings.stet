@@ -5,6 +5,8 @@ pub const window_minutes = 24 * 60
 // A meter's clock may run this far ahead of the server's.
 const max_minutes_ahead = 2
 
+const min_live_volts: Volts = 50
+
 pub type Minute = Int  // Counted from 1970, in UTC.
 pub type Hour = Int
 
@@ -25,6 +27,9 @@ pub fn window_start(now: Minute) -> Minute { now - window_minutes + 1 }
 pub fn Reading.is_timely(self, now: Minute) -> Bool {
   window_start(now) <= @minute <= now + max_minutes_ahead
 }
+
+// A dead wire shows neither which wire a home is on, nor what the home would draw.
+pub fn Reading.is_blackout(self) -> Bool { @volts < min_live_volts }
 
 // Returns none for less than an hour's readings, which one shower could dominate.
 pub fn average_watts(recent: [Reading]) -> Watts? {

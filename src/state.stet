@@ -187,14 +187,14 @@ fn State.add_reading(edit self, id: HomeId, reading: Reading) -> Bool {
   true
 }
 
-// Returns the home's readings that are in the window, oldest first.
+// Returns the home's readings that are in the window, oldest first, and leaves out blackouts.
 pub fn State.recent_readings(self, id: HomeId, now: Minute) -> List<Reading> {
   // Reports have no other way to the readings, so none of them sees a blackout.
   claim every reading in result { reading.volts >= 50 }
 
   var recent = List<Reading>()
   for row in @hours.all().under(id) { recent.extend(row.value().in_order) }
-  recent.retain(reading => window_start(now) <= reading.minute <= now)
+  recent.retain(reading => window_start(now) <= reading.minute <= now and not reading.is_blackout())
   recent
 }
 

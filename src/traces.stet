@@ -1,12 +1,9 @@
 // Compares homes by how their voltage changes from one minute to the next. Changes are used, and
 // not levels, since a level says more about a meter's calibration than about its wire.
-import ./readings { Minute, Reading, Volts, window_minutes, window_start }
+import ./readings { Minute, Reading, window_minutes, window_start }
 
 // With fewer changes than this, two homes could look alike by chance.
 pub const min_changes = 60
-
-// Anything lower is a blackout, which many wires share.
-const min_live_volts: Volts = 50
 
 // A larger change counts as 5%, so that one great sag can't outweigh a day of ordinary dips.
 const max_change = 0.05
@@ -46,7 +43,7 @@ pub fn Trace.new(recent: [Reading], now: Minute) -> Trace {
 // A fraction of the voltage, so that 127 V and 220 V supplies are treated alike.
 fn relative_change(before: Reading, after: Reading) -> F64? {
   if after.minute != before.minute + 1 { return none }
-  if before.volts < min_live_volts or after.volts < min_live_volts { return none }
+  if before.is_blackout() or after.is_blackout() { return none }
   F64(after.volts.units - before.volts.units) / F64(before.volts.units)
 }
 

@@ -1,5 +1,5 @@
 import random
-import ./readings { Hundredths }
+import ./readings { Hundredths, Volts }
 
 const now = 30_000_000
 
