@@ -1074,3 +1074,56 @@ test "a blackout is still the first reading for its minute" {
     expect report("casa", key, "{now} 127 500") == "OK 0 1 0"
   })
 }
+
+// ## New meters
+
+// Three equal wires, whose homes draw five times as much in the last three hours. The meters on
+// t1/a send only their last `count` readings.
+fn add_busy_evening(count: Size) {
+  now = seconds_now()
+  for home in homes_on("a", 4) + homes_on("b", 4) + homes_on("c", 4) {
+    first = if home.starts_with("a") { 1_430 - count } else { 0 }
+    add_series(home, 1_430 - first, now, i => {
+      live(home, first + i, if first + i < 1_250 { 300 } else { 1_500 })
+    })
+  }
+
+  verify_t1()
+}
+
+test "new meters' busy hours aren't set against their neighbors' whole day" {
+  count = each(120, 714)
+  with_server(() => {
+    add_busy_evening(count)
+    expect_lines("LOADS", ["t1/a 0 4 4", "t1/b 1804 4 0", "t1/c 1804 4 0", "- 0 0 0"])
+    expect_lines("MOVES", [])
+  })
+}
+
+test "half the typical count of readings is enough for a load" {
+  with_server(() => {
+    add_busy_evening(715)
+    expect send("ana", "LOADS").lines().has("t1/a 2408 4 0")
+  })
+}
+
+test "the typical count is the lower middle one, among the homes that have 60" {
+  with_server(() => {
+    now = seconds_now()
+    for (home, count, period) in [("p", 60, 7), ("q", 1_430, 11), ("s", 59, 13)] {
+      add_series(home, count, now, i => "{volts_at(i, [Dip { period }])} 500")
+    }
+
+    expect_lines("LOADS", ["- 1000 3 1"])
+    add_series("r", 1_430, now, i => "{volts_at(i, [Dip { period: 17 }])} 500")
+    expect_lines("LOADS", ["- 1000 4 2"])
+  })
+}
+
+test "a blackout can leave a home too few readings for a load" {
+  with_server(() => {
+    add_blown_fuse(90, "49.99")
+    expect send("ana", "LOADS").lines().has("t1/a 0 4 4")
+    expect_lines("MOVES", [])
+  })
+}
