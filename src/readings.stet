@@ -37,6 +37,13 @@ pub fn average_watts(recent: [Reading]) -> Watts? {
   Watts(recent.sum(reading => reading.watts) / recent.size)
 }
 
+// A load takes 60 readings, and half as many as the typical home has. Put without a median: of the
+// homes that have 60, at least half have no more than twice this count.
+pub spec fn is_enough_for_load(count: Int, counts: [Size]) -> Bool {
+  count >= 60
+    and 2 * counts.count(other => 60 <= other <= 2 * count) >= counts.count(other => other >= 60)
+}
+
 test "an average takes an hour of readings" {
   hour = List.filled_by(60, minute => Reading { minute, volts: 127, watts: Watts(10 * minute) })
   expect average_watts(hour) == 295

@@ -84,6 +84,12 @@ fn gather_facts(saved: State, now: Minute) -> List<Facts> {
       )
   }
 
+  // A load is known just when its home has enough readings, beside all the others.
+  claim every i in 0..result.size {
+    (result[i].watts is not none)
+      == readings.is_enough_for_load(count_readings(saved, now)[i], count_readings(saved, now))
+  }
+
   saved.homes.all().to_list().map(((id, home)) => {
     recent = saved.recent_readings(id, now)
     Facts {
@@ -94,6 +100,15 @@ fn gather_facts(saved: State, now: Minute) -> List<Facts> {
       watts: average_watts(recent),
     }
   })
+}
+
+fn count_readings(saved: State, now: Minute) -> List<Size> {
+  claim result.size == saved.homes.size()
+  claim every i in 0..result.size {
+    result[i] == saved.recent_readings(saved.homes.entries()[i].0, now).size
+  }
+
+  saved.homes.all().to_list().map(((id, _)) => saved.recent_readings(id, now).size)
 }
 
 // A moved home's earlier voltages would give its old neighbors the name of its new wire.

@@ -40,3 +40,21 @@ test "a minute under 50 V is like a minute with no reading" (seed: u32, count: F
   expect facts_from(homes)
     == facts_from(homes.map(sent => sent.filter(reading => reading.volts >= 50)))
 }
+
+test "a load is known just when it has 60 live readings, and half the typical count" (seed: u32) {
+  var rng = random.new(seed)
+  homes = List.filled_by(rng.between(0, 12), _ => {
+    size = [0, 59, 60, 61, 119, 120, 121, 122, 123, 242, 243][rng.below(11)]
+    draw_readings(edit rng, size, [0.0, 0.0, 0.5][rng.below(3)])
+  })
+
+  live = homes.map(sent => sent.filter(reading => reading.volts >= 50))
+  counts = live.map(sent => sent.size).filter(size => size >= 60).sorted()
+  for i, facts in facts_from(homes) {
+    if live[i].size >= 60 and 2 * live[i].size >= counts[(counts.size - 1) / 2] {
+      expect facts.watts == Watts(live[i].sum(reading => reading.watts) / live[i].size)
+    } else {
+      expect facts.watts is none
+    }
+  }
+}
