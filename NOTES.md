@@ -20,6 +20,7 @@ None.
 14. With an argument, `MOVES` gives no line that plain `MOVES` lacks, and keeps their order.
 15. `MOVES t1` names no other transformer, and `MOVES t1/a` takes no home off any other wire.
 16. In every report, a minute that reads under 50 V is like a minute with no reading.
+17. A home's load is known just when it has at least 60 readings in the window, and at least half as many as the typical home (see README.md). No home's wire or group depends on that.
 
 ## Other rules
 - The first reading for a minute is the one that's kept, even if it's under 50 V.
@@ -37,7 +38,6 @@ None.
 - A verified home names a group only if its own readings clearly put it there.
 - Two branches of one wire may be separate groups, and each then needs a verified home. So may two stretches of a wire whose homes are over twice as close together as is usual on the hillside.
 - `VERIFY` is refused if the home is already verified on another wire. `MOVED` isn't, and leaves the record as it was.
-- A home's load is known once it has 60 readings in the window.
 - The average phase's load, and the choice among the moves that qualify, go by the known loads with no allowance taken off.
 - A phase with no named group takes part in moves only if all its homes' loads are known and no home is unassigned as `unnamed` or `disputed`. If it has no homes at all, no home may be unassigned.
 - A group's first verified home isn't suggested for a move while the group has inferred homes.

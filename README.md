@@ -126,7 +126,9 @@ A line names the first of its choices that isn't marked. If all are marked, it n
 
 A wire is *disputed* while a home that `SUSPECTS` lists as `disputed` is verified on it. No move starts from a disputed wire or ends on one. Moves between other wires, even on the same transformer, go on as usual.
 
-A home that exports, on average, is never moved. A home's load is the average of its readings in the last 24 hours, which may be as few as 60. So a move can raise a phase's evening peak.
+A home that exports, on average, is never moved. A home's load is the average of its readings in the last 24 hours, so a move can raise a phase's evening peak.
+
+**A load is known only if the home has at least 60 readings, and at least half as many as the typical home.** The typical count is the middle one among all the server's homes that have 60 or more, or the lower of the two middle ones. Blackouts aren't counted. Loads can still mislead while most meters are new, or when the missing hours were the busy ones.
 
 The server can't know where an unassigned home is, so it allows for the worst.
 
@@ -140,6 +142,7 @@ So each move brings its two phases closer, wherever the unassigned homes turn ou
 - a silent home is heavier than any known on its transformer
 - a guess is wrong, or a verification is wrong and nothing disputes it, or all the verifications in a dispute are wrong
 - some homes were never added
+- a known load misleads, as above
 
 **An empty `MOVES` can mean a dispute, or that too much is unassigned,** and not that the load is even. `SUSPECTS` lists the disputes, and the moves come back once a crew settles them. The last line of `LOADS` shows how much is unassigned. Verifying those homes or entering their records brings moves back.
 
@@ -209,6 +212,10 @@ Proved, of the wiring (src/wiring.stet, src/matches.stet and src/survey.stet):
 - Such a home is clearly closer to a verified home in its group than to any that was verified on another wire. If it can't be compared with the one in its group, its average distance to the group stands in.
 - No record, mark or meter's key affects a home's wire or group. Marks affect only `VISITS`, and keys affect no report.
 
+Proved, of the loads (src/survey.stet, src/readings.stet and src/state.stet):
+- No reading under 50 V is among those that a report is worked out from.
+- Going by those readings, a home's load is known just when it has 60, and half the typical count. No load, known or not, affects a home's wire or group.
+
 Proved, of the moves (src/moves.stet and src/moves_help.stet), with or without an argument:
 - A move starts from its home's wire, shifts that home's own average load, and stays on its transformer. No home is moved twice. By the known loads, the moves together leave no phase heavier than the heaviest was.
 - No move starts from or ends on a wire where a home in a disputed group was verified. A group is disputed whenever two of its homes were verified on different wires.
@@ -217,7 +224,7 @@ Proved, of the moves (src/moves.stet and src/moves_help.stet), with or without a
   - every home was added, and every guess and verification is right
   - an unassigned home's record, if it has one, names the right transformer
   - no silent home draws or exports more than the largest known load on its transformer
-  - each known load is the home's real load. **That can be far off while a meter is new, and a move can then do harm** (see REVIEWS.md).
+  - each known load is the home's real load. **That can be far off while most meters are new, or when a home's missing hours were the busy ones, and a move can then do harm.**
 - With an argument, the moves are among those of plain `MOVES`, in the same order. `MOVES t1` gets all of t1's, and no others.
 - `MOVES t1/a` only takes homes off t1/a. It gets every such move if they're all sure to help without the other wires' moves.
 
@@ -242,7 +249,7 @@ Proved, of changes:
 Only tested:
 - That the groups are the real wires, and that most homes get one: leaving everyone out of the groups would satisfy the rules on ties and guesses. This was tried on simulated hillsides, with and without branches and a shared neutral, and never on real meters. The demo's hillside, which the runs of the built server use, has neither.
 - Picking out a home's recent readings, counting its changes, measuring the distance between two homes and the gap between phases, and judging whether their likeness may be chance.
-- Averaging a home's load, and deciding whose load is known.
+- Averaging a home's load, and that the readings around a blackout count just as they would around a gap.
 - Which reason an unassigned home is given, other than `too_few`, and that a group is `disputed` only if its verifications disagree.
 - That the moves still help when one verification is wrong and disputed.
 - That a move which qualifies is suggested: an empty `MOVES` would satisfy the rules on moves. The same goes for the 10% and 100 W tests, and the choice among the moves that pass them.

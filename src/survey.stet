@@ -3,7 +3,7 @@
 import cores
 import semaphore { Semaphore }
 import ./names { HomeId, Wire }
-import ./readings { average_watts, Minute, minute_of, Reading }
+import ./readings { average_watts, Minute, minute_of, needed_for_load, Reading }
 import ./rejection { Rejection }
 import ./state { database, MeterKey, State }
 import ./traces { Trace }
@@ -71,13 +71,16 @@ fn gather_facts(saved: State, now: Minute) -> List<Facts> {
     saved.homes.row(facts.id) is some(home) and facts.verified == home.verified
   }
 
-  // They come in the order of their names. Each has its own record, and a trace and a load that
-  // come from its readings and the time of its last move alone.
+  // They come in the order of their names. Each has its own record and average load, and a trace
+  // that comes from its readings and the time of its last move alone.
   claim every i in 0..result.size {
     saved.homes.entries()[i] is (id, home)
       and result[i].id == id
       and result[i].recorded == home.recorded
-      and result[i].watts == average_watts(saved.recent_readings(id, now))
+      and result[i].watts == average_watts(
+        saved.recent_readings(id, now),
+        needed_for_load(count_readings(saved, now)),
+      )
       and identical(
         result[i].trace,
         trace_since(home.moved_at, saved.recent_readings(id, now), now),
@@ -90,6 +93,7 @@ fn gather_facts(saved: State, now: Minute) -> List<Facts> {
       == readings.is_enough_for_load(count_readings(saved, now)[i], count_readings(saved, now))
   }
 
+  needed = needed_for_load(count_readings(saved, now))
   saved.homes.all().to_list().map(((id, home)) => {
     recent = saved.recent_readings(id, now)
     Facts {
@@ -97,7 +101,7 @@ fn gather_facts(saved: State, now: Minute) -> List<Facts> {
       recorded: home.recorded,
       verified: home.verified,
       trace: trace_since(home.moved_at, recent, now),
-      watts: average_watts(recent),
+      watts: average_watts(recent, needed),
     }
   })
 }
@@ -144,8 +148,10 @@ pub fn key_changes_nothing(edit saved: State, id: HomeId, key: MeterKey, now: Mi
   claim result
 
   before = gather_facts(saved, now)
+  spec counts = count_readings(saved, now)
   saved.set_key(id, key) catch _ {}
   after = gather_facts(saved, now)
+  prove identical(counts, count_readings(saved, now))
   prove identical(before, after)
   wiring.work_out(before) == wiring.work_out(after)
 }
@@ -156,8 +162,10 @@ pub fn mark_changes_nothing(edit saved: State, id: HomeId, is_skipped: Bool, now
   claim result
 
   before = gather_facts(saved, now)
+  spec counts = count_readings(saved, now)
   saved.set_skipped(id, is_skipped) catch _ {}
   after = gather_facts(saved, now)
+  prove identical(counts, count_readings(saved, now))
   prove identical(before, after)
   wiring.work_out(before) == wiring.work_out(after)
 }
