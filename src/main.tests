@@ -1127,3 +1127,22 @@ test "a blackout can leave a home too few readings for a load" {
     expect_lines("MOVES", [])
   })
 }
+
+// ## Stuck meters
+
+test "a meter that has been stuck all day doesn't take a newer home off its wire" {
+  odd_volts = each("127", "127.1")
+  with_server(() => {
+    now = seconds_now()
+    add_series("a1", 121, now, i => live("a1", i, 500))
+    add_series("a2", 121, now, i => {
+      "{volts_at(i, [wire_dip('a'), Dip { period: 5, centivolts: 40 }])} 500"
+    })
+
+    add_series("x", 1_430, now, i => "{if i % 2 == 1 { odd_volts } else { "127" }} 500")
+    send_all("ana", ["VERIFY a1 t1/a"])
+    expect_lines("WIRING", ["a1 t1/a verified", "a2 t1/a inferred", "x - no_match"])
+    send_all("ana", ["VERIFY x t1/b"])
+    expect_lines("WIRING", ["a1 t1/a verified", "a2 t1/a inferred", "x t1/b verified"])
+  })
+}
