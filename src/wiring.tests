@@ -459,3 +459,86 @@ test "a new meter that has seen one dip doesn't cost its neighbors their wire" {
   expect entries[0].placement == :unassigned(:no_match)
   expect entries[2].placement == :inferred(houses[1].wire)
 }
+
+// ## Stuck meters
+
+// Its readings are a minute apart, and end now.
+fn meter_reading(minutes: Size, centivolts: fn(Int) -> Int) -> Facts {
+  readings = List.filled_by(minutes, i => Reading {
+    minute: now - minutes + 1 + i,
+    volts: Volts(Hundredths.units(centivolts(i))),
+    watts: 0,
+  })
+
+  Facts { id: "stuck", trace: Trace(readings, now) }
+}
+
+// Each home's placement, and the homes that share its group.
+fn outcomes(entries: [Entry]) -> List<(Placement, List<HomeId>)> {
+  entries.map(entry => {
+    group = entries.filter(other => entry.group is not none and other.group == entry.group)
+    (entry.placement, group.map(other => other.id))
+  })
+}
+
+// Puts one or two meters that never move anywhere in the list.
+fn expect_unmoved_by_stuck_meters(edit rng: random.Rng, homes: [Facts]) {
+  var with_stuck = copy homes
+  for _ in 0..rng.between(1, 2) {
+    centivolts = rng.between(5_000, 24_000)
+    stuck = meter_reading([0, 30, 200, 1_440][rng.below(4)], _ => centivolts)
+    with_stuck.insert(rng.below(with_stuck.size + 1), stuck)
+  }
+
+  others = work_out(with_stuck).filter(entry => entry.id != "stuck")
+  expect outcomes(others) == outcomes(work_out(homes))
+}
+
+test "a meter that never moves changes no other home's wire or group" (
+  drawn: Drawn,
+  is_swaying: Bool,
+  visits: List<u8>,
+) {
+  var rng = random.new(drawn.seed)
+  var houses =
+    hillside.build(Plan { ..drawn.plan(), transformer_sway: if is_swaying { 4.0 } else { 0.1 } })
+  for edit house in houses {
+    if rng.chance(0.2) { install_late(edit house) }
+  }
+
+  homes = facts_of(houses, visits.map(visit => Int(visit) % houses.size))
+  expect_unmoved_by_stuck_meters(edit rng, homes)
+}
+
+// With so few dips to choose from, many distances are equal.
+test "a meter that never moves doesn't decide between homes that are equally close" {
+  set_time_limit(120s)
+  var rng = random.new(1)
+  for _ in 0..1_000 {
+    times = List.filled_by(rng.between(8, 16), i => 10 + 10 * i)
+    houses = List.filled_by(rng.between(3, 8), _ => dipping_at(times.filter(_ => rng.chance(0.8))))
+    expect_unmoved_by_stuck_meters(edit rng, facts_of(houses, [0]))
+  }
+}
+
+type Failure = flickers | flickers_both_ways | stuck_since_morning
+
+fn failed_meter(edit rng: random.Rng, failure: Failure) -> Facts {
+  meter_reading(1_430, i => match failure {
+    :flickers => 12_700 + 10 * rng.between(0, 1)
+    :flickers_both_ways => 12_700 + 10 * rng.between(-1, 1)
+    :stuck_since_morning => if i < 240 { rng.between(12_400, 13_000) } else { 12_700 }
+  })
+}
+
+test "the homes of a newly metered hillside keep their wires beside an old meter that has failed" {
+  failure = each(Failure.all)
+  var rng = random.new(1)
+  for seed in 0..20 {
+    homes = facts_of(hillside.build(Plan { seed: u32(seed), minutes: 120 }), [0, 7, 14, 21, 28, 35])
+    beside = work_out(homes + [failed_meter(edit rng, failure)])
+    for i, entry in work_out(homes) {
+      if entry.placement is :inferred(_) { expect beside[i].placement == entry.placement }
+    }
+  }
+}
