@@ -29,6 +29,7 @@ None.
 - A change of over 5% counts as 5%.
 - Two homes are compared only on the minutes that both have, and only if there are 60. A meter whose voltage never moves matches nobody.
 - If the hillside's voltages moved more than usual in the minutes that two homes share, the two count as that many times further apart.
+- A meter seems stuck if its last 60 changes, or all that it has, are each 0.2 V at most. Its minutes since its last larger change are left out of how much the hillside moved. One that flickers is still compared with other homes.
 - Homes that correlate below 0.6 with a group, on average, never join it.
 - Once verified homes show how far apart phases are, a home joins a group only from within three quarters of that. If most homes have no neighbor within half of it, that's one quarter.
 - A home also has to pass the tests for chance with the closest home in the cluster that it first chose, unless that home has fewer changes than it has. So a new meter that fails seldom takes older neighbors with it.

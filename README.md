@@ -75,6 +75,8 @@ The thresholds are fixed: 60 changes, half as far again, and 4 standard errors.
 | Three swaying transformers, with one home on each wire | Three phases of one, and one of another | 10 on 200 hillsides |
 | The grid sways for the only 80 minutes that one wire's meters have run | Each other wire | 1 on 100 hillsides |
 
+**A stuck meter doesn't take other homes off their wires.** That includes one that flickers by 0.1 V, or that stuck partway through the day. But if a meter was stuck and has since moved again, its flat hours pass for a calm grid. While most other meters have only a few hours of readings, that can leave their homes unassigned.
+
 With little sway, the risk is that two strangers shower at the same times, so wait for some hours of readings. On hillsides of 14 homes, many alone on their branches, that put two wires in one group on 1 in 60,000 after 100 minutes, and on none of 60,000 after 200.
 
 ### Which home to visit next

@@ -51,8 +51,12 @@ pub fn median(values: [Distance]) -> Distance? { values.sorted().get(values.size
 
 // Returns clusters that between them hold each home once. A home that's like no other is alone.
 pub fn propose(distances: Distances, scale: Scale) -> List<List<Size>> {
-  links = shortest_links(distances).sorted_by(link => link.distance)
   nearest = distances.to_nearest()
+
+  // A home that can't be compared has no links, but would change which of two equal ones is taken.
+  comparable =
+    List.filled_by(nearest.size, home => Size(home)).filter(home => nearest[home] is not none)
+  links = shortest_links(comparable, distances).sorted_by(link => link.distance)
   var scales = List.filled(distances.home_count(), scale)
   for cluster in join_closest(distances, links, scales) {
     // In a smaller cluster, two meters in one building would set the median.
@@ -104,9 +108,9 @@ data Link { from: Size, to: Size, distance: Distance }
 
 // A minimum spanning forest, by Prim's algorithm. It has no cycles, so no link is inside a cluster,
 // and `propose` looks at each pair of homes at most once.
-fn shortest_links(distances: Distances) -> List<Link> {
+fn shortest_links(homes: [Size], distances: Distances) -> List<Link> {
   var links = List<Link>()
-  var waiting = List.filled_by(distances.home_count(), home => Waiting { home })
+  var waiting = homes.map(home => Waiting { home })
   while waiting.find_min_by(each => each.length()) is some(position) {
     joined = waiting.swap_remove(position)
     if joined.link is some(link) { links.push(link) }

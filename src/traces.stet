@@ -1,12 +1,15 @@
 // Compares homes by how their voltage changes from one minute to the next. Changes are used, and
 // not levels, since a level says more about a meter's calibration than about its wire.
-import ./readings { Minute, Reading, window_minutes, window_start }
+import ./readings { Minute, Reading, Volts, window_minutes, window_start }
 
 // With fewer changes than this, two homes could look alike by chance.
 pub const min_changes = 60
 
 // A larger change counts as 5%, so that one great sag can't outweigh a day of ordinary dips.
 const max_change = 0.05
+
+// A stuck meter may still flicker, by 0.1 V to either side.
+const max_flicker: Volts = 0.2
 
 // How many standard errors a correlation has to be above 0.
 const min_t_score = 4.0
@@ -20,24 +23,40 @@ pub type Distance = u16 where it <= max_distance
 pub const max_distance = 20_000
 
 // Each list has an item for every minute of the window. Where the change isn't known, both are 0.
-pub type Trace { changes: List<F32>, weights: List<F32>, pub readonly change_count: Size }
-  where changes.size == window_minutes and weights.size == window_minutes
+pub type Trace {
+  changes: List<F32>,
+  weights: List<F32>,
+  pub readonly change_count: Size,
+  stuck_from: Int,  // The slot from which the meter seems stuck, or else the window's end.
+} where changes.size == window_minutes and weights.size == window_minutes
 
 // `recent` has to be in order, and inside the window.
 pub fn Trace.new(recent: [Reading], now: Minute) -> Trace {
   claim result.change_count <= max(recent.size - 1, 0)
 
   var changes = List.filled(window_minutes, F32(0)), weights = List.filled(window_minutes, F32(0))
-  var change_count = 0
+  var change_count = 0, still_from = 0, still_count = 0
   for i in 1..recent.size {
     change = relative_change(recent[i - 1], recent[i]) else continue
     slot = recent[i].minute - window_start(now)
     changes[slot] = F32(change.clamp(-max_change, max_change))
     weights[slot] = 1
     change_count += 1
+    if (recent[i].volts - recent[i - 1].volts).abs() > max_flicker {
+      still_from = slot + 1
+      still_count = 0
+    } else {
+      still_count += 1
+    }
   }
 
-  Trace { changes, weights, change_count }
+  is_stuck = still_count == change_count or still_count >= min_changes
+  Trace {
+    changes,
+    weights,
+    change_count,
+    stuck_from: if is_stuck { still_from } else { window_minutes },
+  }
 }
 
 // A fraction of the voltage, so that 127 V and 220 V supplies are treated alike.
@@ -53,7 +72,8 @@ pub type Roughness { by_minute: List<F32> } where by_minute.size == window_minut
 pub fn Roughness.new(homes: [Trace]) -> Roughness {
   var squares = List.filled(window_minutes, 0.0), counts = List.filled(window_minutes, 0.0)
   for home in homes {
-    for slot, change in home.changes {
+    // A stuck meter's hours would pass for calm ones, and make all the rest look rough.
+    for slot, change in home.changes[..home.stuck_from] {
       squares[slot] += F64(change * change)
       counts[slot] += F64(home.weights[slot])
     }

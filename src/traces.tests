@@ -181,3 +181,16 @@ test "a likeness is beyond chance just when it's 4 standard errors, with and wit
     if score > 4.0 { passed += 1 } else { refused += 1 }
   }
 }
+
+test "a meter is stuck once 60 changes in a row, or all that it has, are 0.2 V at most" {
+  (size, moving, flicker, stuck_from) = each(
+    (200, 140, 20, window_minutes - 60),
+    (200, 141, 20, window_minutes),
+    (200, 140, 21, window_minutes),
+    (30, 0, 20, 0),
+  )
+
+  readings =
+    series(size, i => 12_700 - if i < moving - 1 { 100 + 100 * (i % 2) } else { flicker * (i % 2) })
+  expect Trace(readings, now).stuck_from == stuck_from
+}

@@ -521,24 +521,36 @@ test "a meter that never moves doesn't decide between homes that are equally clo
   }
 }
 
-type Failure = flickers | flickers_both_ways | stuck_since_morning
-
-fn failed_meter(edit rng: random.Rng, failure: Failure) -> Facts {
-  meter_reading(1_430, i => match failure {
-    :flickers => 12_700 + 10 * rng.between(0, 1)
-    :flickers_both_ways => 12_700 + 10 * rng.between(-1, 1)
-    :stuck_since_morning => if i < 240 { rng.between(12_400, 13_000) } else { 12_700 }
-  })
+fn expect_wires_kept(before: [Facts], after: [Facts]) {
+  entries = work_out(after)
+  for i, entry in work_out(before) {
+    if entry.placement is :inferred(_) { expect entries[i].placement == entry.placement }
+  }
 }
 
-test "the homes of a newly metered hillside keep their wires beside an old meter that has failed" {
-  failure = each(Failure.all)
+fn newly_metered(seed: Int) -> List<Facts> {
+  facts_of(hillside.build(Plan { seed: u32(seed), minutes: 120 }), [0, 7, 14, 21, 28, 35])
+}
+
+test "newly metered homes keep their wires beside an old meter that only flickers" {
+  lowest = each(0, -1)
   var rng = random.new(1)
   for seed in 0..20 {
-    homes = facts_of(hillside.build(Plan { seed: u32(seed), minutes: 120 }), [0, 7, 14, 21, 28, 35])
-    beside = work_out(homes + [failed_meter(edit rng, failure)])
-    for i, entry in work_out(homes) {
-      if entry.placement is :inferred(_) { expect beside[i].placement == entry.placement }
-    }
+    homes = newly_metered(seed)
+    expect_wires_kept(
+      homes,
+      homes + [meter_reading(1_430, _ => 12_700 + 10 * rng.between(lowest, 1))],
+    )
+  }
+}
+
+test "a meter that stuck in the morning costs them no more than if it had gone silent" {
+  var rng = random.new(1)
+  for seed in 0..20 {
+    homes = newly_metered(seed)
+    morning = List.filled_by(240, _ => rng.between(12_400, 13_000))
+    silent = meter_reading(1_430, i => morning.get(i) else 0)
+    stuck = meter_reading(1_430, i => morning.get(i) else morning[239])
+    expect_wires_kept(homes + [silent], homes + [stuck])
   }
 }
