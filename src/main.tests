@@ -1146,3 +1146,21 @@ test "a meter that has been stuck all day doesn't take a newer home off its wire
     expect_lines("WIRING", ["a1 t1/a verified", "a2 t1/a inferred", "x t1/b verified"])
   })
 }
+
+test "with a stuck meter verified, a crew's mistake is disputed and the other groups stay" {
+  with_server(() => {
+    now = seconds_now()
+    periods = [17, 19, 23, 29, 31, 37, 43, 47]
+    for at, home in homes_on("a", 3) + homes_on("b", 3) + ["c2", "c3"] {
+      dips = [wire_dip(home[0]), Dip { period: periods[at], centivolts: 30 }]
+      add_metered(home, 500, now, i => "{volts_at(i, dips)}")
+    }
+
+    add_metered("c1", 500, now, _ => "127")
+    verify_t1()
+    send_all("ana", ["VERIFY a2 t1/b"])
+    expect_lines("GROUPS", ["disputed a1 a2 a3", "t1/b b1 b2 b3", "unnamed c2 c3"])
+    expect_lines("SUSPECTS", ["a1 t1/a verified disputed", "a2 t1/b verified disputed"])
+    expect_lines("VISITS", ["a1 disputed 500 1 0", "c2 unnamed 1000 2 0", "b2 unchecked 1000 2 0"])
+  })
+}
