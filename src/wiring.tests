@@ -1,6 +1,6 @@
 import random
 import ./hillside { House, now, Plan }
-import ./names { Transformer }
+import ./names { Phase, Transformer }
 import ./readings { Hundredths, Reading, Volts }
 import ./traces { Roughness }
 
@@ -481,12 +481,16 @@ fn outcomes(entries: [Entry]) -> List<(Placement, List<HomeId>)> {
   })
 }
 
-// Puts one or two meters that never move anywhere in the list.
+// Puts one or two meters that never move anywhere in the list, and may verify them on t0.
 fn expect_unmoved_by_stuck_meters(edit rng: random.Rng, homes: [Facts]) {
   var with_stuck = copy homes
   for _ in 0..rng.between(1, 2) {
     centivolts = rng.between(5_000, 24_000)
-    stuck = meter_reading([0, 30, 200, 1_440][rng.below(4)], _ => centivolts)
+    var stuck = meter_reading([0, 30, 200, 1_440][rng.below(4)], _ => centivolts)
+    if rng.chance(0.7) {
+      stuck.verified = Wire { transformer: "t0", phase: Phase.all[rng.below(3)] }
+    }
+
     with_stuck.insert(rng.below(with_stuck.size + 1), stuck)
   }
 
@@ -508,6 +512,20 @@ test "a meter that never moves changes no other home's wire or group" (
 
   homes = facts_of(houses, visits.map(visit => Int(visit) % houses.size))
   expect_unmoved_by_stuck_meters(edit rng, homes)
+}
+
+// The verified homes are all on t0/a or t0/b, so two that are said to differ are often neighbors.
+test "a meter that never moves changes nothing where verifications are wrong either" {
+  var rng = random.new(1)
+  for seed in 0..100 {
+    var homes =
+      facts_of(hillside.build(Plan { seed: u32(seed), homes_per_wire: 4, minutes: 200 }), [])
+    for phase in Phase.all[..rng.between(2, 3)] {
+      homes[rng.below(8)].verified = Wire { transformer: "t0", phase }
+    }
+
+    expect_unmoved_by_stuck_meters(edit rng, homes)
+  }
 }
 
 // With so few dips to choose from, many distances are equal.
@@ -553,4 +571,31 @@ test "a meter that stuck in the morning costs them no more than if it had gone s
     stuck = meter_reading(1_430, i => morning.get(i) else morning[239])
     expect_wires_kept(homes + [silent], homes + [stuck])
   }
+}
+
+// ## One bad verified home
+
+type Third = working | stuck | flickering | silent | on_other_hours
+
+// Homes 0 and 1 are neighbors on t0/a, and a crew says that 1 is on t0/b. Home 12 is on t0/c.
+test "whatever the third phase's meter does, one mistake is disputed and the other groups stay" {
+  (third, seed) = (each(Third.all), each(0..5))
+  var houses = hillside.build(Plan { seed: u32(seed) })
+  if third is :on_other_hours {
+    houses[12].readings.truncate(100)
+    for edit house in houses[..2] { house.readings.retain(reading => reading.minute > now - 200) }
+  }
+
+  var homes = facts_of(houses, [0, 12, 18])
+  homes[1].verified = houses[6].wire
+  match third {
+    :working | :on_other_hours => {}
+    :stuck => homes[12].trace = meter_reading(360, _ => 12_700).trace
+    :flickering => homes[12].trace = meter_reading(360, i => 12_700 + 10 * (i % 2)).trace
+    :silent => homes[12].trace = meter_reading(0, _ => 12_700).trace
+  }
+
+  entries = work_out(homes)
+  expect entries[..2].all(entry => entry.is_disputed())
+  expect entries[19..24].all(entry => entry.placement == :inferred(houses[18].wire))
 }
