@@ -21,6 +21,7 @@ None.
 15. `MOVES t1` names no other transformer, and `MOVES t1/a` takes no home off any other wire.
 16. In every report, a minute that reads under 50 V is like a minute with no reading.
 17. A home's load is known just when it has at least 60 readings in the window, and at least half as many as the typical home (see README.md). No home's wire or group depends on that.
+18. A meter whose voltage never moves changes no other home's wire or group, whether or not it's verified.
 
 ## Other rules
 - The first reading for a minute is the one that's kept, even if it's under 50 V.
@@ -31,6 +32,7 @@ None.
 - If the hillside's voltages moved more than usual in the minutes that two homes share, the two count as that many times further apart.
 - A meter seems stuck if its last 60 changes, or all that it has, are each 0.2 V at most. Its minutes since its last larger change are left out of how much the hillside moved. One that flickers is still compared with other homes.
 - Homes that correlate below 0.6 with a group, on average, never join it.
+- The gap between phases is the middle distance between two wires of one transformer, and takes three such pairs that can be compared. Each wire goes by its first verified home that can be compared with some other home.
 - Once verified homes show how far apart phases are, a home joins a group only from within three quarters of that. If most homes have no neighbor within half of it, that's one quarter.
 - A home also has to pass the tests for chance with the closest home in the cluster that it first chose, unless that home has fewer changes than it has. So a new meter that fails seldom takes older neighbors with it.
 - A home that leaves a group isn't tried again in that report, even if the home that it failed with leaves too. Of homes that are equally close, just one is tested.

@@ -62,7 +62,7 @@ A report's reply is `OK n` and then n lines.
 
 The thresholds are fixed: 60 changes, half as far again, and 4 standard errors.
 
-**Start by verifying a home on all three phases of one transformer.** That tells the server how far apart phases are. Without it, if a transformer sways much more than its phases dip, and the readings are noisy or cover only an hour or two, it can take the three phases for one. And if most wires have just one meter, a swaying transformer or grid can make strangers look like neighbors. Don't stop at a transformer that sways far more than the rest, or most homes on the others stay unassigned.
+**Start by verifying a home on all three phases of one transformer.** That tells the server how far apart phases are, if their meters work and share an hour of readings. Without it, if a transformer sways much more than its phases dip, and the readings are noisy or cover only an hour or two, it can take the three phases for one. And if most wires have just one meter, a swaying transformer or grid can make strangers look like neighbors. Don't stop at a transformer that sways far more than the rest, or most homes on the others stay unassigned.
 
 **Wires that branch need more visits,** since each branch may be a group of its own. And where a transformer sways far more than its branches dip, homes on two of its phases can still end up in one group. **So verify all three phases of any transformer that sways.** A mixed group then usually comes out `disputed`, but wrong guesses under heavy sway remain a limit. These simulations had 4 V of sway from minute to minute:
 

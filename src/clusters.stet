@@ -47,7 +47,7 @@ fn Scale.for_cluster(self, near: Distance) -> Scale {
   Scale { near, small_step: Distance(small_step), reach: Distance(reach) }
 }
 
-pub fn median(values: [Distance]) -> Distance? { values.sorted().get(values.size / 2) }
+fn median(values: [Distance]) -> Distance? { values.sorted().get(values.size / 2) }
 
 // Returns clusters that between them hold each home once. A home that's like no other is alone.
 pub fn propose(distances: Distances, scale: Scale) -> List<List<Size>> {

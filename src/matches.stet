@@ -2,6 +2,7 @@
 import ./clusters
 import ./distances { Distances, is_same }
 import ./names { Wire }
+import ./phase_gap
 import ./traces { Distance, min_changes, Trace }
 
 pub type Match =
@@ -13,9 +14,8 @@ pub type Match =
 // A difference as small as this never settles a match.
 const min_lead = 10
 
-// Returns a match for each home. `across_phases` has pairs of homes that are known to be on
-// different phases of one transformer.
-pub fn find(homes: [Trace], verified: [Wire?], across_phases: [(Size, Size)]) -> List<Match> {
+// Returns a match for each home.
+pub fn find(homes: [Trace], verified: [Wire?]) -> List<Match> {
   require verified.size == homes.size
   claim result.size == homes.size
   claim every i in 0..homes.size { (result[i] is :too_few) == (homes[i].change_count < 60) }
@@ -24,7 +24,7 @@ pub fn find(homes: [Trace], verified: [Wire?], across_phases: [(Size, Size)]) ->
   claim every home in 0..homes.size { is_clearly_placed(home, numbers(result), Distances(homes)) }
 
   // It was one among the proposed clusters too, which include the lone homes.
-  spec proposed = propose(Distances(homes), across_phases)
+  spec proposed = propose(Distances(homes), verified)
   claim every home in 0..homes.size {
     if result[home] is :group(number) {
       wins_clearly(to_each(proposed.groups, home, Distances(homes)), number, proposed.reach)
@@ -33,7 +33,8 @@ pub fn find(homes: [Trace], verified: [Wire?], across_phases: [(Size, Size)]) ->
 
   // That cluster is well short of the distance between phases, where the crews have shown it.
   claim every home in 0..homes.size {
-    if result[home] is :group(number) and phase_gap(Distances(homes), across_phases) is some(gap) {
+    if result[home] is :group(number)
+        and phase_gap.measure(verified, Distances(homes)) is some(gap) {
       Distances(homes).mean_to(home, proposed.groups[number]) is some(own)
         and (4 * own <= 3 * gap or own <= 10)
     }
@@ -48,7 +49,7 @@ pub fn find(homes: [Trace], verified: [Wire?], across_phases: [(Size, Size)]) ->
   claim every home in 0..homes.size { has_evidence(home, numbers(result), homes, Distances(homes)) }
 
   distances = Distances(homes)
-  Proposal { groups, reach } = propose(distances, across_phases)
+  Proposal { groups, reach } = propose(distances, verified)
   first = List.filled_by(homes.size, home => {
     own = choose(homes[home].change_count, to_each(groups, home, distances), reach)
     if own is :group(number) and leaves_first(home, groups[number], homes, distances) {
@@ -82,18 +83,14 @@ fn closest_in(group: [Size], home: Size, distances: Distances) -> Size? {
 
 data Proposal { groups: List<List<Size>>, reach: Distance }
 
-fn propose(distances: Distances, across_phases: [(Size, Size)]) -> Proposal {
+fn propose(distances: Distances, verified: [Wire?]) -> Proposal {
   claim result.reach <= 4_000
-  claim if phase_gap(distances, across_phases) is some(gap) {
+  claim if phase_gap.measure(verified, distances) is some(gap) {
     4 * result.reach <= 3 * gap or result.reach <= 10
   }
 
-  scale = clusters.measure_scale(distances, phase_gap(distances, across_phases))
+  scale = clusters.measure_scale(distances, phase_gap.measure(verified, distances))
   Proposal { groups: clusters.propose(distances, scale), reach: scale.reach }
-}
-
-fn phase_gap(distances: Distances, across_phases: [(Size, Size)]) -> Distance? {
-  clusters.median(across_phases.filter_map(((a, b)) => distances.between(a, b)))
 }
 
 // The homes that chose a cluster may not be those that it was proposed with. So each is matched

@@ -15,14 +15,17 @@ test "a runner-up has to be clearly behind, even if it's out of reach" {
   expect choose(60, [1_900, 2_100], 2_000) == :tied
 }
 
-fn matches_of(plan: Plan, across_phases: [(Size, Size)]) -> List<Match> {
-  homes = hillside.build(plan).map(house => Trace(house.readings, hillside.now))
-  find(homes, List<Wire?>.filled(homes.size, none), across_phases)
+// The homes at the given positions are verified on their true wires.
+fn matches_of(plan: Plan, visited: [Size]) -> List<Match> {
+  houses = hillside.build(plan)
+  var verified = List<Wire?>.filled(houses.size, none)
+  for home in visited { verified[home] = houses[home].wire }
+  find(houses.map(house => Trace(house.readings, hillside.now)), verified)
 }
 
 test "homes known to be on different phases reveal a gap that a swaying transformer would hide" {
   plan = Plan { seed: each(1, 2, 3), transformer_sway: 4.0, meter_noise: each(0.1, 0.7) }
-  found = matches_of(plan, [(3, 9), (3, 15), (9, 15)])
+  found = matches_of(plan, [3, 9, 15])
   for a, first in found {
     expect first is :group(_)
     for b, second in found { expect (first == second) == (a / 6 == b / 6) }
@@ -31,7 +34,7 @@ test "homes known to be on different phases reveal a gap that a swaying transfor
 
 test "once the gap between phases is known, the uneven steps along a long wire don't split it" {
   plan = Plan { seed: each(0, 1, 2, 3), homes_per_wire: 25, minutes: 1_440 }
-  found = matches_of(plan, [(12, 37), (12, 62), (37, 62)])
+  found = matches_of(plan, [12, 37, 62])
   for home, own in found { expect own is :group(_) and own == found[home / 25 * 25] }
 }
 

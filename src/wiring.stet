@@ -4,7 +4,7 @@ import ./distances { Distances }
 import ./matches { Match }
 import ./names { HomeId, Wire }
 import ./readings { Watts }
-import ./traces { min_changes, Trace }
+import ./traces { Trace }
 
 // What's known about a home.
 pub data Facts {
@@ -166,11 +166,7 @@ pub fn work_out(homes: [Facts]) -> List<Entry> {
     Entry { id: home.id, recorded: home.recorded, group, placement, watts: home.watts }
   })
 
-  spec found = matches.find(
-    homes.map(home => home.trace),
-    verified,
-    pairs_across_phases(homes.map(home => home.trace), verified),
-  )
+  spec found = matches.find(homes.map(home => home.trace), verified)
   prove group_numbers(entries) == matches.numbers(found)
   prove every number: Size {
     every wire: Wire {
@@ -201,7 +197,7 @@ pub proof fn records_are_ignored(these: [Facts], those: [Facts]) {
 data Spot { group: Group?, placement: Placement }
 
 fn locate(traces: [Trace], verified: [Wire?]) -> List<Spot> {
-  place_all(verified, matches.find(traces, verified, pairs_across_phases(traces, verified)))
+  place_all(verified, matches.find(traces, verified))
 }
 
 fn place_all(verified: [Wire?], found: [Match]) -> List<Spot> {
@@ -332,21 +328,4 @@ spec fn all_agree(verified: [Wire?], found: [Match], number: Size, wire: Wire) -
     and every i in 0..verified.size {
       if found[i] == :group(number) and verified[i] is some(other) { other == wire }
     }
-}
-
-// Takes one verified home from each wire, and pairs those that share a transformer. With fewer than
-// three pairs, one crew's mistake could set the scale for the whole hillside, so there are none.
-fn pairs_across_phases(traces: [Trace], verified: [Wire?]) -> List<(Size, Size)> {
-  var chosen = Map<Wire, Size>(), pairs = List<(Size, Size)>()
-  for i, finding in verified {
-    wire = finding else continue
-    if traces[i].change_count < min_changes or chosen.has(wire) { continue }
-    for other, j in chosen {
-      if other.transformer == wire.transformer { pairs.push((j, i)) }
-    }
-
-    chosen[wire] = i
-  }
-
-  if pairs.size < 3 { [] } else { pairs }
 }
