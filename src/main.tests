@@ -1164,3 +1164,49 @@ test "with a stuck meter verified, a crew's mistake is disputed and the other gr
     expect_lines("VISITS", ["a1 disputed 500 1 0", "c2 unnamed 1000 2 0", "b2 unchecked 1000 2 0"])
   })
 }
+
+// ## One bad verified home
+
+// t1 sways at every fourth reading, and t2 at every fifth.
+fn add_swaying(home: Str, now: Int) {
+  sway = Dip { period: if home[0] <= 'c' { 4 } else { 5 }, centivolts: 400 }
+  add_metered(home, 500, now, i => "{volts_at(i, [wire_dip(home[0]), sway])}")
+}
+
+// Adds two homes on each wire of t1 and t2, apart from c1, and verifies a1, b1, c1 and d1.
+fn add_swaying_around_c1(now: Int) {
+  for home in ["a", "b", "c", "d", "e", "f"].flat_map(letter => homes_on(letter, 2)) {
+    if home != "c1" { add_swaying(home, now) }
+  }
+
+  verify_t1()
+  send_all("ana", ["VERIFY d1 t2/a"])
+}
+
+fn expect_phases_apart() {
+  expect_lines("GROUPS", [
+    "t1/a a1 a2", "t1/b b1 b2", "t2/a d1 d2", "unnamed e1 e2", "unnamed f1 f2",
+  ])
+  expect_lines("SUSPECTS", [])
+}
+
+test "a verified meter with a slow clock doesn't merge another transformer's phases" {
+  with_server(() => {
+    now = seconds_now()
+    add_swaying("c1", now - 60)
+    add_swaying_around_c1(now)
+    expect_phases_apart()
+    send_all("ana", ["VERIFY c2 t1/c"])
+    expect_phases_apart()
+  })
+}
+
+test "a home from elsewhere that's verified by mistake doesn't merge any phases" {
+  with_server(() => {
+    now = seconds_now()
+    dips = [Dip { period: 9, centivolts: 400 }, Dip { period: 29 }]
+    add_metered("c1", 500, now, i => "{volts_at(i, dips)}")
+    add_swaying_around_c1(now)
+    expect_phases_apart()
+  })
+}
