@@ -599,3 +599,45 @@ test "whatever the third phase's meter does, one mistake is disputed and the oth
   expect entries[..2].all(entry => entry.is_disputed())
   expect entries[19..24].all(entry => entry.placement == :inferred(houses[18].wire))
 }
+
+type Trouble = slow_clock | fast_clock | flickering | from_elsewhere
+
+// Spoils home 12, which is the first on t0/c.
+fn spoil(edit houses: List<House>, plan: Plan, trouble: Trouble) {
+  if trouble is :from_elsewhere {
+    houses[12] = House {
+      ..hillside.build(Plan { ..plan, seed: ~plan.seed })[0],
+      wire: houses[12].wire,
+    }
+  }
+
+  for edit reading in houses[12].readings {
+    match trouble {
+      :slow_clock => reading.minute -= 1
+      :fast_clock => reading.minute += 1
+      :flickering => reading.volts = Volts(Hundredths.units(12_700 + 10 * (reading.minute % 2)))
+      :from_elsewhere => {}
+    }
+  }
+
+  houses[12].readings.retain(reading => reading.minute <= now)
+}
+
+// It's verified as the third phase of t0, as its second, or ahead of a good home on its own wire.
+test "under heavy sway, verifying one bad home adds no wrong guess and no dispute" {
+  trouble = each(Trouble.all)
+  visited = each([0, 6, 18], [0, 6, 18, 24], [0, 18, 24, 30], [0, 6, 13, 18])
+  for seed in 0..10 {
+    noise = if seed % 2 == 0 { 0.1 } else { 0.7 }
+    plan = Plan { seed: u32(seed), transformer_sway: 4.0, meter_noise: noise }
+    var houses = hillside.build(plan)
+    spoil(edit houses, plan, trouble)
+    without = work_out(facts_of(houses, visited))
+    for i, entry in work_out(facts_of(houses, visited + [12])) {
+      if entry.is_disputed() { expect without[i].is_disputed() }
+      if entry.placement.wire() is some(wire) and wire != houses[i].wire {
+        expect without[i].placement == entry.placement
+      }
+    }
+  }
+}
