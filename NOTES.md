@@ -32,7 +32,7 @@ None.
 - If the hillside's voltages moved more than usual in the minutes that two homes share, the two count as that many times further apart.
 - A meter seems stuck if its last 60 changes, or all that it has, are each 0.2 V at most. Its minutes since its last larger change are left out of how much the hillside moved. One that flickers is still compared with other homes.
 - Homes that correlate below 0.6 with a group, on average, never join it.
-- The gap between phases is the middle distance between two wires of one transformer, and takes three such pairs that can be compared. Each wire goes by its first verified home that can be compared with some other home.
+- The gap between phases is the middle distance between two wires of one transformer, and takes three such pairs that can be compared. Each wire goes by its first verified home, by name, that correlates by 0.6 with some other home, or else by the first that can be compared with one.
 - Once verified homes show how far apart phases are, a home joins a group only from within three quarters of that. If most homes have no neighbor within half of it, that's one quarter.
 - A home also has to pass the tests for chance with the closest home in the cluster that it first chose, unless that home has fewer changes than it has. So a new meter that fails seldom takes older neighbors with it.
 - A home that leaves a group isn't tried again in that report, even if the home that it failed with leaves too. Of homes that are equally close, just one is tested.

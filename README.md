@@ -64,6 +64,8 @@ The thresholds are fixed: 60 changes, half as far again, and 4 standard errors.
 
 **Start by verifying a home on all three phases of one transformer.** That tells the server how far apart phases are, if their meters work and share an hour of readings. Without it, if a transformer sways much more than its phases dip, and the readings are noisy or cover only an hour or two, it can take the three phases for one. And if most wires have just one meter, a swaying transformer or grid can make strangers look like neighbors. Don't stop at a transformer that sways far more than the rest, or most homes on the others stay unassigned.
 
+**One bad verified home can't widen that gap enough to merge phases,** whether its clock is off or it's really from elsewhere. A wide gap helps to join homes only as far as three pairs of verified wires bear it out, and one home is in two at most. But such a home doesn't show the gap either, so the risk above is as if its phase weren't verified: with 4 V of sway and 0.7 V of meter noise, 7 guesses in 10 were wrong either way, and 59 hillsides in 60 showed a dispute. Verifying a second home on its wire mends that, unless the bad one comes first by name and dips with some other home. Two bad homes can still merge phases. And a home that's verified on the wrong wire passes that wire to its real neighbors, until one of them is verified.
+
 **Wires that branch need more visits,** since each branch may be a group of its own. And where a transformer sways far more than its branches dip, homes on two of its phases can still end up in one group. **So verify all three phases of any transformer that sways.** A mixed group then usually comes out `disputed`, but wrong guesses under heavy sway remain a limit. These simulations had 4 V of sway from minute to minute:
 
 | Hillside | Verified | Wrong guesses |
@@ -192,14 +194,14 @@ A reading under 50 V is a blackout. It's kept and acknowledged like any other, b
 Each report starts afresh from what's saved (src/survey.stet), and no guess is ever stored.
 
 1. **traces** and **distances** correlate the voltage changes of every two homes, allowing for how rough the minutes that they share were.
-2. **clusters** proposes groups, with a second look at any whose homes are unusually close, and **matches** lets a home into one only if it's a clear winner. It then matches each home against the groups that result, and takes a home out if its own no longer wins clearly, or if its likeness to the closest home there may be chance, until the groups hold still.
+2. **phase_gap** measures how far apart the verified phases are. **clusters** proposes groups, with a second look at any whose homes are unusually close, and **matches** lets a home into one only if it's a clear winner. It then matches each home against the groups that result, and takes a home out if its own no longer wins clearly, or if its likeness to the closest home there may be chance, until the groups hold still.
 3. **wiring** names the groups and places the homes.
 4. **loads**, **moves** and **balance** find the moves.
 5. **visits** lists the visits, from the same entries and the marks.
 
 ## How sure it is
 
-The proofs cover the calls that return, and trust the store to keep what it's given. They also start from two things that the server measures, and that are only tested: how close two homes are, and each home's load. REVIEWS.md has cases in which each of those misleads.
+The proofs cover the calls that return, and trust the store to keep what it's given. They also start from two things that the server measures, and that are only tested: how close two homes are, and each home's load. The sections above give the cases in which each of those misleads.
 
 Below, *clearly closer* means that the other is more than half as far again. A home is only set against those that it can be compared with, which takes 60 shared changes.
 
@@ -251,6 +253,7 @@ Proved, of changes:
 Only tested:
 - That the groups are the real wires, and that most homes get one: leaving everyone out of the groups would satisfy the rules on ties and guesses. This was tried on simulated hillsides, with and without branches and a shared neutral, and never on real meters. The demo's hillside, which the runs of the built server use, has neither.
 - Picking out a home's recent readings, counting its changes, measuring the distance between two homes and the gap between phases, and judging whether their likeness may be chance.
+- That a meter whose voltage never moves changes no other home's wire or group, that one which flickers leaves them their wires, and that verifying one bad home merges no phases.
 - Averaging a home's load, and that the readings around a blackout count just as they would around a gap.
 - Which reason an unassigned home is given, other than `too_few`, and that a group is `disputed` only if its verifications disagree.
 - That the moves still help when one verification is wrong and disputed.

@@ -4,7 +4,7 @@ import ./distances { Distances }
 import ./traces { Distance }
 
 // Homes are never alike below a correlation of 0.6, and always are from 0.999.
-const max_reach = 4_000
+pub const max_reach = 4_000
 const min_reach = 10
 
 pub data Scale {
@@ -13,25 +13,33 @@ pub data Scale {
   reach: Distance,       // The greatest distance at which homes count as being on one wire.
 }
 
+// How far apart two phases of a transformer are.
+pub data PhaseGap {
+  usual: Distance,     // One bad verified home can make this far too wide, but not too narrow.
+  at_least: Distance,  // It can make this too narrow, but not too wide.
+}
+
 // No fixed reach would do, because where the grid itself sways, every home correlates well with
 // every other. So this looks at how close neighbors are, and how far apart strangers are.
-// `phase_gap` is the usual distance between two phases of a transformer, if that's known.
-pub fn measure_scale(distances: Distances, phase_gap: Distance?) -> Scale {
-  claim if phase_gap is some(gap) { 4 * result.reach <= 3 * gap or result.reach <= 10 }
+//
+// A wide gap mustn't join homes that would stay apart if no gap were known. So its usual width only
+// limits the reach, and only the width that's sure lengthens a small step.
+pub fn measure_scale(distances: Distances, phase_gap: PhaseGap?) -> Scale {
+  claim if phase_gap is some(gap) { 4 * result.reach <= 3 * gap.usual or result.reach <= 10 }
 
   near: Int = median(distances.to_nearest().filter_map(each => each))
     else return Scale { near: 0, small_step: min_reach, reach: min_reach }
 
   // Most homes are alone on their wires, so `near` says nothing about how close neighbors are.
-  if phase_gap is some(gap) and 2 * near >= gap {
-    reach = Distance((gap / 4).clamp(min_reach, max_reach))
+  if phase_gap is some(gap) and 2 * near >= gap.usual {
+    reach = Distance((gap.usual / 4).clamp(min_reach, max_reach))
     return Scale { near: Distance(near), small_step: reach, reach }
   }
 
   strangers = distances.upper_quartile() else panic("some pair was compared")
-  far: Int = min(strangers, phase_gap else strangers)
+  far: Int = min(strangers, phase_gap?.usual else strangers)
   reach = max(near * 3 / 2, near + (far - near) / 4).clamp(min_reach, max_reach)
-  small_step = max(leap_after(near), Int(phase_gap else 0) / 25).clamp(min_reach, reach)
+  small_step = max(leap_after(near), Int(phase_gap?.at_least else 0) / 25).clamp(min_reach, reach)
   Scale { near: Distance(near), small_step: Distance(small_step), reach: Distance(reach) }
 }
 

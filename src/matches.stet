@@ -36,7 +36,7 @@ pub fn find(homes: [Trace], verified: [Wire?]) -> List<Match> {
     if result[home] is :group(number)
         and phase_gap.measure(verified, Distances(homes)) is some(gap) {
       Distances(homes).mean_to(home, proposed.groups[number]) is some(own)
-        and (4 * own <= 3 * gap or own <= 10)
+        and (4 * own <= 3 * gap.usual or own <= 10)
     }
   }
 
@@ -86,7 +86,7 @@ data Proposal { groups: List<List<Size>>, reach: Distance }
 fn propose(distances: Distances, verified: [Wire?]) -> Proposal {
   claim result.reach <= 4_000
   claim if phase_gap.measure(verified, distances) is some(gap) {
-    4 * result.reach <= 3 * gap or result.reach <= 10
+    4 * result.reach <= 3 * gap.usual or result.reach <= 10
   }
 
   scale = clusters.measure_scale(distances, phase_gap.measure(verified, distances))

@@ -1,4 +1,5 @@
 // Measures how far apart a transformer's phases are, from the homes that crews have verified.
+import ./clusters { max_reach, PhaseGap }
 import ./distances { Distances }
 import ./names { Wire }
 import ./traces { Distance }
@@ -6,8 +7,8 @@ import ./traces { Distance }
 // With fewer than three pairs, one crew's mistake could set the scale for the whole hillside.
 const min_pairs = 3
 
-// Pairs the wires that share a transformer, and returns the middle distance.
-pub fn measure(verified: [Wire?], distances: Distances) -> Distance? {
+// Pairs the wires that share a transformer.
+pub fn measure(verified: [Wire?], distances: Distances) -> PhaseGap? {
   chosen = one_for_each_wire(verified, distances)
   var apart = List<Distance>()
   for wire, home in chosen {
@@ -18,16 +19,24 @@ pub fn measure(verified: [Wire?], distances: Distances) -> Distance? {
   }
 
   if apart.size < min_pairs { return none }
-  apart.sorted()[apart.size / 2]
+  apart.sort()
+  usual = apart[apart.size / 2]
+
+  // One home is in two pairs at most, so the third widest can't be wide on its account.
+  PhaseGap { usual, at_least: min(usual, apart[apart.size - 3]) }
 }
 
-// Takes each wire's first verified home that can be compared with some other home.
+// Takes each wire's first verified home that's like some other home, since a faulty meter is like
+// none. Failing that, it takes the first that can be compared with one.
 fn one_for_each_wire(verified: [Wire?], distances: Distances) -> Map<Wire, Size> {
   nearest = distances.to_nearest()
   var chosen = Map<Wire, Size>()
-  for home, finding in verified {
-    wire = finding else continue
-    if nearest[home] is not none and not chosen.has(wire) { chosen[wire] = home }
+  for limit in [max_reach, traces.max_distance] {
+    for home, finding in verified {
+      wire = finding else continue
+      near = nearest[home] else continue
+      if near <= limit and not chosen.has(wire) { chosen[wire] = home }
+    }
   }
 
   chosen
