@@ -1,5 +1,7 @@
 # Reviews
 
+Bugs 1 to 4 below have since been fixed, and the owner has settled items 1 and 7. The other findings are still open.
+
 ## 2027-01-08, second review, at 9d77820
 
 Three more bugs, all seen in the built server. The code hasn't changed since the first review, below, so its findings are still open.
