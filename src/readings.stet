@@ -57,7 +57,6 @@ proof fn counts_up_to(in_order: [Size], at: Int, limit: Int) {
   claim (in_order[at] <= limit) == (in_order.count(item => item <= limit) > at)
 
   split = if in_order[at] <= limit { at + 1 } else { at }
-  count_join(in_order[..split], in_order[split..], item => item <= limit)
   prove in_order[..split] + in_order[split..] == in_order
   prove if in_order[at] <= limit {
     in_order[..split].count(item => item <= limit) == split
