@@ -6,27 +6,24 @@ None.
 ## Rules that always hold
 1. A connection verified by hand is never overruled by a guess. The home keeps its wire in every report, disputed or not.
 2. A home with too few readings stays unassigned, unless it was verified.
-3. A home with two equally good matches stays unassigned, unless it was verified.
-4. Each home appears in at most one group at any time. That group has another home in it, and is clearly closer than any other that `GROUPS` lists.
+3. Each home is in at most one group at any time. That group has another home in it, and is clearly closer than any other that `GROUPS` lists. So a home with two equally good matches stays unassigned, unless it was verified.
+4. Every home on a line of `GROUPS` passes both tests for chance with the closest other home on that line.
 5. A home is only guessed to be on a wire if a home in its group was verified there, and none elsewhere.
 6. A suggested move keeps a home on its transformer. Within the limits that README.md gives, it brings its two phases closer, wherever the unassigned homes turn out to be. That holds for a crew that makes just the moves of one reply, in order.
-7. What the server has confirmed survives a crash, and only a home's own meter can report for it.
-8. The utility's records never influence which wire or group a home is placed in.
-9. No suggested move starts from a disputed wire or ends on one.
-10. Every home on a line of `GROUPS` passes both tests for chance with the closest other home on that line.
-11. `VISITS`, without a transformer, counts every unassigned home on exactly one line, whatever is marked.
-12. A line of `VISITS` names a marked home only if all its choices are marked, and then it says `skipped`.
-13. Marks survive a crash, and never change any other report.
-14. With an argument, `MOVES` gives no line that plain `MOVES` lacks, and keeps their order.
-15. `MOVES t1` names no other transformer, and `MOVES t1/a` takes no home off any other wire.
-16. In every report, a minute that reads under 50 V is like a minute with no reading.
-17. A home's load is known just when it has at least 60 readings in the window, and at least half as many as the typical home (see README.md). No home's wire or group depends on that.
-18. A meter whose voltage never moves changes no other home's wire or group, whether or not it's verified.
+7. No suggested move starts from a disputed wire or ends on one.
+8. `MOVES t1` gives just the lines of plain `MOVES` that are on t1, and `MOVES t1/a` just those that start from t1/a, but for any that would break rule 6. Both keep the lines' order.
+9. `VISITS`, without a transformer, counts every unassigned home on exactly one line, whatever is marked.
+10. A line of `VISITS` names a marked home only if all its choices are marked, and then it says `skipped`. Marks change no other report.
+11. No home's wire or group depends on the utility's records, on whether a load is known, or on another meter whose voltage never moves, whether or not that one is verified.
+12. In every report, a minute that reads under 50 V is like a minute with no reading.
+13. A home's load is known just when it has at least 60 readings in the last 24 hours, and at least half as many as the typical home.
+14. Whatever the server has confirmed survives a crash, including marks.
+15. Only a home's own meter can report for it.
 
 ## Other rules
 - The first reading for a minute is the one that's kept, even if it's under 50 V.
 - A reading is untimely, and dropped, if it's 24 hours old or more than 2 minutes ahead of the server's clock.
-- Readings are deleted within about 70 minutes of leaving the 24-hour window.
+- Readings are deleted within about 70 minutes of leaving the 24-hour window. The files in the data folder can still hold them for up to a day after that.
 - A change of over 5% counts as 5%.
 - Two homes are compared only on the minutes that both have, and only if there are 60. A meter whose voltage never moves matches nobody.
 - If the hillside's voltages moved more than usual in the minutes that two homes share, the two count as that many times further apart.
@@ -44,6 +41,5 @@ None.
 - The average phase's load, and the choice among the moves that qualify, go by the known loads with no allowance taken off.
 - A phase with no named group takes part in moves only if all its homes' loads are known and no home is unassigned as `unnamed` or `disputed`. If it has no homes at all, no home may be unassigned.
 - A group's first verified home isn't suggested for a move while the group has inferred homes.
-- `MOVES t1` gives all of plain `MOVES`'s lines for t1. `MOVES t1/a` gives those that start from t1/a, but for any that would break rule 6. It doesn't say when it has left one out. The 10% and 100 W tests aren't applied again.
 - A `SKIP` or `UNSKIP` with nothing to change gets `OK` even when the disk is full.
 - Reports are worked out one at a time, so one may wait for another.
