@@ -1,8 +1,9 @@
 import ./hillside { Plan }
+import ./samples
 import ./traces { Trace }
 
 fn clusters_of(plan: Plan) -> List<List<Size>> {
-  distances = Distances(hillside.build(plan).map(house => Trace(house.readings, hillside.now)))
+  distances = Distances(hillside.build(plan).map(house => Trace(house.readings, samples.now)))
   propose(distances, measure_scale(distances, none)).map(cluster => cluster.sorted()).sorted()
 }
 

@@ -1,4 +1,4 @@
-const key: MeterKey = "0123456789abcdef0123456789abcdef"
+import ./samples { key }
 
 // OpenSSL made this signature.
 const signature = "ff1fd4bc692c349e998f984ae26bb8d5f6f7307cfd32373aabfff69c798d907d"

@@ -1,7 +1,8 @@
 import ./hillside { Plan }
+import ./samples
 
 fn traces_of(plan: Plan) -> List<Trace> {
-  hillside.build(plan).map(house => Trace(house.readings, hillside.now))
+  hillside.build(plan).map(house => Trace(house.readings, samples.now))
 }
 
 test "the table and its summaries agree with comparing each pair" {

@@ -3,8 +3,8 @@
 import random
 import ./names { Phase, Transformer, Wire }
 import ./readings { Hundredths, Reading, Volts, Watts }
+import ./samples { now }
 
-pub const now = 30_000_000
 pub const storm_minutes = 80
 
 pub data Plan {

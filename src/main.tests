@@ -6,6 +6,7 @@ import server/scenarios {
   checkpoint, power_loss, send_sigterm, set_disk_fault, start, udp_connect_to, write_bytes,
 }
 import ./hillside { Plan }
+import ./samples
 import ./readings { Hundredths }
 
 with scenarios
@@ -231,7 +232,7 @@ test "a datagram whose reply comes twice is saved once" {
 
 // Adds h0 to h2 on t0/a, h3 to h5 on t0/b and h6 to h8 on t0/c, and sends their last three hours.
 fn add_hillside() {
-  shift = seconds_now() - hillside.now * 60
+  shift = seconds_now() - samples.now * 60
   for i, house in hillside.build(Plan { wires: 3, homes_per_wire: 3, minutes: 180 }) {
     key = add_home("ana", "h{i}")
     for batch in house.readings.chunks(45) {

@@ -1,4 +1,5 @@
 import ./hillside { Plan }
+import ./samples
 
 expect choose(60, [9_000, 500, none], 2_000) == :group(1)
 expect choose(59, [9_000, 500, none], 2_000) == :too_few
@@ -20,7 +21,7 @@ fn matches_of(plan: Plan, visited: [Size]) -> List<Match> {
   houses = hillside.build(plan)
   var verified = List<Wire?>.filled(houses.size, none)
   for home in visited { verified[home] = houses[home].wire }
-  find(houses.map(house => Trace(house.readings, hillside.now)), verified)
+  find(houses.map(house => Trace(house.readings, samples.now)), verified)
 }
 
 test "homes known to be on different phases reveal a gap that a swaying transformer would hide" {

@@ -1,5 +1,4 @@
-const now = 30_000_000  // This is on the hour.
-const key: MeterKey = "0123456789abcdef0123456789abcdef"
+import ./samples { key, now }
 
 fn state_with(homes: [HomeId]) -> State {
   var state = State {}

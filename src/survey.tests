@@ -1,8 +1,6 @@
 import random
 import ./readings { Hundredths, Volts, Watts }
-
-const now = 30_000_000
-const key: MeterKey = "0123456789abcdef0123456789abcdef"
+import ./samples { key, now }
 
 // The homes come in the order of their readings.
 fn facts_from(homes: [List<Reading>]) -> List<Facts> {

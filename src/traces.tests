@@ -1,16 +1,5 @@
 import random
-import ./readings { Hundredths, Volts }
-
-const now = 30_000_000
-
-// One reading a minute, ending now.
-fn series(size: Size, centivolts: fn(Int) -> Int) -> List<Reading> {
-  List.filled_by(size, i => Reading {
-    minute: now - size + 1 + i,
-    volts: Volts(Hundredths.units(centivolts(i))),
-    watts: 0,
-  })
-}
+import ./samples { dipping_at, now, series }
 
 fn dip(minute: Int, period: Int) -> Int {
   if minute % period == 0 { 100 } else { 0 }
@@ -106,31 +95,21 @@ test "the vector code agrees with a plain version" (seed: u32, noise: u16, loss:
   }
 }
 
-// Ten hours at 127 V, with a dip of 1 V in each of these minutes.
-fn dipping_at(minutes: [Int]) -> Trace {
-  Trace(
-    List.filled_by(600, minute => Reading {
-      minute,
-      volts: if minutes.has(minute) { 126 } else { 127 },
-      watts: 0,
-    }),
-    600,
-  )
+// Judges two homes that have ten hours of readings, and dip just at these.
+fn passes_with(a_dips: [Int], b_dips: [Int]) -> Bool {
+  is_beyond_chance(Trace(dipping_at(600, a_dips), now), Trace(dipping_at(600, b_dips), now))
 }
 
 test "a perfect likeness needs two shared dips, and a loose one needs many" {
-  expect not is_beyond_chance(dipping_at([10]), dipping_at([10]))
-  expect is_beyond_chance(dipping_at([10, 20]), dipping_at([10, 20]))
-  expect not is_beyond_chance(dipping_at([10]), dipping_at([20]))
-  expect not is_beyond_chance(dipping_at([10]), dipping_at([]))
+  expect not passes_with([10], [10])
+  expect passes_with([10, 20], [10, 20])
+  expect not passes_with([10], [20])
+  expect not passes_with([10], [])
 
   // In both of these, two dips in three are shared.
-  expect not is_beyond_chance(dipping_at([10, 20, 30]), dipping_at([10, 20, 40]))
+  expect not passes_with([10, 20, 30], [10, 20, 40])
   shared = List.filled_by(6, i => 10 + 10 * i)
-  expect is_beyond_chance(
-    dipping_at(shared + [100, 110, 120]),
-    dipping_at(shared + [200, 210, 220]),
-  )
+  expect passes_with(shared + [100, 110, 120], shared + [200, 210, 220])
 }
 
 test "the 60 shared minutes are counted before any are left out" {

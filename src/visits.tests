@@ -1,5 +1,6 @@
 import random
 import ./hillside { Plan }
+import ./samples
 import ./names { Phase, Wire }
 import ./readings { Watts }
 import ./traces { Trace }
@@ -138,7 +139,7 @@ test "a crew that always takes the first line finds a mistake, and ends with eve
   var homes = List.filled_by(houses.size, i => Facts {
     id: HomeId("casa-{i}"),
     verified: if i % 10 == 0 { houses[i].wire } else { none },
-    trace: Trace(houses[i].readings, hillside.now),
+    trace: Trace(houses[i].readings, samples.now),
   })
 
   mistaken = wiring.work_out(homes)

@@ -1,7 +1,8 @@
 import random
-import ./hillside { House, now, Plan }
+import ./hillside { House, Plan }
 import ./names { Phase, Transformer }
 import ./readings { Hundredths, Reading, Volts }
+import ./samples { dipping_at, now, series }
 import ./traces { Roughness }
 
 // The homes at the given positions are verified on their true wires.
@@ -383,14 +384,9 @@ fn strangers_in_one_step(edit rng: random.Rng, count: Size) -> List<House> {
   step = rng.between(-1_000, 1_000)
   List.filled_by(count, home => {
     depth = [0, 1, 10, 100][rng.below(4)]
-    readings = List.filled_by(minutes, i => {
+    readings = series(minutes, i => {
       own = if i % (2 * count) == 2 * home and rng.chance(0.3) { depth } else { 0 }
-      centivolts = 12_700 - own + if from <= i < until { step } else { 0 }
-      Reading {
-        minute: now - minutes + 1 + i,
-        volts: Volts(Hundredths.units(centivolts)),
-        watts: 0,
-      }
+      12_700 - own + if from <= i < until { step } else { 0 }
     })
 
     House { wire: Wire { transformer: Transformer("t{home}"), phase: :a }, readings }
@@ -407,15 +403,15 @@ test "strangers who share one step or one dip of the grid are never grouped" (
   }
 }
 
-// Three hours at 127 V, with a dip of 1 V at each of these readings.
-fn dipping_at(dips: [Int]) -> House {
-  readings = List.filled_by(181, i => Reading {
-    minute: now - 180 + i,
-    volts: if dips.has(i) { 126 } else { 127 },
-    watts: 0,
-  })
+// A house on t1/a with three hours of readings, which dips just at these.
+fn quiet_house(dips: [Int]) -> House {
+  House { wire: Wire { transformer: "t1", phase: :a }, readings: dipping_at(181, dips) }
+}
 
-  House { wire: Wire { transformer: "t1", phase: :a }, readings }
+// Each house has about this share of the wire's few dips.
+fn draw_quiet_houses(edit rng: random.Rng, share: F64) -> List<House> {
+  times = List.filled_by(rng.between(8, 16), i => 10 + 10 * i)
+  List.filled_by(rng.between(3, 8), _ => quiet_house(times.filter(_ => rng.chance(share))))
 }
 
 fn expect_beyond_chance(homes: [Facts], entries: [Entry]) {
@@ -440,9 +436,7 @@ test "each home in a group is beyond chance with the closest home that's listed 
   set_time_limit(120s)
   var rng = random.new(1), listed = 0
   for _ in 0..1_000 {
-    times = List.filled_by(rng.between(8, 16), i => 10 + 10 * i)
-    houses = List.filled_by(rng.between(3, 8), _ => dipping_at(times.filter(_ => rng.chance(0.6))))
-    homes = facts_of(houses, [0])
+    homes = facts_of(draw_quiet_houses(edit rng, 0.6), [0])
     entries = work_out(homes)
     expect_beyond_chance(homes, entries)
     listed += entries.count(entry => entry.group is not none)
@@ -453,7 +447,7 @@ test "each home in a group is beyond chance with the closest home that's listed 
 
 // Each old meter is as close to the new one as to the other.
 test "a new meter that has seen one dip doesn't cost its neighbors their wire" {
-  var houses = List.filled(3, dipping_at([30, 60, 90, 150]))
+  var houses = List.filled(3, quiet_house([30, 60, 90, 150]))
   houses[0].readings.retain(reading => reading.minute > now - 70)
   entries = work_out(facts_of(houses, [1]))
   expect entries[0].placement == :unassigned(:no_match)
@@ -462,16 +456,8 @@ test "a new meter that has seen one dip doesn't cost its neighbors their wire" {
 
 // ## Stuck meters
 
-// Its readings are a minute apart, and end now.
-fn meter_reading(minutes: Size, centivolts: fn(Int) -> Int) -> Facts {
-  readings = List.filled_by(minutes, i => Reading {
-    minute: now - minutes + 1 + i,
-    volts: Volts(Hundredths.units(centivolts(i))),
-    watts: 0,
-  })
-
-  Facts { id: "stuck", trace: Trace(readings, now) }
-}
+// A home to put beside a hillside's own.
+fn extra_home(readings: [Reading]) -> Facts { Facts { id: "extra", trace: Trace(readings, now) } }
 
 // Each home's placement, and the homes that share its group.
 fn outcomes(entries: [Entry]) -> List<(Placement, List<HomeId>)> {
@@ -486,7 +472,7 @@ fn expect_unmoved_by_stuck_meters(edit rng: random.Rng, homes: [Facts]) {
   var with_stuck = copy homes
   for _ in 0..rng.between(1, 2) {
     centivolts = rng.between(5_000, 24_000)
-    var stuck = meter_reading([0, 30, 200, 1_440][rng.below(4)], _ => centivolts)
+    var stuck = extra_home(series([0, 30, 200, 1_440][rng.below(4)], _ => centivolts))
     if rng.chance(0.7) {
       stuck.verified = Wire { transformer: "t0", phase: Phase.all[rng.below(3)] }
     }
@@ -494,7 +480,7 @@ fn expect_unmoved_by_stuck_meters(edit rng: random.Rng, homes: [Facts]) {
     with_stuck.insert(rng.below(with_stuck.size + 1), stuck)
   }
 
-  others = work_out(with_stuck).filter(entry => entry.id != "stuck")
+  others = work_out(with_stuck).filter(entry => entry.id != "extra")
   expect outcomes(others) == outcomes(work_out(homes))
 }
 
@@ -533,9 +519,7 @@ test "a meter that never moves doesn't decide between homes that are equally clo
   set_time_limit(120s)
   var rng = random.new(1)
   for _ in 0..1_000 {
-    times = List.filled_by(rng.between(8, 16), i => 10 + 10 * i)
-    houses = List.filled_by(rng.between(3, 8), _ => dipping_at(times.filter(_ => rng.chance(0.8))))
-    expect_unmoved_by_stuck_meters(edit rng, facts_of(houses, [0]))
+    expect_unmoved_by_stuck_meters(edit rng, facts_of(draw_quiet_houses(edit rng, 0.8), [0]))
   }
 }
 
@@ -557,7 +541,7 @@ test "newly metered homes keep their wires beside an old meter that only flicker
     homes = newly_metered(seed)
     expect_wires_kept(
       homes,
-      homes + [meter_reading(1_430, _ => 12_700 + 10 * rng.between(lowest, 1))],
+      homes + [extra_home(series(1_430, _ => 12_700 + 10 * rng.between(lowest, 1)))],
     )
   }
 }
@@ -567,8 +551,8 @@ test "a meter that stuck in the morning costs them no more than if it had gone s
   for seed in 0..20 {
     homes = newly_metered(seed)
     morning = List.filled_by(240, _ => rng.between(12_400, 13_000))
-    silent = meter_reading(1_430, i => morning.get(i) else 0)
-    stuck = meter_reading(1_430, i => morning.get(i) else morning[239])
+    silent = extra_home(series(1_430, i => morning.get(i) else 0))
+    stuck = extra_home(series(1_430, i => morning.get(i) else morning[239]))
     expect_wires_kept(homes + [silent], homes + [stuck])
   }
 }
@@ -590,9 +574,9 @@ test "whatever the third phase's meter does, one mistake is disputed and the oth
   homes[1].verified = houses[6].wire
   match third {
     :working | :on_other_hours => {}
-    :stuck => homes[12].trace = meter_reading(360, _ => 12_700).trace
-    :flickering => homes[12].trace = meter_reading(360, i => 12_700 + 10 * (i % 2)).trace
-    :silent => homes[12].trace = meter_reading(0, _ => 12_700).trace
+    :stuck => homes[12].trace = Trace(series(360, _ => 12_700), now)
+    :flickering => homes[12].trace = Trace(series(360, i => 12_700 + 10 * (i % 2)), now)
+    :silent => homes[12].trace = Trace(series(0, _ => 12_700), now)
   }
 
   entries = work_out(homes)
