@@ -1,9 +1,7 @@
-import ./hillside { Plan }
-import ./samples
-import ./traces { Trace }
+import ./hillside { Plan, traces_of }
 
 fn clusters_of(plan: Plan) -> List<List<Size>> {
-  distances = Distances(hillside.build(plan).map(house => Trace(house.readings, samples.now)))
+  distances = Distances(traces_of(hillside.build(plan)))
   propose(distances, measure_scale(distances, none)).map(cluster => cluster.sorted()).sorted()
 }
 

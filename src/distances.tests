@@ -1,12 +1,8 @@
-import ./hillside { Plan }
-import ./samples
-
-fn traces_of(plan: Plan) -> List<Trace> {
-  hillside.build(plan).map(house => Trace(house.readings, samples.now))
-}
+import ./hillside { Plan, traces_of }
 
 test "the table and its summaries agree with comparing each pair" {
-  homes = traces_of(Plan { wires: each(0, 1, 2, 16, 17, 35), homes_per_wire: 1, minutes: 75 })
+  plan = Plan { wires: each(0, 1, 2, 16, 17, 35), homes_per_wire: 1, minutes: 75 }
+  homes = traces_of(hillside.build(plan))
   distances = Distances(homes)
   roughness = Roughness(homes)
   var all = List<Distance>()
@@ -26,7 +22,7 @@ test "the table and its summaries agree with comparing each pair" {
 }
 
 test "homes are far closer to their own wire than to the next" {
-  distances = Distances(traces_of(Plan { wires: 2, homes_per_wire: 3 }))
+  distances = Distances(traces_of(hillside.build(Plan { wires: 2, homes_per_wire: 3 })))
   expect distances.average([0], [0, 1, 2]) is some(0..=4_000)
   expect distances.average([0], [3, 4, 5]) is some(8_000..=12_000)
   expect distances.average([0], [0]) is none

@@ -1,9 +1,11 @@
 // A simulated hillside whose wiring is known. Voltages come from Ohm's law: each home's current
 // pulls down its own voltage, and that of every home that shares some of its cable.
 import random
-import ./names { Phase, Transformer, Wire }
+import ./names { HomeId, Phase, Transformer, Wire }
 import ./readings { Hundredths, Reading, Volts, Watts }
 import ./samples { now }
+import ./traces { Trace }
+import ./wiring { Facts }
 
 pub const storm_minutes = 80
 
@@ -23,6 +25,22 @@ pub data Plan {
 }
 
 pub data House { wire: Wire, readings: List<Reading> }
+
+// ## What the server would know
+
+pub fn traces_of(houses: [House]) -> List<Trace> { houses.map(house => Trace(house.readings, now)) }
+
+// The homes at the visited positions are verified on their true wires.
+pub fn facts_of(houses: [House], visited: [Int]) -> List<Facts> {
+  all = traces_of(houses)
+  List.filled_by(houses.size, i => Facts {
+    id: HomeId("casa-{i}"),
+    verified: if visited.has(i) { houses[i].wire } else { none },
+    trace: all[i],
+  })
+}
+
+// ## The simulation
 
 // The houses on each wire come together, starting with the one nearest the transformer. A
 // transformer's wires run along the same poles, and each has one house at every pole.

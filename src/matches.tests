@@ -1,5 +1,4 @@
-import ./hillside { Plan }
-import ./samples
+import ./hillside { facts_of, Plan }
 
 expect choose(60, [9_000, 500, none], 2_000) == :group(1)
 expect choose(59, [9_000, 500, none], 2_000) == :too_few
@@ -16,12 +15,9 @@ test "a runner-up has to be clearly behind, even if it's out of reach" {
   expect choose(60, [1_900, 2_100], 2_000) == :tied
 }
 
-// The homes at the given positions are verified on their true wires.
-fn matches_of(plan: Plan, visited: [Size]) -> List<Match> {
-  houses = hillside.build(plan)
-  var verified = List<Wire?>.filled(houses.size, none)
-  for home in visited { verified[home] = houses[home].wire }
-  find(houses.map(house => Trace(house.readings, samples.now)), verified)
+fn matches_of(plan: Plan, visited: [Int]) -> List<Match> {
+  homes = facts_of(hillside.build(plan), visited)
+  find(homes.map(home => home.trace), homes.map(home => home.verified))
 }
 
 test "homes known to be on different phases reveal a gap that a swaying transformer would hide" {

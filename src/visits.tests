@@ -1,12 +1,10 @@
 import random
-import ./hillside { Plan }
-import ./samples
+import ./hillside { facts_of, Plan }
 import ./names { Phase, Wire }
 import ./readings { Watts }
-import ./traces { Trace }
-import ./wiring { Facts, GroupName, Placement }
+import ./wiring { GroupName, Placement }
 
-// ## A plain version, from the ticket's words
+// ## A plain version, from the rules' own words
 
 // `about` is the line's group, or its single home.
 data Row { reason: Text, about: List<Entry>, counted: List<Entry>, choices: List<Entry> }
@@ -136,12 +134,7 @@ test "VISITS agrees with a plain version, whatever is marked" (seed: u32) {
 // As README.md says, the crew corrects a verification that's wrong, and skips one that's right.
 test "a crew that always takes the first line finds a mistake, and ends with every home right" {
   houses = hillside.build(Plan { seed: each(1, 2, 3), homes_per_wire: 10, branching: 0.3 })
-  var homes = List.filled_by(houses.size, i => Facts {
-    id: HomeId("casa-{i}"),
-    verified: if i % 10 == 0 { houses[i].wire } else { none },
-    trace: Trace(houses[i].readings, samples.now),
-  })
-
+  var homes = facts_of(houses, [0, 10, 20, 30, 40, 50])
   mistaken = wiring.work_out(homes)
       .find_where(entry => entry.group?.name is some(:named(_)) and entry.placement is :verified(_))
     else panic("some group is named")

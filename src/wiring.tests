@@ -1,18 +1,9 @@
 import random
-import ./hillside { House, Plan }
+import ./hillside { facts_of, House, Plan }
 import ./names { Phase, Transformer }
 import ./readings { Hundredths, Reading, Volts }
 import ./samples { dipping_at, now, series }
 import ./traces { Roughness }
-
-// The homes at the given positions are verified on their true wires.
-fn facts_of(houses: [House], verified: [Int]) -> List<Facts> {
-  List.filled_by(houses.size, i => Facts {
-    id: HomeId("casa-{i}"),
-    verified: if verified.has(i) { houses[i].wire } else { none },
-    trace: Trace(houses[i].readings, now),
-  })
-}
 
 test "one verified home names each wire, whatever the records say" {
   houses = hillside.build(Plan { seed: each(1, 2, 3), grid_sway: each(0.2, 4.0) })
