@@ -1,22 +1,18 @@
 // These tests run the real main on a simulated network, disk and clock.
-import codec
-import sha256
 import tasks
-import server/scenarios {
-  checkpoint, power_loss, send_sigterm, set_disk_fault, start, udp_connect_to, write_bytes,
-}
+import server/scenarios { checkpoint, power_loss, send_sigterm, set_disk_fault, start, write_bytes }
 import ./hillside { Plan }
-import ./samples
 import ./readings { Hundredths }
+import ./samples
+import ./scenes/clients {
+  add_home, port, report, seconds_now, send, send_all, send_readings, sign_in, token_of,
+}
 
 with scenarios
 
-const address = "127.0.0.1:8090"
-
-fn token_of(engineer: Str) -> Text { "a-long-token-for-{engineer}" }
-
 // Starts the server, with Ana signed in on the connection "ana".
 fn with_server(scenario: fn()) {
+  address = "127.0.0.1:{port}"
   engineers = "ENGINEERS=ana:{token_of("ana")},rui:{token_of("rui")}"
   scenarios.run(main, settings: [engineers, "--listen", address, "--meters", address], () => {
     sign_in("ana")
@@ -24,53 +20,22 @@ fn with_server(scenario: fn()) {
   })
 }
 
-// Opens a connection that has the engineer's name.
-fn sign_in(engineer: Str) {
-  expect send(engineer, "AUTH {token_of(engineer)}") == "OK {engineer}"
-}
-
-// Sends a request on the named connection, which stays open. Returns the reply, which is empty if
-// there wasn't one.
-fn send(connection: Str, request: Str) -> Text {
-  write_bytes(connection, "{request}\n", 10s).bytes().utf8_lossy().trim_end()
-}
-
-// Returns the key for the home's meter.
-fn add_home(connection: Str, home: Str) -> Text {
-  reply = send(connection, "ADD {home}")
-  reply.strip_prefix("OK ") else panic("the home wasn't added")
-}
-
-// Sends a signed datagram from the home's meter, and returns the reply without its tag.
-fn report(home: Str, key: Str, readings: Str) -> Text { report_from(home, home, key, readings) }
-
-fn report_from(socket: Str, home: Str, key: Str, readings: Str) -> Text {
-  text = "{home} {readings}"
-  signature = codec.hex(sha256.hmac(key, text).to_send())
-  udp_connect_to(socket, 8090)
-  reply = write_bytes(socket, "{signature} {text}", 5s).bytes().utf8_lossy()
-  reply.trim_end().replace(" {signature[..8]}", "")
-}
-
-// The server's date, as a meter writes it.
-fn seconds_now() -> Int { checkpoint().at / 1_000 }
-
 // ## Engineers
 
 test "each home gets a key of its own, and survives a power failure" {
   with_server(() => {
-    expect add_home("ana", "casa-1") != add_home("ana", "casa-2")
+    expect add_home("casa-1") != add_home("casa-2")
     power_loss()
     start([])
     sign_in("rui")
-    expect send("rui", "ADD Casa-1") == "ERR exists"
+    expect send("ADD Casa-1", "rui") == "ERR exists"
   })
 }
 
 test "when two engineers add the same home at once, only one succeeds" {
   with_server(() => {
     sign_in("rui")
-    replies = simulate(only: [], () => tasks.map(["ana", "rui"], name => send(name, "ADD casa")))
+    replies = simulate(only: [], () => tasks.map(["ana", "rui"], name => send("ADD casa", name)))
     expect replies.count(reply => reply.starts_with("OK ")) == 1
     expect replies.has("ERR exists")
   })
@@ -78,23 +43,23 @@ test "when two engineers add the same home at once, only one succeeds" {
 
 test "a verification has to be withdrawn before another can replace it" {
   with_server(() => {
-    _ = add_home("ana", "casa")
-    expect send("ana", "VERIFY casa t1/a") == "OK"
-    expect send("ana", "VERIFY casa T1/A") == "OK"
-    expect send("ana", "RECORD casa t1/b") == "OK"
-    expect send("ana", "REKEY casa").starts_with("OK ")
-    expect send("ana", "VERIFY casa t1/b") == "ERR verified"
-    expect send("ana", "UNVERIFY casa") == "OK"
-    expect send("ana", "VERIFY casa t1/b") == "OK"
+    _ = add_home("casa")
+    expect send("VERIFY casa t1/a") == "OK"
+    expect send("VERIFY casa T1/A") == "OK"
+    expect send("RECORD casa t1/b") == "OK"
+    expect send("REKEY casa").starts_with("OK ")
+    expect send("VERIFY casa t1/b") == "ERR verified"
+    expect send("UNVERIFY casa") == "OK"
+    expect send("VERIFY casa t1/b") == "OK"
   })
 }
 
 test "when two crews verify a home on different wires at once, one is told" {
   with_server(() => {
-    _ = add_home("ana", "casa")
+    _ = add_home("casa")
     sign_in("rui")
     replies = simulate(only: [], () => {
-      tasks.map(["ana", "rui"], name => send(name, "VERIFY casa {name}/a"))
+      tasks.map(["ana", "rui"], name => send("VERIFY casa {name}/a", name))
     })
 
     expect replies.sorted() == ["ERR verified", "OK"]
@@ -103,20 +68,20 @@ test "when two crews verify a home on different wires at once, one is told" {
 
 test "a home that was removed can't be changed" {
   with_server(() => {
-    _ = add_home("ana", "casa")
-    expect send("ana", "REMOVE casa") == "OK"
+    _ = add_home("casa")
+    expect send("REMOVE casa") == "OK"
     for request in [
       "REMOVE casa", "REKEY casa", "RECORD casa -", "VERIFY casa t1/a", "UNVERIFY casa",
     ] {
-      expect send("ana", request) == "ERR missing"
+      expect send(request) == "ERR missing"
     }
   })
 }
 
 test "a line that isn't a command closes the connection, and a mistyped argument doesn't" {
   with_server(() => {
-    expect send("ana", "ADD") == "ERR args"
-    expect send("ana", "ADD a/b") == "ERR bad"
+    expect send("ADD") == "ERR args"
+    expect send("ADD a/b") == "ERR bad"
     reply = write_bytes("ana", "{each("HELLO", "x".repeat(2_000))}\nADD casa\n", 1s)
     expect reply.bytes() == "ERR unknown\n"
     expect reply.is_closed()
@@ -128,13 +93,13 @@ test "a stranger is turned away, and the lines that follow aren't run" {
     reply = write_bytes("stranger", "{each("AUTH guess", "AUTH ", "ADD casa")}\nADD casa\n", 5s)
     expect reply.bytes() == "ERR denied\n"
     expect reply.is_closed()
-    _ = add_home("ana", "casa")
+    _ = add_home("casa")
   })
 }
 
 test "a shutdown doesn't wait for an idle client" {
   with_server(() => {
-    _ = add_home("ana", "casa")
+    _ = add_home("casa")
     since = checkpoint()
     send_sigterm()
     expect since.exit_codes() == [0]
@@ -146,85 +111,88 @@ test "a shutdown doesn't wait for an idle client" {
 
 test "a meter is told how many readings were new, repeated and outside the window" {
   with_server(() => {
-    key = add_home("ana", "casa")
+    key = add_home("casa")
     now = seconds_now()
-    expect report("casa", key, "{now} 127.1 300") == "OK 1 0 0"
-    expect report("casa", key, "{now - 60} 126 0 {now} 127.1 300 {now + 3_600} 127 0 0 127 0")
-      == "OK 1 1 2"
-    expect report("casa", key, "{now} high 300") == "ERR bad"
+    expect send_readings("casa", key, "{now} 127.1 300") == "OK 1 0 0"
+    expect send_readings(
+      "casa",
+      key,
+      "{now - 60} 126 0 {now} 127.1 300 {now + 3_600} 127 0 0 127 0",
+    ) == "OK 1 1 2"
+    expect send_readings("casa", key, "{now} high 300") == "ERR bad"
   })
 }
 
 test "only a home's current key can report for it" {
   with_server(() => {
-    old_key = add_home("ana", "casa")
-    neighbors_key = add_home("ana", "vizinha")
-    new_key = send("ana", "REKEY casa").strip_prefix("OK ") else panic("there's no new key")
+    old_key = add_home("casa")
+    neighbors_key = add_home("vizinha")
+    new_key = send("REKEY casa").strip_prefix("OK ") else panic("there's no new key")
     reading = "{seconds_now()} 127 300"
-    expect report("casa", old_key, reading) == ""
-    expect report("casa", neighbors_key, reading) == ""
-    expect report("nowhere", new_key, reading) == ""
-    expect report("casa", new_key, reading) == "OK 1 0 0"
+    expect send_readings("casa", old_key, reading) == ""
+    expect send_readings("casa", neighbors_key, reading) == ""
+    expect send_readings("nowhere", new_key, reading) == ""
+    expect send_readings("casa", new_key, reading) == "OK 1 0 0"
   })
 }
 
 test "a reading that can't be saved isn't acknowledged, and can be sent again" {
   with_server(() => {
-    key = add_home("ana", "casa")
+    key = add_home("casa")
     reading = "{seconds_now()} 127 300"
     set_disk_fault(:full)
-    expect report("casa", key, reading) == "ERR down"
+    expect send_readings("casa", key, reading) == "ERR down"
     set_disk_fault(:ok)
-    expect report("casa", key, reading) == "OK 1 0 0"
+    expect send_readings("casa", key, reading) == "OK 1 0 0"
   })
 }
 
 test "a reading that races with its home's removal isn't left for the next home of that name" {
   with_server(() => {
-    key = add_home("ana", "casa")
+    key = add_home("casa")
     reading = "{seconds_now()} 127 300"
     simulate(only: [], () => {
-      _ = tasks.all(() => send("ana", "REMOVE casa"), () => report("casa", key, reading))
+      _ = tasks.all(() => send("REMOVE casa"), () => send_readings("casa", key, reading))
     })
 
-    expect report("casa", add_home("ana", "casa"), reading) == "OK 1 0 0"
+    expect send_readings("casa", add_home("casa"), reading) == "OK 1 0 0"
   })
 }
 
 test "old readings are deleted in the background" {
   with_server(() => {
-    key = add_home("ana", "casa")
+    key = add_home("casa")
     reading = "{seconds_now()} 127 300"
-    expect report("casa", key, reading) == "OK 1 0 0"
+    expect send_readings("casa", key, reading) == "OK 1 0 0"
     scenarios.move_clock(25h)
     scenarios.wait(11m)
 
     // Back on the first day, the same reading counts as new.
     scenarios.move_clock(-25h)
-    expect report("casa", key, reading) == "OK 1 0 0"
+    expect send_readings("casa", key, reading) == "OK 1 0 0"
   })
 }
 
 test "whatever fails, a datagram is saved whole or not at all, and an acknowledged one is kept" {
   with_server(() => {
-    key = add_home("ana", "casa")
+    key = add_home("casa")
     batch = "{seconds_now() - 3_600} 126 200 {seconds_now()} 127 300"
-    first = simulate(() => report("casa", key, batch))
+    first = simulate(() => send_readings("casa", key, batch))
 
     // If the network repeated the first reply, a copy is still waiting on the first socket.
-    second = report_from("retry", "casa", key, batch)
+    second = send_readings("casa", key, batch, socket: "retry")
     expect second == "OK 0 2 0" or (second == "OK 2 0 0" and not first.starts_with("OK"))
   })
 }
 
 test "a datagram whose reply comes twice is saved once" {
   with_server(() => {
-    key = add_home("ana", "casa")
+    key = add_home("casa")
     batch = "{seconds_now() - 3_600} 126 200 {seconds_now()} 127 300"
     faults = "error(Disk.read_at, 1, failed(other)), repeated(datagram, 2)"
-    expect simulate(replay: faults, () => report("casa", key, batch)) == "OK 2 0 0"
+    expect simulate(replay: faults, () => send_readings("casa", key, batch)) == "OK 2 0 0"
     expect write_bytes("casa", "", 5s).bytes().ends_with(" 2 0 0\n")  // This only listens.
-    expect report("casa", key, batch) == "OK 0 2 0"
+    expect send_readings("casa", key, batch) == "OK 0 2 0"
   })
 }
 
@@ -234,22 +202,18 @@ test "a datagram whose reply comes twice is saved once" {
 fn add_hillside() {
   shift = seconds_now() - samples.now * 60
   for i, house in hillside.build(Plan { wires: 3, homes_per_wire: 3, minutes: 180 }) {
-    key = add_home("ana", "h{i}")
+    key = add_home("h{i}")
     for batch in house.readings.chunks(45) {
       fields = batch.map(each => "{each.minute * 60 + shift} {each.volts} {each.watts}")
-      expect report("h{i}", key, fields.join(" ")) == "OK {batch.size} 0 0"
+      expect send_readings("h{i}", key, fields.join(" ")) == "OK {batch.size} 0 0"
     }
   }
-}
-
-fn send_all(engineer: Str, requests: [Str]) {
-  for request in requests { expect send(engineer, request) == "OK" }
 }
 
 test "a report on no homes is empty" {
   with_server(() => {
     for request in ["WIRING", "GROUPS", "SUSPECTS", "MOVES", "VISITS"] {
-      expect send("ana", request) == "OK 0"
+      expect report(request) == []
     }
   })
 }
@@ -257,54 +221,53 @@ test "a report on no homes is empty" {
 test "readings and two verified homes give a wiring list, which survives a power failure" {
   with_server(() => {
     add_hillside()
-    _ = add_home("ana", "new")
-    send_all("ana", ["VERIFY h0 t0/a", "VERIFY h4 t0/b"])
-    expected = """
-      OK 10
-      h0 t0/a verified
-      h1 t0/a inferred
-      h2 t0/a inferred
-      h3 t0/b inferred
-      h4 t0/b verified
-      h5 t0/b inferred
-      h6 - unnamed
-      h7 - unnamed
-      h8 - unnamed
-      new - too_few
-      """
-    expect send("ana", "WIRING") == expected
-    expect send("ana", "GROUPS") == "OK 3\nt0/a h0 h1 h2\nt0/b h3 h4 h5\nunnamed h6 h7 h8"
+    _ = add_home("new")
+    send_all(["VERIFY h0 t0/a", "VERIFY h4 t0/b"])
+    expected: List<Text> = [
+      "h0 t0/a verified",
+      "h1 t0/a inferred",
+      "h2 t0/a inferred",
+      "h3 t0/b inferred",
+      "h4 t0/b verified",
+      "h5 t0/b inferred",
+      "h6 - unnamed",
+      "h7 - unnamed",
+      "h8 - unnamed",
+      "new - too_few",
+    ]
+    expect report("WIRING") == expected
+    expect report("GROUPS") == ["t0/a h0 h1 h2", "t0/b h3 h4 h5", "unnamed h6 h7 h8"]
 
     power_loss()
     start([])
     sign_in("rui")
-    expect send("rui", "WIRING") == expected
+    expect report("WIRING", "rui") == expected
   })
 }
 
 test "a record is suspected only if the home is placed somewhere else" {
   with_server(() => {
     add_hillside()
-    send_all("ana", [
+    send_all([
       "VERIFY h0 t0/a", "RECORD h0 t9/a", "RECORD h1 t0/b", "RECORD h2 t0/a", "RECORD h3 t0/a",
     ])
-    expect send("ana", "SUSPECTS")
-      == "OK 2\nh0 t0/a verified recorded t9/a\nh1 t0/a inferred recorded t0/b"
+    expect report("SUSPECTS")
+      == ["h0 t0/a verified recorded t9/a", "h1 t0/a inferred recorded t0/b"]
 
-    send_all("ana", ["RECORD h0 -", "RECORD h1 t0/a"])
-    expect send("ana", "SUSPECTS") == "OK 0"
+    send_all(["RECORD h0 -", "RECORD h1 t0/a"])
+    expect report("SUSPECTS") == []
   })
 }
 
 test "verified homes that dip together but disagree are listed for a second look" {
   with_server(() => {
     add_hillside()
-    send_all("ana", ["VERIFY h0 t0/a", "VERIFY h1 t0/b"])
-    expect send("ana", "SUSPECTS") == "OK 2\nh0 t0/a verified disputed\nh1 t0/b verified disputed"
-    expect send("ana", "GROUPS").contains("disputed h0 h1 h2")
+    send_all(["VERIFY h0 t0/a", "VERIFY h1 t0/b"])
+    expect report("SUSPECTS") == ["h0 t0/a verified disputed", "h1 t0/b verified disputed"]
+    expect report("GROUPS").has("disputed h0 h1 h2")
 
-    send_all("ana", ["UNVERIFY h1"])
-    expect send("ana", "GROUPS").contains("t0/a h0 h1 h2")
+    send_all(["UNVERIFY h1"])
+    expect report("GROUPS").has("t0/a h0 h1 h2")
   })
 }
 
@@ -317,22 +280,24 @@ test "two neighbors that are as like one verified home as another both stay unas
         "{now - 60 * age} {if age % period == offset { 126 } else { 127 }} 0"
       })
 
-      expect report(home, add_home("ana", home), fields.join(" ")) == "OK 71 0 0"
+      expect send_readings(home, add_home(home), fields.join(" ")) == "OK 71 0 0"
     }
 
-    send_all("ana", ["VERIFY a t1/a", "VERIFY b t1/b"])
-    expect send("ana", "WIRING") == "OK 4\na t1/a verified\nb t1/b verified\nx - tied\ny - tied"
+    send_all(["VERIFY a t1/a", "VERIFY b t1/b"])
+    expect report("WIRING") == ["a t1/a verified", "b t1/b verified", "x - tied", "y - tied"]
   })
 }
 
 test "a home that was moved doesn't take its old neighbors with it" {
   with_server(() => {
     add_hillside()
-    send_all("ana", ["VERIFY h0 t0/a", "MOVED h0 t0/c"])
-    expect send("ana", "WIRING").starts_with("OK 9\nh0 t0/c verified\nh1 - unnamed\n")
+    send_all(["VERIFY h0 t0/a", "MOVED h0 t0/c"])
+    wiring = report("WIRING")
+    expect wiring.size == 9 and wiring[..2] == ["h0 t0/c verified", "h1 - unnamed"]
 
-    send_all("ana", ["VERIFY h1 t0/a"])
-    expect send("ana", "GROUPS").starts_with("OK 3\nt0/a h1 h2\n")
+    send_all(["VERIFY h1 t0/a"])
+    groups = report("GROUPS")
+    expect groups.size == 3 and groups[0] == "t0/a h1 h2"
   })
 }
 
@@ -340,15 +305,15 @@ test "a home that was moved doesn't take its old neighbors with it" {
 fn add_consumer(home: Str, watts: Int) {
   now = seconds_now()
   fields = List.filled_by(60, age => "{now - 60 * age} 127 {watts}")
-  expect report(home, add_home("ana", home), fields.join(" ")) == "OK 60 0 0"
+  expect send_readings(home, add_home(home), fields.join(" ")) == "OK 60 0 0"
 }
 
 test "each wire's load is totaled, along with what couldn't be placed or measured" {
   with_server(() => {
     for (home, watts) in [("bar", 900), ("solar", -200), ("lost", 70)] { add_consumer(home, watts) }
-    _ = add_home("ana", "silent")
-    send_all("ana", ["VERIFY bar t0/a", "VERIFY solar t0/a", "VERIFY silent t0/b"])
-    expect send("ana", "LOADS") == "OK 4\nt0/a 700 2 0\nt0/b 0 1 1\nt0/c 0 0 0\n- 70 1 0"
+    _ = add_home("silent")
+    send_all(["VERIFY bar t0/a", "VERIFY solar t0/a", "VERIFY silent t0/b"])
+    expect report("LOADS") == ["t0/a 700 2 0", "t0/b 0 1 1", "t0/c 0 0 0", "- 70 1 0"]
   })
 }
 
@@ -361,34 +326,35 @@ test "each transformer is evened out by itself, and a move that's been made isn'
       ("d", 900, "t1/a"),
     ] {
       add_consumer(home, watts)
-      send_all("ana", ["VERIFY {home} {wire}"])
+      send_all(["VERIFY {home} {wire}"])
     }
 
-    expect send("ana", "MOVES") == "OK 2\nc t1/a t1/b 900\na t2/c t2/a 400"
-    send_all("ana", ["MOVED c t1/b"])
-    expect send("ana", "MOVES") == "OK 1\na t2/c t2/a 400"
-    expect send("ana", "LOADS").contains("t1/a 900 1 0\nt1/b 900 1 0")
+    expect report("MOVES") == ["c t1/a t1/b 900", "a t2/c t2/a 400"]
+    send_all(["MOVED c t1/b"])
+    expect report("MOVES") == ["a t2/c t2/a 400"]
+    expect report("LOADS")[..2] == ["t1/a 900 1 0", "t1/b 900 1 0"]
   })
 }
 
 test "after a silent day the guesses lapse, and the verification stands" {
   with_server(() => {
     add_hillside()
-    send_all("ana", ["VERIFY h0 t0/a"])
+    send_all(["VERIFY h0 t0/a"])
     scenarios.move_clock(24h)
-    expect send("ana", "WIRING").starts_with("OK 9\nh0 t0/a verified\nh1 - too_few\n")
-    expect send("ana", "GROUPS") == "OK 0"
+    wiring = report("WIRING")
+    expect wiring.size == 9 and wiring[..2] == ["h0 t0/a verified", "h1 - too_few"]
+    expect report("GROUPS") == []
   })
 }
 
 test "when crews verify and ask at once, each sees its own finding" {
   with_server(() => {
     sign_in("rui")
-    for name in ["ana", "rui"] { _ = add_home(name, "by-{name}") }
+    for name in ["ana", "rui"] { _ = add_home("by-{name}", name) }
     simulate(only: [], () => {
       _ = tasks.map(["ana", "rui"], name => {
-        send_all(name, ["VERIFY by-{name} t0/a"])
-        expect send(name, "WIRING").contains("by-{name} t0/a verified")
+        send_all(["VERIFY by-{name} t0/a"], name)
+        expect report("WIRING", name).has("by-{name} t0/a verified")
       })
     })
   })
@@ -396,12 +362,11 @@ test "when crews verify and ask at once, each sees its own finding" {
 
 test "whatever fails, a confirmed verification is kept" {
   with_server(() => {
-    _ = add_home("ana", "casa")
-    reply = simulate(() => send("ana", "VERIFY casa t1/a"))
+    _ = add_home("casa")
+    reply = simulate(() => send("VERIFY casa t1/a"))
     sign_in("rui")
-    listing = send("rui", "WIRING")
-    expect listing == "OK 1\ncasa t1/a verified"
-      or (listing == "OK 1\ncasa - too_few" and reply != "OK")
+    listing = report("WIRING", "rui")
+    expect listing == ["casa t1/a verified"] or (listing == ["casa - too_few"] and reply != "OK")
   })
 }
 
@@ -409,10 +374,10 @@ test "whatever fails, a confirmed verification is kept" {
 
 // Adds a home whose readings are a minute apart and end at `now`. They're counted from 0.
 fn add_series(home: Str, count: Size, now: Int, volts_and_watts: fn(Int) -> Text) {
-  key = add_home("ana", home)
+  key = add_home(home)
   fields = List.filled_by(count, i => "{now - 60 * (count - 1 - i)} {volts_and_watts(i)}")
   for batch in fields.chunks(50) {
-    expect report(home, key, batch.join(" ")) == "OK {batch.size} 0 0"
+    expect send_readings(home, key, batch.join(" ")) == "OK {batch.size} 0 0"
   }
 }
 
@@ -431,7 +396,7 @@ fn add_periodic(homes: [(Str, Int, Int)]) {
 }
 
 fn verify_t1() {
-  send_all("ana", ["VERIFY a1 t1/a", "VERIFY b1 t1/b", "VERIFY c1 t1/c"])
+  send_all(["VERIFY a1 t1/a", "VERIFY b1 t1/b", "VERIFY c1 t1/c"])
 }
 
 // Without the extra homes, the phases of t1 carry 2,000, 1,000 and 1,500 W.
@@ -450,73 +415,73 @@ fn add_street(extra: [(Str, Int, Int)]) {
   add_periodic(usual + extra)
 }
 
-const one_move = "OK 1\na2 t1/a t1/b 500"
+const move_a = "a2 t1/a t1/b 500"
 
 test "with every home placed, a home is moved from the heaviest phase to the lightest" {
   with_server(() => {
     add_street([])
-    expect send("ana", "MOVES") == one_move
+    expect report("MOVES") == [move_a]
   })
 }
 
 test "nothing is moved to a phase that an unnamed branch may already have filled" {
   with_server(() => {
     add_street([("x1", 17, 500), ("x2", 17, 500)])
-    expect send("ana", "WIRING").ends_with("x1 - unnamed\nx2 - unnamed")
-    expect send("ana", "LOADS") == "OK 4\nt1/a 2000 4 0\nt1/b 1000 2 0\nt1/c 1500 2 0\n- 1000 2 0"
-    expect send("ana", "MOVES") == "OK 0"
+    expect report("WIRING").last_items(2) == ["x1 - unnamed", "x2 - unnamed"]
+    expect report("LOADS") == ["t1/a 2000 4 0", "t1/b 1000 2 0", "t1/c 1500 2 0", "- 1000 2 0"]
+    expect report("MOVES") == []
   })
 }
 
 test "verifying an unnamed branch settles which moves help" {
   with_server(() => {
     add_street([("x1", 17, 500), ("x2", 17, 500)])
-    send_all("ana", ["VERIFY x1 t1/b"])
-    expect send("ana", "MOVES") == "OK 0"
-    send_all("ana", ["UNVERIFY x1", "VERIFY x1 t1/a"])
-    expect send("ana", "MOVES") == "OK 2\na2 t1/a t1/b 500\na3 t1/a t1/b 500"
+    send_all(["VERIFY x1 t1/b"])
+    expect report("MOVES") == []
+    send_all(["UNVERIFY x1", "VERIFY x1 t1/a"])
+    expect report("MOVES") == ["a2 t1/a t1/b 500", "a3 t1/a t1/b 500"]
   })
 }
 
 test "a record on another transformer takes a home out of doubt, and doesn't place it" {
   with_server(() => {
     add_street([("x1", 17, 500), ("x2", 17, 500)])
-    wiring = send("ana", "WIRING")
-    groups = send("ana", "GROUPS")
-    send_all("ana", ["RECORD x1 t2/a", "RECORD x2 t2/a"])
-    expect send("ana", "MOVES") == one_move
-    send_all("ana", ["RECORD x2 t1/a"])
-    expect send("ana", "MOVES") == "OK 0"
-    expect send("ana", "WIRING") == wiring
-    expect send("ana", "GROUPS") == groups
+    wiring = report("WIRING")
+    groups = report("GROUPS")
+    send_all(["RECORD x1 t2/a", "RECORD x2 t2/a"])
+    expect report("MOVES") == [move_a]
+    send_all(["RECORD x2 t1/a"])
+    expect report("MOVES") == []
+    expect report("WIRING") == wiring
+    expect report("GROUPS") == groups
   })
 }
 
 test "a move has to narrow the smaller gap by 100 W, and an export counts as a load" {
-  (watts, expected) = each((250, one_move), (251, "OK 0"), (-251, "OK 0"))
+  (watts, is_moved) = each((250, true), (251, false), (-251, false))
   with_server(() => {
     add_street([("x1", 17, 200), ("x2", 17, watts)])
-    expect send("ana", "MOVES") == expected
+    expect report("MOVES") == if is_moved { [move_a] } else { [] }
   })
 }
 
 test "a silent home counts as the heaviest, unless it's verified on the third phase" {
   with_server(() => {
     add_street([])
-    _ = add_home("ana", "x1")
-    expect send("ana", "MOVES") == "OK 0"
-    send_all("ana", ["VERIFY x1 t1/b"])
-    expect send("ana", "MOVES") == "OK 0"
-    send_all("ana", ["UNVERIFY x1", "VERIFY x1 t1/c"])
-    expect send("ana", "MOVES") == one_move
+    _ = add_home("x1")
+    expect report("MOVES") == []
+    send_all(["VERIFY x1 t1/b"])
+    expect report("MOVES") == []
+    send_all(["UNVERIFY x1", "VERIFY x1 t1/c"])
+    expect report("MOVES") == [move_a]
   })
 }
 
 test "the allowance comes off the gap that earlier moves leave" {
   with_server(() => {
     add_street([("a5", 7, 500), ("a6", 7, 500)])
-    _ = add_home("ana", "x1")
-    expect send("ana", "MOVES") == one_move
+    _ = add_home("x1")
+    expect report("MOVES") == [move_a]
   })
 }
 
@@ -524,9 +489,9 @@ test "the allowance comes off the gap that earlier moves leave" {
 test "nothing is moved off a phase that a silent home's export may already have lightened" {
   with_server(() => {
     add_street([])
-    _ = add_home("ana", "x1")
-    send_all("ana", ["VERIFY x1 t1/a"])
-    expect send("ana", "MOVES") == "OK 0"
+    _ = add_home("x1")
+    send_all(["VERIFY x1 t1/a"])
+    expect report("MOVES") == []
   })
 }
 
@@ -543,38 +508,38 @@ test "a home verified on the wrong wire doesn't get an even transformer made une
       ("c2", 13, 500),
     ])
 
-    send_all("ana", ["VERIFY b2 t1/a"])
-    expect send("ana", "SUSPECTS") == "OK 2\nb1 t1/b verified disputed\nb2 t1/a verified disputed"
-    expect send("ana", "LOADS") == "OK 4\nt1/a 1500 3 0\nt1/b 500 1 0\nt1/c 1000 2 0\n- 0 0 0"
-    expect send("ana", "WIRING").contains("b1 t1/b verified\nb2 t1/a verified")
-    expect send("ana", "MOVES") == "OK 0"
+    send_all(["VERIFY b2 t1/a"])
+    expect report("SUSPECTS") == ["b1 t1/b verified disputed", "b2 t1/a verified disputed"]
+    expect report("LOADS") == ["t1/a 1500 3 0", "t1/b 500 1 0", "t1/c 1000 2 0", "- 0 0 0"]
+    expect report("WIRING")[2..4] == ["b1 t1/b verified", "b2 t1/a verified"]
+    expect report("MOVES") == []
   })
 }
 
 test "nothing is moved to a disputed wire until a crew settles it" {
   with_server(() => {
     add_street([])
-    send_all("ana", ["VERIFY b2 t1/c"])
-    expect send("ana", "MOVES") == "OK 0"
-    send_all("ana", ["UNVERIFY b2"])
-    expect send("ana", "MOVES") == one_move
+    send_all(["VERIFY b2 t1/c"])
+    expect report("MOVES") == []
+    send_all(["UNVERIFY b2"])
+    expect report("MOVES") == [move_a]
   })
 }
 
 test "nothing is moved off a disputed wire, even from a group that isn't in the dispute" {
   with_server(() => {
     add_street([("x1", 17, 500), ("x2", 17, 500)])
-    send_all("ana", ["VERIFY x1 t1/a", "VERIFY x2 t2/a"])
-    expect send("ana", "LOADS").contains("t1/a 2500 5 0")
-    expect send("ana", "MOVES") == "OK 0"
+    send_all(["VERIFY x1 t1/a", "VERIFY x2 t2/a"])
+    expect report("LOADS").has("t1/a 2500 5 0")
+    expect report("MOVES") == []
   })
 }
 
 test "a transformer's other two wires are still evened out while one is disputed" {
   with_server(() => {
     add_street([])
-    send_all("ana", ["VERIFY c2 t2/a"])
-    expect send("ana", "MOVES") == one_move
+    send_all(["VERIFY c2 t2/a"])
+    expect report("MOVES") == [move_a]
   })
 }
 
@@ -585,14 +550,16 @@ fn add_dipping(home: Str, now: Int, dips: [Int]) {
   add_metered(home, 500, now, i => if dips.has(i) { "126" } else { "127" })
 }
 
-// Verifies p, and returns the replies to WIRING and GROUPS.
-fn judge_pair() -> Text {
-  send_all("ana", ["VERIFY p t1/a"])
-  "{send("ana", "WIRING")}\n{send("ana", "GROUPS")}"
+// Verifies p, and returns the lines of WIRING and of GROUPS.
+fn judge_pair() -> Verdict {
+  send_all(["VERIFY p t1/a"])
+  Verdict { wiring: report("WIRING"), groups: report("GROUPS") }
 }
 
-const refused = "OK 2\np t1/a verified\nq - no_match\nOK 0"
-const accepted = "OK 2\np t1/a verified\nq t1/a inferred\nOK 1\nt1/a p q"
+data Verdict { wiring: List<Text>, groups: List<Text> }
+
+const refused = Verdict { wiring: ["p t1/a verified", "q - no_match"], groups: [] }
+const accepted = Verdict { wiring: ["p t1/a verified", "q t1/a inferred"], groups: ["t1/a p q"] }
 
 test "two homes that share one step of the grid aren't put on one wire" {
   with_server(() => {
@@ -619,7 +586,7 @@ test "one great step doesn't join two homes whose small dips differ" {
   })
 }
 
-fn expect_pair(p_dips: [Int], q_dips: [Int], expected: Str) {
+fn expect_pair(p_dips: [Int], q_dips: [Int], expected: Verdict) {
   with_server(() => {
     now = seconds_now()
     add_dipping("p", now, p_dips)
@@ -652,7 +619,10 @@ test "a pair that's refused alone is still refused beside homes that aren't in i
 
     add_dipping("r", now, [10, 20, 30, 40, 50, 60, 70, 80, 90, 100])
     add_dipping("s", now, [50, 60, 70, 80, 90, 100])
-    expect judge_pair() == "OK 4\np t1/a verified\nq - no_match\nr - tied\ns - no_match\nOK 0"
+    expect judge_pair() == Verdict {
+      wiring: ["p t1/a verified", "q - no_match", "r - tied", "s - no_match"],
+      groups: [],
+    }
   })
 }
 
@@ -668,89 +638,82 @@ const line_z = "z too_few 0 1 1"
 // Adds an unnamed pair, a home that matches nobody and a silent one to the street.
 fn add_street_with_strays() {
   add_street([("x1", 17, 200), ("x2", 17, -251), ("y", 19, 600)])
-  _ = add_home("ana", "z")
-}
-
-fn expect_lines(request: Str, expected: [Str]) {
-  expect send("ana", request).lines() == ["OK {expected.size}"] + expected
+  _ = add_home("z")
 }
 
 test "a group with one verified home is listed until a second is verified" {
   with_server(() => {
     add_street([])
-    expect_lines("VISITS", [line_a, line_c, line_b])
-    send_all("ana", ["VERIFY a2 t1/a"])
-    expect_lines("VISITS", [line_c, line_b])
-    send_all("ana", ["VERIFY b2 t1/b", "VERIFY c2 t1/c"])
-    expect_lines("VISITS", [])
+    expect report("VISITS") == [line_a, line_c, line_b]
+    send_all(["VERIFY a2 t1/a"])
+    expect report("VISITS") == [line_c, line_b]
+    send_all(["VERIFY b2 t1/b", "VERIFY c2 t1/c"])
+    expect report("VISITS") == []
   })
 }
 
 test "unassigned homes are visited before unchecked groups, the most watts first" {
   with_server(() => {
     add_street_with_strays()
-    expect_lines("VISITS", [line_y, line_x, line_z, line_a, line_c, line_b])
-    send_all("ana", ["VERIFY x1 t1/b"])
-    expect_lines("VISITS", [line_y, line_z, line_a, line_c, line_b, "x2 unchecked 251 1 0"])
+    expect report("VISITS") == [line_y, line_x, line_z, line_a, line_c, line_b]
+    send_all(["VERIFY x1 t1/b"])
+    expect report("VISITS") == [line_y, line_z, line_a, line_c, line_b, "x2 unchecked 251 1 0"]
   })
 }
 
 test "a dispute starts with the verification that fewest others agree with" {
   with_server(() => {
     add_street([])
-    send_all("ana", ["VERIFY a2 t1/a", "VERIFY a3 t1/b"])
-    expect_lines("VISITS", ["a3 disputed 500 1 0", line_c, line_b])
-    send_all("ana", ["SKIP a3"])
-    expect_lines("VISITS", ["a1 disputed 500 1 0", line_c, line_b])
-    expect send("ana", "VERIFY a3 t1/a") == "ERR verified"
-    expect_lines("VISITS", ["a1 disputed 500 1 0", line_c, line_b])
-    send_all("ana", ["UNVERIFY a3"])
-    expect_lines("VISITS", [line_c, line_b])
+    send_all(["VERIFY a2 t1/a", "VERIFY a3 t1/b"])
+    expect report("VISITS") == ["a3 disputed 500 1 0", line_c, line_b]
+    send_all(["SKIP a3"])
+    expect report("VISITS") == ["a1 disputed 500 1 0", line_c, line_b]
+    expect send("VERIFY a3 t1/a") == "ERR verified"
+    expect report("VISITS") == ["a1 disputed 500 1 0", line_c, line_b]
+    send_all(["UNVERIFY a3"])
+    expect report("VISITS") == [line_c, line_b]
   })
 }
 
 test "a dispute comes first even if it counts no home, and equal watts go by name" {
   with_server(() => {
     add_street([("y", 19, 600), ("w", 23, 600)])
-    send_all("ana", ["VERIFY b2 t2/a"])
-    expect_lines("VISITS", ["b1 disputed 0 0 0", "w no_match 600 1 0", line_y, line_a, line_c])
-    expect_lines("VISITS t2", ["b1 disputed 0 0 0", "w no_match 600 1 0", line_y])
+    send_all(["VERIFY b2 t2/a"])
+    expect report("VISITS") == ["b1 disputed 0 0 0", "w no_match 600 1 0", line_y, line_a, line_c]
+    expect report("VISITS t2") == ["b1 disputed 0 0 0", "w no_match 600 1 0", line_y]
   })
 }
 
 test "VISITS orders names as WIRING does" {
   with_server(() => {
-    for home in ["a_1", "a2", "B", "a10", "a", "a.1", "a-1", "aa", "9"] {
-      _ = add_home("ana", home)
-    }
+    for home in ["a_1", "a2", "B", "a10", "a", "a.1", "a-1", "aa", "9"] { _ = add_home(home) }
 
     in_order = ["9", "a", "a-1", "a.1", "a10", "a2", "a_1", "aa", "b"]
-    expect send("ana", "WIRING") == "OK 9\n" + in_order.map(home => "{home} - too_few").join("\n")
-    expect send("ana", "VISITS")
-      == "OK 9\n" + in_order.map(home => "{home} too_few 0 1 1").join("\n")
+    expect report("WIRING") == in_order.map(home => "{home} - too_few")
+    expect report("VISITS") == in_order.map(home => "{home} too_few 0 1 1")
   })
 }
 
 test "a transformer's visits are those with a home that's placed on it or in doubt for it" {
   with_server(() => {
     add_street_with_strays()
-    send_all("ana", ["RECORD x1 t2/a", "RECORD x2 t2/b", "RECORD y t1/c"])
-    expect_lines("VISITS t1", [line_y, line_z, line_a, line_c, line_b])
-    expect_lines("VISITS T2", [line_x, line_z])
-    expect_lines("VISITS t9", [line_z])
-    send_all("ana", ["RECORD x2 -"])
-    expect_lines("VISITS t1", [line_y, line_x, line_z, line_a, line_c, line_b])
+    send_all(["RECORD x1 t2/a", "RECORD x2 t2/b", "RECORD y t1/c"])
+    expect report("VISITS t1") == [line_y, line_z, line_a, line_c, line_b]
+    expect report("VISITS T2") == [line_x, line_z]
+    expect report("VISITS t9") == [line_z]
+    send_all(["RECORD x2 -"])
+    expect report("VISITS t1") == [line_y, line_x, line_z, line_a, line_c, line_b]
 
     // A home that's placed isn't in doubt, whatever its record says.
-    send_all("ana", ["RECORD a2 t9/a"])
-    expect_lines("VISITS t9", [line_x, line_z])
+    send_all(["RECORD a2 t9/a"])
+    expect report("VISITS t9") == [line_x, line_z]
   })
 }
 
 test "VISITS takes one transformer at most, and not a wire" {
   with_server(() => {
-    expect send("ana", "VISITS t1 t2") == "ERR args"
-    expect send("ana", "VISITS t1/a") == "ERR bad"
+    expect send("VISITS t1 t2") == "ERR args"
+    expect send("VISITS t1/a") == "ERR bad"
   })
 }
 
@@ -759,41 +722,42 @@ test "VISITS takes one transformer at most, and not a wire" {
 test "a line names its first unmarked choice, or else comes last, and marks survive a crash" {
   with_server(() => {
     add_street_with_strays()
-    send_all("ana", ["SKIP x1"])
-    with_x2 = [line_y, "x2 unnamed 451 2 0", line_z, line_a, line_c, line_b]
-    expect_lines("VISITS", with_x2)
+    send_all(["SKIP x1"])
+    with_x2: List<Text> = [line_y, "x2 unnamed 451 2 0", line_z, line_a, line_c, line_b]
+    expect report("VISITS") == with_x2
 
-    send_all("ana", ["SKIP x2"])
-    with_neither = [line_y, line_z, line_a, line_c, line_b, "x1 unnamed 451 2 0 skipped"]
-    expect_lines("VISITS", with_neither)
+    send_all(["SKIP x2"])
+    with_neither: List<Text> = [
+      line_y,
+      line_z,
+      line_a,
+      line_c,
+      line_b,
+      "x1 unnamed 451 2 0 skipped",
+    ]
+    expect report("VISITS") == with_neither
 
     power_loss()
     start([])
     sign_in("rui")
-    expect send("rui", "VISITS") == "OK 6\n" + with_neither.join("\n")
-    send_all("rui", ["UNSKIP x2"])
-    expect send("rui", "VISITS") == "OK 6\n" + with_x2.join("\n")
+    expect report("VISITS", "rui") == with_neither
+    send_all(["UNSKIP x2"], "rui")
+    expect report("VISITS", "rui") == with_x2
   })
 }
 
 test "a mark outlasts a new key and a record, but not a verification or the home's removal" {
   with_server(() => {
     add_street_with_strays()
-    send_all("ana", ["SKIP y", "SKIP z"])
-    expect send("ana", "REKEY y").starts_with("OK ")
-    send_all("ana", ["RECORD y t1/a"])
-    expect_lines("VISITS", [
-      line_x,
-      line_a,
-      line_c,
-      line_b,
-      "y no_match 600 1 0 skipped",
-      "z too_few 0 1 1 skipped",
-    ])
+    send_all(["SKIP y", "SKIP z"])
+    expect send("REKEY y").starts_with("OK ")
+    send_all(["RECORD y t1/a"])
+    expect report("VISITS")
+      == [line_x, line_a, line_c, line_b, "y no_match 600 1 0 skipped", "z too_few 0 1 1 skipped"]
 
-    send_all("ana", ["VERIFY y t1/a", "UNVERIFY y", "REMOVE z"])
-    _ = add_home("ana", "z")
-    expect_lines("VISITS", [line_y, line_x, line_z, line_a, line_c, line_b])
+    send_all(["VERIFY y t1/a", "UNVERIFY y", "REMOVE z"])
+    _ = add_home("z")
+    expect report("VISITS") == [line_y, line_x, line_z, line_a, line_c, line_b]
   })
 }
 
@@ -802,85 +766,84 @@ test "a verified home's mark is cleared by VERIFY or MOVED on the same wire, and
     each(("VERIFY casa t1/a", ""), ("MOVED casa t1/a", ""), ("UNVERIFY casa", " skipped"))
 
   with_server(() => {
-    _ = add_home("ana", "casa")
-    send_all("ana", ["VERIFY casa t1/a", "SKIP Casa", request, "UNVERIFY casa"])
-    expect send("ana", "VISITS") == "OK 1\ncasa too_few 0 1 1{mark}"
+    _ = add_home("casa")
+    send_all(["VERIFY casa t1/a", "SKIP Casa", request, "UNVERIFY casa"])
+    expect report("VISITS") == ["casa too_few 0 1 1{mark}"]
   })
 }
 
 test "a mark can be set or cleared twice, and a marked home is still counted and moved" {
   with_server(() => {
     add_street([])
-    send_all("ana", ["SKIP a2", "SKIP a2", "UNSKIP a3"])
-    expect_lines("VISITS", ["a3 unchecked 1500 3 0", line_c, line_b])
-    expect send("ana", "MOVES") == one_move
+    send_all(["SKIP a2", "SKIP a2", "UNSKIP a3"])
+    expect report("VISITS") == ["a3 unchecked 1500 3 0", line_c, line_b]
+    expect report("MOVES") == [move_a]
   })
 }
 
 test "SKIP and UNSKIP take one home that exists" {
   command = each("SKIP", "UNSKIP")
   with_server(() => {
-    expect send("ana", "{command} nobody") == "ERR missing"
-    expect send("ana", command) == "ERR args"
-    expect send("ana", "{command} a b") == "ERR args"
-    expect send("ana", "{command} a/b") == "ERR bad"
+    expect send("{command} nobody") == "ERR missing"
+    expect send(command) == "ERR args"
+    expect send("{command} a b") == "ERR args"
+    expect send("{command} a/b") == "ERR bad"
   })
 }
 
 test "with the disk full, a mark is confirmed only if there's nothing to change" {
   with_server(() => {
-    for home in ["open", "shut"] { _ = add_home("ana", home) }
-    send_all("ana", ["SKIP shut"])
+    for home in ["open", "shut"] { _ = add_home(home) }
+    send_all(["SKIP shut"])
     set_disk_fault(:full)
-    send_all("ana", ["SKIP shut", "UNSKIP open"])
-    expect send("ana", "SKIP open") == "ERR down"
+    send_all(["SKIP shut", "UNSKIP open"])
+    expect send("SKIP open") == "ERR down"
   })
 }
 
 test "whatever fails, a confirmed mark is kept" {
   with_server(() => {
-    _ = add_home("ana", "casa")
-    reply = simulate(() => send("ana", "SKIP casa"))
+    _ = add_home("casa")
+    reply = simulate(() => send("SKIP casa"))
     sign_in("rui")
-    listing = send("rui", "VISITS")
-    expect listing == "OK 1\ncasa too_few 0 1 1 skipped"
-      or (listing == "OK 1\ncasa too_few 0 1 1" and reply != "OK")
+    listing = report("VISITS", "rui")
+    expect listing == ["casa too_few 0 1 1 skipped"]
+      or (listing == ["casa too_few 0 1 1"] and reply != "OK")
   })
 }
 
 // The second crew finds nothing to change, while the first one's change may not be on disk yet.
 test "whatever fails, a mark that two crews set at once is kept if either was told OK" {
   with_server(() => {
-    _ = add_home("ana", "casa")
+    _ = add_home("casa")
     sign_in("rui")
-    replies = simulate(() => tasks.map(["ana", "rui"], name => send(name, "SKIP casa")))
+    replies = simulate(() => tasks.map(["ana", "rui"], name => send("SKIP casa", name)))
     power_loss()
     start([])
-    expect send("later", "AUTH {token_of("rui")}") == "OK rui"
-    listing = send("later", "VISITS")
-    expect listing == "OK 1\ncasa too_few 0 1 1 skipped"
-      or (listing == "OK 1\ncasa too_few 0 1 1" and not replies.has("OK"))
+    expect send("AUTH {token_of("rui")}", "later") == "OK rui"
+    listing = report("VISITS", "later")
+    expect listing == ["casa too_few 0 1 1 skipped"]
+      or (listing == ["casa too_few 0 1 1"] and not replies.has("OK"))
   })
 }
 
 test "when crews skip and ask at once, each sees its own mark, and neither is lost" {
   with_server(() => {
     sign_in("rui")
-    for name in ["ana", "rui"] { _ = add_home(name, "by-{name}") }
+    for name in ["ana", "rui"] { _ = add_home("by-{name}", name) }
     simulate(only: [], () => {
       _ = tasks.map(["ana", "rui"], name => {
-        send_all(name, ["SKIP by-{name}"])
-        expect send(name, "VISITS").contains("by-{name} too_few 0 1 1 skipped")
+        send_all(["SKIP by-{name}"], name)
+        expect report("VISITS", name).has("by-{name} too_few 0 1 1 skipped")
       })
     })
 
-    expect_lines("VISITS", ["by-ana too_few 0 1 1 skipped", "by-rui too_few 0 1 1 skipped"])
+    expect report("VISITS") == ["by-ana too_few 0 1 1 skipped", "by-rui too_few 0 1 1 skipped"]
   })
 }
 
 // ## Moves for a crew that's sent to one place
 
-const move_a = "a2 t1/a t1/b 500"
 const move_e = "e2 t2/b t2/a 400"
 
 // Homes of one period that are called a1, a2 and so on, with these watts.
@@ -899,69 +862,69 @@ fn add_two_transformers(
   on_t2 = row("d", 17, [400; 2]) + row("e", 19, [400; 4]) + row("f", 23, [600; 2])
   homes = on_t1 + on_t2 + extra
   add_periodic(homes.map(home => (home.0[..], home.1, home.2)))
-  send_all("ana", ["VERIFY d1 t2/a", "VERIFY e1 t2/b", "VERIFY f1 t2/c"])
+  send_all(["VERIFY d1 t2/a", "VERIFY e1 t2/b", "VERIFY f1 t2/c"])
 }
 
 test "a transformer's moves are its own lines of MOVES" {
   with_server(() => {
     add_two_transformers()
-    expect_lines("MOVES", [move_a, move_e])
-    expect_lines("MOVES t1", [move_a])
-    expect_lines("MOVES T2", [move_e])
-    expect_lines("MOVES t9", [])
-    expect_lines("MOVES t", [])
+    expect report("MOVES") == [move_a, move_e]
+    expect report("MOVES t1") == [move_a]
+    expect report("MOVES T2") == [move_e]
+    expect report("MOVES t9") == []
+    expect report("MOVES t") == []
   })
 }
 
 test "a wire's moves are those that start from it, and not those that end on it" {
   with_server(() => {
     add_two_transformers()
-    expect_lines("MOVES t1/a", [move_a])
-    expect_lines("MOVES T2/B", [move_e])
-    for wire in ["t1/b", "t2/a", "t9/a"] { expect_lines("MOVES {wire}", []) }
+    expect report("MOVES t1/a") == [move_a]
+    expect report("MOVES T2/B") == [move_e]
+    for wire in ["t1/b", "t2/a", "t9/a"] { expect report("MOVES {wire}") == [] }
   })
 }
 
 test "one place's moves keep their order" {
   with_server(() => {
     add_two_transformers(a: [500; 8], c: [500; 2])
-    in_order = [move_a, "a3 t1/a t1/c 500", "a4 t1/a t1/b 500", "a5 t1/a t1/c 500"]
-    expect_lines("MOVES t1", in_order)
-    expect_lines("MOVES t1/a", in_order)
-    expect_lines("MOVES t1/c", [])
+    in_order: List<Text> = [move_a, "a3 t1/a t1/c 500", "a4 t1/a t1/b 500", "a5 t1/a t1/c 500"]
+    expect report("MOVES t1") == in_order
+    expect report("MOVES t1/a") == in_order
+    expect report("MOVES t1/c") == []
   })
 }
 
 test "two wires of a transformer can each have a move" {
   with_server(() => {
     add_two_transformers(a: [500; 6], c: [500; 6])
-    expect_lines("MOVES t1", [move_a, "c2 t1/c t1/b 500"])
-    expect_lines("MOVES t1/a", [move_a])
-    expect_lines("MOVES t1/c", ["c2 t1/c t1/b 500"])
+    expect report("MOVES t1") == [move_a, "c2 t1/c t1/b 500"]
+    expect report("MOVES t1/a") == [move_a]
+    expect report("MOVES t1/c") == ["c2 t1/c t1/b 500"]
   })
 }
 
 test "one place's moves allow for the homes in doubt for it" {
   with_server(() => {
     add_two_transformers(extra: [("y1", 29, 600)])
-    expect_lines("MOVES t1", [])
-    expect_lines("MOVES t1/a", [])
-    send_all("ana", ["RECORD y1 t2/c"])
-    expect_lines("MOVES t1", [move_a])
-    expect_lines("MOVES t1/a", [move_a])
-    expect_lines("MOVES t2", [])
+    expect report("MOVES t1") == []
+    expect report("MOVES t1/a") == []
+    send_all(["RECORD y1 t2/c"])
+    expect report("MOVES t1") == [move_a]
+    expect report("MOVES t1/a") == [move_a]
+    expect report("MOVES t2") == []
   })
 }
 
 test "one place's moves take no notice of a mark, and end once they've been made" {
   with_server(() => {
     add_two_transformers()
-    send_all("ana", ["SKIP a2"])
-    expect_lines("MOVES t1/a", [move_a])
-    send_all("ana", ["MOVED a2 t1/b"])
-    expect_lines("MOVES t1/a", [])
-    expect_lines("MOVES t1", [])
-    expect_lines("MOVES t2/b", [move_e])
+    send_all(["SKIP a2"])
+    expect report("MOVES t1/a") == [move_a]
+    send_all(["MOVED a2 t1/b"])
+    expect report("MOVES t1/a") == []
+    expect report("MOVES t1") == []
+    expect report("MOVES t2/b") == [move_e]
   })
 }
 
@@ -969,26 +932,26 @@ test "one place's moves take no notice of a mark, and end once they've been made
 test "a wire's crew isn't given a move that only helps after another wire's, until that's made" {
   with_server(() => {
     add_two_transformers(a: [1_200, 200], b: [600, 700], c: [0, 0])
-    expect_lines("MOVES t1", ["b2 t1/b t1/c 700", "a2 t1/a t1/b 200"])
-    expect_lines("MOVES t1/a", [])
-    expect_lines("MOVES t1/b", ["b2 t1/b t1/c 700"])
-    send_all("ana", ["MOVED b2 t1/c"])
-    expect_lines("MOVES t1/a", ["a2 t1/a t1/b 200"])
+    expect report("MOVES t1") == ["b2 t1/b t1/c 700", "a2 t1/a t1/b 200"]
+    expect report("MOVES t1/a") == []
+    expect report("MOVES t1/b") == ["b2 t1/b t1/c 700"]
+    send_all(["MOVED b2 t1/c"])
+    expect report("MOVES t1/a") == ["a2 t1/a t1/b 200"]
   })
 }
 
 test "MOVES takes one place at most" {
   with_server(() => {
     for place in ["t1/d", "t1/", "/a", "t1/a/b", "t?", "t".repeat(65)] {
-      expect send("ana", "MOVES {place}") == "ERR bad"
+      expect send("MOVES {place}") == "ERR bad"
     }
 
     for places in ["t1 t2", "t1/a t1/b", "t1/d t1/d", "t1 t2 t3"] {
-      expect send("ana", "MOVES {places}") == "ERR args"
+      expect send("MOVES {places}") == "ERR args"
     }
 
-    expect_lines("MOVES t1", [])
-    expect_lines("MOVES t1/a", [])
+    expect report("MOVES t1") == []
+    expect report("MOVES t1/a") == []
   })
 }
 
@@ -1033,8 +996,8 @@ test "a wire that was dead for ten hours doesn't look light" {
     }
 
     verify_t1()
-    expect_lines("LOADS", ["t1/a 3000 6 0", "t1/b 2500 5 0", "t1/c 2500 5 0", "- 0 0 0"])
-    expect_lines("MOVES", [])
+    expect report("LOADS") == ["t1/a 3000 6 0", "t1/b 2500 5 0", "t1/c 2500 5 0", "- 0 0 0"]
+    expect report("MOVES") == []
   })
 }
 
@@ -1055,24 +1018,24 @@ fn add_blown_fuse(first: Int, volts: Str) {
 test "load is taken off a heavy wire whose fuse is still blown" {
   with_server(() => {
     add_blown_fuse(91, "49.99")
-    expect send("ana", "LOADS").lines().has("t1/a 2000 4 0")
-    expect_lines("MOVES t1/a", ["a2 t1/a t1/b 500"])
+    expect report("LOADS").has("t1/a 2000 4 0")
+    expect report("MOVES t1/a") == ["a2 t1/a t1/b 500"]
   })
 }
 
 test "a reading of 50 V counts" {
   with_server(() => {
     add_blown_fuse(91, "50")
-    expect send("ana", "LOADS").lines().has("t1/a 1004 4 0")
+    expect report("LOADS").has("t1/a 1004 4 0")
   })
 }
 
 test "a blackout is still the first reading for its minute" {
   with_server(() => {
-    key = add_home("ana", "casa")
+    key = add_home("casa")
     now = seconds_now()
-    expect report("casa", key, "{now} 0 0") == "OK 1 0 0"
-    expect report("casa", key, "{now} 127 500") == "OK 0 1 0"
+    expect send_readings("casa", key, "{now} 0 0") == "OK 1 0 0"
+    expect send_readings("casa", key, "{now} 127 500") == "OK 0 1 0"
   })
 }
 
@@ -1096,15 +1059,15 @@ test "new meters' busy hours aren't set against their neighbors' whole day" {
   count = each(120, 714)
   with_server(() => {
     add_busy_evening(count)
-    expect_lines("LOADS", ["t1/a 0 4 4", "t1/b 1804 4 0", "t1/c 1804 4 0", "- 0 0 0"])
-    expect_lines("MOVES", [])
+    expect report("LOADS") == ["t1/a 0 4 4", "t1/b 1804 4 0", "t1/c 1804 4 0", "- 0 0 0"]
+    expect report("MOVES") == []
   })
 }
 
 test "half the typical count of readings is enough for a load" {
   with_server(() => {
     add_busy_evening(715)
-    expect send("ana", "LOADS").lines().has("t1/a 2408 4 0")
+    expect report("LOADS").has("t1/a 2408 4 0")
   })
 }
 
@@ -1115,17 +1078,17 @@ test "the typical count is the lower middle one, among the homes that have 60" {
       add_series(home, count, now, i => "{volts_at(i, [Dip { period }])} 500")
     }
 
-    expect_lines("LOADS", ["- 1000 3 1"])
+    expect report("LOADS") == ["- 1000 3 1"]
     add_series("r", 1_430, now, i => "{volts_at(i, [Dip { period: 17 }])} 500")
-    expect_lines("LOADS", ["- 1000 4 2"])
+    expect report("LOADS") == ["- 1000 4 2"]
   })
 }
 
 test "a blackout can leave a home too few readings for a load" {
   with_server(() => {
     add_blown_fuse(90, "49.99")
-    expect send("ana", "LOADS").lines().has("t1/a 0 4 4")
-    expect_lines("MOVES", [])
+    expect report("LOADS").has("t1/a 0 4 4")
+    expect report("MOVES") == []
   })
 }
 
@@ -1141,10 +1104,10 @@ test "a meter that has been stuck all day doesn't take a newer home off its wire
     })
 
     add_series("x", 1_430, now, i => "{if i % 2 == 1 { odd_volts } else { "127" }} 500")
-    send_all("ana", ["VERIFY a1 t1/a"])
-    expect_lines("WIRING", ["a1 t1/a verified", "a2 t1/a inferred", "x - no_match"])
-    send_all("ana", ["VERIFY x t1/b"])
-    expect_lines("WIRING", ["a1 t1/a verified", "a2 t1/a inferred", "x t1/b verified"])
+    send_all(["VERIFY a1 t1/a"])
+    expect report("WIRING") == ["a1 t1/a verified", "a2 t1/a inferred", "x - no_match"]
+    send_all(["VERIFY x t1/b"])
+    expect report("WIRING") == ["a1 t1/a verified", "a2 t1/a inferred", "x t1/b verified"]
   })
 }
 
@@ -1159,10 +1122,11 @@ test "with a stuck meter verified, a crew's mistake is disputed and the other gr
 
     add_metered("c1", 500, now, _ => "127")
     verify_t1()
-    send_all("ana", ["VERIFY a2 t1/b"])
-    expect_lines("GROUPS", ["disputed a1 a2 a3", "t1/b b1 b2 b3", "unnamed c2 c3"])
-    expect_lines("SUSPECTS", ["a1 t1/a verified disputed", "a2 t1/b verified disputed"])
-    expect_lines("VISITS", ["a1 disputed 500 1 0", "c2 unnamed 1000 2 0", "b2 unchecked 1000 2 0"])
+    send_all(["VERIFY a2 t1/b"])
+    expect report("GROUPS") == ["disputed a1 a2 a3", "t1/b b1 b2 b3", "unnamed c2 c3"]
+    expect report("SUSPECTS") == ["a1 t1/a verified disputed", "a2 t1/b verified disputed"]
+    expect report("VISITS")
+      == ["a1 disputed 500 1 0", "c2 unnamed 1000 2 0", "b2 unchecked 1000 2 0"]
   })
 }
 
@@ -1181,14 +1145,13 @@ fn add_swaying_around_c1(now: Int) {
   }
 
   verify_t1()
-  send_all("ana", ["VERIFY d1 t2/a"])
+  send_all(["VERIFY d1 t2/a"])
 }
 
 fn expect_phases_apart() {
-  expect_lines("GROUPS", [
-    "t1/a a1 a2", "t1/b b1 b2", "t2/a d1 d2", "unnamed e1 e2", "unnamed f1 f2",
-  ])
-  expect_lines("SUSPECTS", [])
+  expect report("GROUPS")
+    == ["t1/a a1 a2", "t1/b b1 b2", "t2/a d1 d2", "unnamed e1 e2", "unnamed f1 f2"]
+  expect report("SUSPECTS") == []
 }
 
 test "a verified meter with a slow clock doesn't merge another transformer's phases" {
@@ -1197,7 +1160,7 @@ test "a verified meter with a slow clock doesn't merge another transformer's pha
     add_swaying("c1", now - 60)
     add_swaying_around_c1(now)
     expect_phases_apart()
-    send_all("ana", ["VERIFY c2 t1/c"])
+    send_all(["VERIFY c2 t1/c"])
     expect_phases_apart()
   })
 }
