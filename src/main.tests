@@ -2,10 +2,14 @@
 import tasks
 import server/scenarios { checkpoint, power_loss, send_sigterm, set_disk_fault, start, write_bytes }
 import ./hillside { Plan }
-import ./readings { Hundredths }
+import ./readings { Volts, Watts }
 import ./samples
 import ./scenes/clients {
   add_home, port, report, seconds_now, send, send_all, send_readings, sign_in, token_of,
+}
+import ./scenes/homes {
+  branch, day_count, Home, install, install_street, install_t1, Letter, on_wire, periodic, steady,
+  street_move, verify_first,
 }
 
 with scenarios
@@ -15,6 +19,7 @@ fn with_server(scenario: fn()) {
   address = "127.0.0.1:{port}"
   engineers = "ENGINEERS=ana:{token_of("ana")},rui:{token_of("rui")}"
   scenarios.run(main, settings: [engineers, "--listen", address, "--meters", address], () => {
+    expect seconds_now() / 60 == samples.now  // The homes' readings end at that minute.
     sign_in("ana")
     scenario()
   })
@@ -198,16 +203,10 @@ test "a datagram whose reply comes twice is saved once" {
 
 // ## Reports
 
-// Adds h0 to h2 on t0/a, h3 to h5 on t0/b and h6 to h8 on t0/c, and sends their last three hours.
-fn add_hillside() {
-  shift = seconds_now() - samples.now * 60
-  for i, house in hillside.build(Plan { wires: 3, homes_per_wire: 3, minutes: 180 }) {
-    key = add_home("h{i}")
-    for batch in house.readings.chunks(45) {
-      fields = batch.map(each => "{each.minute * 60 + shift} {each.volts} {each.watts}")
-      expect send_readings("h{i}", key, fields.join(" ")) == "OK {batch.size} 0 0"
-    }
-  }
+// Simulates three hours of h0 to h2 on t0/a, h3 to h5 on t0/b and h6 to h8 on t0/c.
+fn install_hillside() {
+  houses = hillside.build(Plan { wires: 3, homes_per_wire: 3, minutes: 180 })
+  install(List.filled_by(houses.size, i => Home { name: "h{i}", readings: houses[i].readings }))
 }
 
 test "a report on no homes is empty" {
@@ -220,7 +219,7 @@ test "a report on no homes is empty" {
 
 test "readings and two verified homes give a wiring list, which survives a power failure" {
   with_server(() => {
-    add_hillside()
+    install_hillside()
     _ = add_home("new")
     send_all(["VERIFY h0 t0/a", "VERIFY h4 t0/b"])
     expected: List<Text> = [
@@ -247,7 +246,7 @@ test "readings and two verified homes give a wiring list, which survives a power
 
 test "a record is suspected only if the home is placed somewhere else" {
   with_server(() => {
-    add_hillside()
+    install_hillside()
     send_all([
       "VERIFY h0 t0/a", "RECORD h0 t9/a", "RECORD h1 t0/b", "RECORD h2 t0/a", "RECORD h3 t0/a",
     ])
@@ -261,7 +260,7 @@ test "a record is suspected only if the home is placed somewhere else" {
 
 test "verified homes that dip together but disagree are listed for a second look" {
   with_server(() => {
-    add_hillside()
+    install_hillside()
     send_all(["VERIFY h0 t0/a", "VERIFY h1 t0/b"])
     expect report("SUSPECTS") == ["h0 t0/a verified disputed", "h1 t0/b verified disputed"]
     expect report("GROUPS").has("disputed h0 h1 h2")
@@ -274,13 +273,8 @@ test "verified homes that dip together but disagree are listed for a second look
 // a and b dip at different times, and x and y dip with both.
 test "two neighbors that are as like one verified home as another both stay unassigned" {
   with_server(() => {
-    now = seconds_now()
-    for (home, period, offset) in [("a", 10, 2), ("b", 10, 7), ("x", 5, 2), ("y", 5, 2)] {
-      fields = List.filled_by(71, age => {
-        "{now - 60 * age} {if age % period == offset { 126 } else { 127 }} 0"
-      })
-
-      expect send_readings(home, add_home(home), fields.join(" ")) == "OK 71 0 0"
+    for (home, period, first) in [("a", 10, 8), ("b", 10, 3), ("x", 5, 3), ("y", 5, 3)] {
+      install([steady(home, watts: 0, count: 71).dipping(i => i % period == first)])
     }
 
     send_all(["VERIFY a t1/a", "VERIFY b t1/b"])
@@ -290,7 +284,7 @@ test "two neighbors that are as like one verified home as another both stay unas
 
 test "a home that was moved doesn't take its old neighbors with it" {
   with_server(() => {
-    add_hillside()
+    install_hillside()
     send_all(["VERIFY h0 t0/a", "MOVED h0 t0/c"])
     wiring = report("WIRING")
     expect wiring.size == 9 and wiring[..2] == ["h0 t0/c verified", "h1 - unnamed"]
@@ -301,16 +295,9 @@ test "a home that was moved doesn't take its old neighbors with it" {
   })
 }
 
-// Adds a home that has drawn a steady load for an hour.
-fn add_consumer(home: Str, watts: Int) {
-  now = seconds_now()
-  fields = List.filled_by(60, age => "{now - 60 * age} 127 {watts}")
-  expect send_readings(home, add_home(home), fields.join(" ")) == "OK 60 0 0"
-}
-
 test "each wire's load is totaled, along with what couldn't be placed or measured" {
   with_server(() => {
-    for (home, watts) in [("bar", 900), ("solar", -200), ("lost", 70)] { add_consumer(home, watts) }
+    install([steady("bar", 900, 60), steady("solar", -200, 60), steady("lost", 70, 60)])
     _ = add_home("silent")
     send_all(["VERIFY bar t0/a", "VERIFY solar t0/a", "VERIFY silent t0/b"])
     expect report("LOADS") == ["t0/a 700 2 0", "t0/b 0 1 1", "t0/c 0 0 0", "- 70 1 0"]
@@ -325,7 +312,7 @@ test "each transformer is evened out by itself, and a move that's been made isn'
       ("c", 900, "t1/a"),
       ("d", 900, "t1/a"),
     ] {
-      add_consumer(home, watts)
+      install([steady(home, Watts(watts), count: 60)])
       send_all(["VERIFY {home} {wire}"])
     }
 
@@ -338,7 +325,7 @@ test "each transformer is evened out by itself, and a move that's been made isn'
 
 test "after a silent day the guesses lapse, and the verification stands" {
   with_server(() => {
-    add_hillside()
+    install_hillside()
     send_all(["VERIFY h0 t0/a"])
     scenarios.move_clock(24h)
     wiring = report("WIRING")
@@ -372,61 +359,16 @@ test "whatever fails, a confirmed verification is kept" {
 
 // ## Moves while some of the load is in doubt
 
-// Adds a home whose readings are a minute apart and end at `now`. They're counted from 0.
-fn add_series(home: Str, count: Size, now: Int, volts_and_watts: fn(Int) -> Text) {
-  key = add_home(home)
-  fields = List.filled_by(count, i => "{now - 60 * (count - 1 - i)} {volts_and_watts(i)}")
-  for batch in fields.chunks(50) {
-    expect send_readings(home, key, batch.join(" ")) == "OK {batch.size} 0 0"
-  }
-}
-
-fn add_metered(home: Str, watts: Int, now: Int, volts_at: fn(Int) -> Text) {
-  add_series(home, 181, now, i => "{volts_at(i)} {watts}")
-}
-
-// Each home has a name, a period and its watts, and dips on every multiple of its period.
-fn add_periodic(homes: [(Str, Int, Int)]) {
-  now = seconds_now()
-  for (home, period, watts) in homes {
-    add_metered(home, watts, now, i => if i % period == 0 { "126" } else { "127" })
-  }
-
-  verify_t1()
-}
-
-fn verify_t1() {
-  send_all(["VERIFY a1 t1/a", "VERIFY b1 t1/b", "VERIFY c1 t1/c"])
-}
-
-// Without the extra homes, the phases of t1 carry 2,000, 1,000 and 1,500 W.
-fn add_street(extra: [(Str, Int, Int)]) {
-  usual: List<(Str, Int, Int)> = [
-    ("a1", 7, 500),
-    ("a2", 7, 500),
-    ("a3", 7, 500),
-    ("a4", 7, 500),
-    ("b1", 11, 500),
-    ("b2", 11, 500),
-    ("c1", 13, 750),
-    ("c2", 13, 750),
-  ]
-
-  add_periodic(usual + extra)
-}
-
-const move_a = "a2 t1/a t1/b 500"
-
 test "with every home placed, a home is moved from the heaviest phase to the lightest" {
   with_server(() => {
-    add_street([])
-    expect report("MOVES") == [move_a]
+    install_street()
+    expect report("MOVES") == [street_move]
   })
 }
 
 test "nothing is moved to a phase that an unnamed branch may already have filled" {
   with_server(() => {
-    add_street([("x1", 17, 500), ("x2", 17, 500)])
+    install_street(branch())
     expect report("WIRING").last_items(2) == ["x1 - unnamed", "x2 - unnamed"]
     expect report("LOADS") == ["t1/a 2000 4 0", "t1/b 1000 2 0", "t1/c 1500 2 0", "- 1000 2 0"]
     expect report("MOVES") == []
@@ -435,7 +377,7 @@ test "nothing is moved to a phase that an unnamed branch may already have filled
 
 test "verifying an unnamed branch settles which moves help" {
   with_server(() => {
-    add_street([("x1", 17, 500), ("x2", 17, 500)])
+    install_street(branch())
     send_all(["VERIFY x1 t1/b"])
     expect report("MOVES") == []
     send_all(["UNVERIFY x1", "VERIFY x1 t1/a"])
@@ -445,11 +387,11 @@ test "verifying an unnamed branch settles which moves help" {
 
 test "a record on another transformer takes a home out of doubt, and doesn't place it" {
   with_server(() => {
-    add_street([("x1", 17, 500), ("x2", 17, 500)])
+    install_street(branch())
     wiring = report("WIRING")
     groups = report("GROUPS")
     send_all(["RECORD x1 t2/a", "RECORD x2 t2/a"])
-    expect report("MOVES") == [move_a]
+    expect report("MOVES") == [street_move]
     send_all(["RECORD x2 t1/a"])
     expect report("MOVES") == []
     expect report("WIRING") == wiring
@@ -460,35 +402,35 @@ test "a record on another transformer takes a home out of doubt, and doesn't pla
 test "a move has to narrow the smaller gap by 100 W, and an export counts as a load" {
   (watts, is_moved) = each((250, true), (251, false), (-251, false))
   with_server(() => {
-    add_street([("x1", 17, 200), ("x2", 17, watts)])
-    expect report("MOVES") == if is_moved { [move_a] } else { [] }
+    install_street(branch(200, Watts(watts)))
+    expect report("MOVES") == if is_moved { [street_move] } else { [] }
   })
 }
 
 test "a silent home counts as the heaviest, unless it's verified on the third phase" {
   with_server(() => {
-    add_street([])
+    install_street()
     _ = add_home("x1")
     expect report("MOVES") == []
     send_all(["VERIFY x1 t1/b"])
     expect report("MOVES") == []
     send_all(["UNVERIFY x1", "VERIFY x1 t1/c"])
-    expect report("MOVES") == [move_a]
+    expect report("MOVES") == [street_move]
   })
 }
 
 test "the allowance comes off the gap that earlier moves leave" {
   with_server(() => {
-    add_street([("a5", 7, 500), ("a6", 7, 500)])
+    install_street(a: [500; 6])
     _ = add_home("x1")
-    expect report("MOVES") == [move_a]
+    expect report("MOVES") == [street_move]
   })
 }
 
 // If x1 exports 750 W, the move would turn a gap of 250 W into one of 750 W.
 test "nothing is moved off a phase that a silent home's export may already have lightened" {
   with_server(() => {
-    add_street([])
+    install_street()
     _ = add_home("x1")
     send_all(["VERIFY x1 t1/a"])
     expect report("MOVES") == []
@@ -499,15 +441,7 @@ test "nothing is moved off a phase that a silent home's export may already have 
 
 test "a home verified on the wrong wire doesn't get an even transformer made uneven" {
   with_server(() => {
-    add_periodic([
-      ("a1", 7, 500),
-      ("a2", 7, 500),
-      ("b1", 11, 500),
-      ("b2", 11, 500),
-      ("c1", 13, 500),
-      ("c2", 13, 500),
-    ])
-
+    install_street(a: [500; 2], c: [500; 2])
     send_all(["VERIFY b2 t1/a"])
     expect report("SUSPECTS") == ["b1 t1/b verified disputed", "b2 t1/a verified disputed"]
     expect report("LOADS") == ["t1/a 1500 3 0", "t1/b 500 1 0", "t1/c 1000 2 0", "- 0 0 0"]
@@ -518,17 +452,17 @@ test "a home verified on the wrong wire doesn't get an even transformer made une
 
 test "nothing is moved to a disputed wire until a crew settles it" {
   with_server(() => {
-    add_street([])
+    install_street()
     send_all(["VERIFY b2 t1/c"])
     expect report("MOVES") == []
     send_all(["UNVERIFY b2"])
-    expect report("MOVES") == [move_a]
+    expect report("MOVES") == [street_move]
   })
 }
 
 test "nothing is moved off a disputed wire, even from a group that isn't in the dispute" {
   with_server(() => {
-    add_street([("x1", 17, 500), ("x2", 17, 500)])
+    install_street(branch())
     send_all(["VERIFY x1 t1/a", "VERIFY x2 t2/a"])
     expect report("LOADS").has("t1/a 2500 5 0")
     expect report("MOVES") == []
@@ -537,18 +471,15 @@ test "nothing is moved off a disputed wire, even from a group that isn't in the 
 
 test "a transformer's other two wires are still evened out while one is disputed" {
   with_server(() => {
-    add_street([])
+    install_street()
     send_all(["VERIFY c2 t2/a"])
-    expect report("MOVES") == [move_a]
+    expect report("MOVES") == [street_move]
   })
 }
 
 // ## Homes that share little
 
-// Adds a home of 500 W that dips at these readings.
-fn add_dipping(home: Str, now: Int, dips: [Int]) {
-  add_metered(home, 500, now, i => if dips.has(i) { "126" } else { "127" })
-}
+fn dipping_at(name: Str, dips: [Int]) -> Home { steady(name).dipping(i => dips.has(i)) }
 
 // Verifies p, and returns the lines of WIRING and of GROUPS.
 fn judge_pair() -> Verdict {
@@ -563,23 +494,17 @@ const accepted = Verdict { wiring: ["p t1/a verified", "q t1/a inferred"], group
 
 test "two homes that share one step of the grid aren't put on one wire" {
   with_server(() => {
-    now = seconds_now()
-    for home in ["p", "q"] {
-      add_metered(home, 500, now, i => if i < 90 { "127" } else { "126" })
-    }
-
+    for home in ["p", "q"] { install([steady(home).dipping(i => i >= 90)]) }
     expect judge_pair() == refused
   })
 }
 
 test "one great step doesn't join two homes whose small dips differ" {
   with_server(() => {
-    now = seconds_now()
     for (home, period) in [("p", 7), ("q", 11)] {
-      add_metered(home, 500, now, i => {
-        volts = if i < 90 { 127 } else { 122 }
-        if i % period == 0 { "{volts - 1}.99" } else { "{volts}" }
-      })
+      install([
+        steady(home).dipping(i => i >= 90, centivolts: 500).dipping_every(period, centivolts: 1),
+      ])
     }
 
     expect judge_pair() == refused
@@ -588,9 +513,7 @@ test "one great step doesn't join two homes whose small dips differ" {
 
 fn expect_pair(p_dips: [Int], q_dips: [Int], expected: Verdict) {
   with_server(() => {
-    now = seconds_now()
-    add_dipping("p", now, p_dips)
-    add_dipping("q", now, q_dips)
+    install([dipping_at("p", p_dips), dipping_at("q", q_dips)])
     expect judge_pair() == expected
   })
 }
@@ -612,13 +535,13 @@ test "a likeness is accepted if it can do without its two best minutes" {
 // That's 3.79 standard errors. r is closer to each of them, but it ties between them and s.
 test "a pair that's refused alone is still refused beside homes that aren't in its group" {
   with_server(() => {
-    now = seconds_now()
-    add_dipping("p", now, [10, 20, 30, 40, 50, 60])
-    add_dipping("q", now, [10, 20, 30, 40, 70, 80])
+    install([dipping_at("p", [10, 20, 30, 40, 50, 60]), dipping_at("q", [10, 20, 30, 40, 70, 80])])
     expect judge_pair() == refused
 
-    add_dipping("r", now, [10, 20, 30, 40, 50, 60, 70, 80, 90, 100])
-    add_dipping("s", now, [50, 60, 70, 80, 90, 100])
+    install([
+      dipping_at("r", [10, 20, 30, 40, 50, 60, 70, 80, 90, 100]),
+      dipping_at("s", [50, 60, 70, 80, 90, 100]),
+    ])
     expect judge_pair() == Verdict {
       wiring: ["p t1/a verified", "q - no_match", "r - tied", "s - no_match"],
       groups: [],
@@ -636,14 +559,14 @@ const line_y = "y no_match 600 1 0"
 const line_z = "z too_few 0 1 1"
 
 // Adds an unnamed pair, a home that matches nobody and a silent one to the street.
-fn add_street_with_strays() {
-  add_street([("x1", 17, 200), ("x2", 17, -251), ("y", 19, 600)])
+fn install_street_with_strays() {
+  install_street(branch(200, -251) + [periodic("y", 19, 600)])
   _ = add_home("z")
 }
 
 test "a group with one verified home is listed until a second is verified" {
   with_server(() => {
-    add_street([])
+    install_street()
     expect report("VISITS") == [line_a, line_c, line_b]
     send_all(["VERIFY a2 t1/a"])
     expect report("VISITS") == [line_c, line_b]
@@ -654,7 +577,7 @@ test "a group with one verified home is listed until a second is verified" {
 
 test "unassigned homes are visited before unchecked groups, the most watts first" {
   with_server(() => {
-    add_street_with_strays()
+    install_street_with_strays()
     expect report("VISITS") == [line_y, line_x, line_z, line_a, line_c, line_b]
     send_all(["VERIFY x1 t1/b"])
     expect report("VISITS") == [line_y, line_z, line_a, line_c, line_b, "x2 unchecked 251 1 0"]
@@ -663,7 +586,7 @@ test "unassigned homes are visited before unchecked groups, the most watts first
 
 test "a dispute starts with the verification that fewest others agree with" {
   with_server(() => {
-    add_street([])
+    install_street()
     send_all(["VERIFY a2 t1/a", "VERIFY a3 t1/b"])
     expect report("VISITS") == ["a3 disputed 500 1 0", line_c, line_b]
     send_all(["SKIP a3"])
@@ -677,7 +600,7 @@ test "a dispute starts with the verification that fewest others agree with" {
 
 test "a dispute comes first even if it counts no home, and equal watts go by name" {
   with_server(() => {
-    add_street([("y", 19, 600), ("w", 23, 600)])
+    install_street([periodic("y", 19, 600), periodic("w", 23, 600)])
     send_all(["VERIFY b2 t2/a"])
     expect report("VISITS") == ["b1 disputed 0 0 0", "w no_match 600 1 0", line_y, line_a, line_c]
     expect report("VISITS t2") == ["b1 disputed 0 0 0", "w no_match 600 1 0", line_y]
@@ -696,7 +619,7 @@ test "VISITS orders names as WIRING does" {
 
 test "a transformer's visits are those with a home that's placed on it or in doubt for it" {
   with_server(() => {
-    add_street_with_strays()
+    install_street_with_strays()
     send_all(["RECORD x1 t2/a", "RECORD x2 t2/b", "RECORD y t1/c"])
     expect report("VISITS t1") == [line_y, line_z, line_a, line_c, line_b]
     expect report("VISITS T2") == [line_x, line_z]
@@ -721,7 +644,7 @@ test "VISITS takes one transformer at most, and not a wire" {
 
 test "a line names its first unmarked choice, or else comes last, and marks survive a crash" {
   with_server(() => {
-    add_street_with_strays()
+    install_street_with_strays()
     send_all(["SKIP x1"])
     with_x2: List<Text> = [line_y, "x2 unnamed 451 2 0", line_z, line_a, line_c, line_b]
     expect report("VISITS") == with_x2
@@ -748,7 +671,7 @@ test "a line names its first unmarked choice, or else comes last, and marks surv
 
 test "a mark outlasts a new key and a record, but not a verification or the home's removal" {
   with_server(() => {
-    add_street_with_strays()
+    install_street_with_strays()
     send_all(["SKIP y", "SKIP z"])
     expect send("REKEY y").starts_with("OK ")
     send_all(["RECORD y t1/a"])
@@ -774,10 +697,10 @@ test "a verified home's mark is cleared by VERIFY or MOVED on the same wire, and
 
 test "a mark can be set or cleared twice, and a marked home is still counted and moved" {
   with_server(() => {
-    add_street([])
+    install_street()
     send_all(["SKIP a2", "SKIP a2", "UNSKIP a3"])
     expect report("VISITS") == ["a3 unchecked 1500 3 0", line_c, line_b]
-    expect report("MOVES") == [move_a]
+    expect report("MOVES") == [street_move]
   })
 }
 
@@ -846,30 +769,18 @@ test "when crews skip and ask at once, each sees its own mark, and neither is lo
 
 const move_e = "e2 t2/b t2/a 400"
 
-// Homes of one period that are called a1, a2 and so on, with these watts.
-fn row(letter: Str, period: Int, watts: [Int]) -> List<(Text, Int, Int)> {
-  List.filled_by(watts.size, i => ("{letter}{i + 1}", period, watts[i]))
-}
-
-// Takes the watts of the homes on t1's phases. Those of t2 carry 800, 1,600 and 1,200 W.
-fn add_two_transformers(
-  a: [Int] = [500; 4],
-  b: [Int] = [500; 2],
-  c: [Int] = [750; 2],
-  extra: [(Text, Int, Int)] = [],
-) {
-  on_t1 = row("a", 7, a) + row("b", 11, b) + row("c", 13, c)
-  on_t2 = row("d", 17, [400; 2]) + row("e", 19, [400; 4]) + row("f", 23, [600; 2])
-  homes = on_t1 + on_t2 + extra
-  add_periodic(homes.map(home => (home.0[..], home.1, home.2)))
-  send_all(["VERIFY d1 t2/a", "VERIFY e1 t2/b", "VERIFY f1 t2/c"])
+// The wires of t2 carry 800, 1,600 and 1,200 W.
+fn install_t2() {
+  install(on_wire(:d, [400; 2]) + on_wire(:e, [400; 4]) + on_wire(:f, [600; 2]))
+  verify_first([:d, :e, :f])
 }
 
 test "a transformer's moves are its own lines of MOVES" {
   with_server(() => {
-    add_two_transformers()
-    expect report("MOVES") == [move_a, move_e]
-    expect report("MOVES t1") == [move_a]
+    install_street()
+    install_t2()
+    expect report("MOVES") == [street_move, move_e]
+    expect report("MOVES t1") == [street_move]
     expect report("MOVES T2") == [move_e]
     expect report("MOVES t9") == []
     expect report("MOVES t") == []
@@ -878,8 +789,9 @@ test "a transformer's moves are its own lines of MOVES" {
 
 test "a wire's moves are those that start from it, and not those that end on it" {
   with_server(() => {
-    add_two_transformers()
-    expect report("MOVES t1/a") == [move_a]
+    install_street()
+    install_t2()
+    expect report("MOVES t1/a") == [street_move]
     expect report("MOVES T2/B") == [move_e]
     for wire in ["t1/b", "t2/a", "t9/a"] { expect report("MOVES {wire}") == [] }
   })
@@ -887,8 +799,9 @@ test "a wire's moves are those that start from it, and not those that end on it"
 
 test "one place's moves keep their order" {
   with_server(() => {
-    add_two_transformers(a: [500; 8], c: [500; 2])
-    in_order: List<Text> = [move_a, "a3 t1/a t1/c 500", "a4 t1/a t1/b 500", "a5 t1/a t1/c 500"]
+    install_street(a: [500; 8], c: [500; 2])
+    install_t2()
+    in_order: List<Text> = [street_move, "a3 t1/a t1/c 500", "a4 t1/a t1/b 500", "a5 t1/a t1/c 500"]
     expect report("MOVES t1") == in_order
     expect report("MOVES t1/a") == in_order
     expect report("MOVES t1/c") == []
@@ -897,30 +810,33 @@ test "one place's moves keep their order" {
 
 test "two wires of a transformer can each have a move" {
   with_server(() => {
-    add_two_transformers(a: [500; 6], c: [500; 6])
-    expect report("MOVES t1") == [move_a, "c2 t1/c t1/b 500"]
-    expect report("MOVES t1/a") == [move_a]
+    install_street(a: [500; 6], c: [500; 6])
+    install_t2()
+    expect report("MOVES t1") == [street_move, "c2 t1/c t1/b 500"]
+    expect report("MOVES t1/a") == [street_move]
     expect report("MOVES t1/c") == ["c2 t1/c t1/b 500"]
   })
 }
 
 test "one place's moves allow for the homes in doubt for it" {
   with_server(() => {
-    add_two_transformers(extra: [("y1", 29, 600)])
+    install_street([periodic("y1", 29, 600)])
+    install_t2()
     expect report("MOVES t1") == []
     expect report("MOVES t1/a") == []
     send_all(["RECORD y1 t2/c"])
-    expect report("MOVES t1") == [move_a]
-    expect report("MOVES t1/a") == [move_a]
+    expect report("MOVES t1") == [street_move]
+    expect report("MOVES t1/a") == [street_move]
     expect report("MOVES t2") == []
   })
 }
 
 test "one place's moves take no notice of a mark, and end once they've been made" {
   with_server(() => {
-    add_two_transformers()
+    install_street()
+    install_t2()
     send_all(["SKIP a2"])
-    expect report("MOVES t1/a") == [move_a]
+    expect report("MOVES t1/a") == [street_move]
     send_all(["MOVED a2 t1/b"])
     expect report("MOVES t1/a") == []
     expect report("MOVES t1") == []
@@ -931,7 +847,8 @@ test "one place's moves take no notice of a mark, and end once they've been made
 // Made alone, a2's move would turn a gap of 100 W into one of 300 W.
 test "a wire's crew isn't given a move that only helps after another wire's, until that's made" {
   with_server(() => {
-    add_two_transformers(a: [1_200, 200], b: [600, 700], c: [0, 0])
+    install_street(a: [1_200, 200], b: [600, 700], c: [0, 0])
+    install_t2()
     expect report("MOVES t1") == ["b2 t1/b t1/c 700", "a2 t1/a t1/b 200"]
     expect report("MOVES t1/a") == []
     expect report("MOVES t1/b") == ["b2 t1/b t1/c 700"]
@@ -957,67 +874,24 @@ test "MOVES takes one place at most" {
 
 // ## Blackouts
 
-// The voltage falls by this much at each multiple of the period.
-data Dip { period: Int, centivolts: Int = 100 }
-
-fn volts_at(reading: Int, dips: [Dip]) -> Hundredths {
-  Hundredths.units(
-    12_700 - dips.filter(dip => reading % dip.period == 0).sum(dip => dip.centivolts)
-  )
-}
-
-// Homes whose names start with the same letter are on one wire.
-table wire_dip(letter: u8) -> Dip {
-  'a'  => Dip { period: 7 }
-  'b'  => Dip { period: 11 }
-  'c'  => Dip { period: 13 }
-  'd'  => Dip { period: 17 }
-  'e'  => Dip { period: 19 }
-  else => Dip { period: 23 }
-}
-
-fn live(home: Str, reading: Int, watts: Int) -> Text {
-  "{volts_at(reading, [wire_dip(home[0])])} {watts}"
-}
-
-fn homes_on(letter: Str, count: Size) -> List<Text> {
-  List.filled_by(count, i => "{letter}{i + 1}")
-}
-
 test "a wire that was dead for ten hours doesn't look light" {
   with_server(() => {
-    now = seconds_now()
-    for home in homes_on("a", 6) {
-      add_series(home, 1_430, now, i => if 720 <= i <= 1_319 { "0 0" } else { live(home, i, 500) })
-    }
-
-    for home in homes_on("b", 5) + homes_on("c", 5) {
-      add_series(home, 1_430, now, i => live(home, i, 500))
-    }
-
-    verify_t1()
+    on_a = on_wire(:a, [500; 6], day_count).map(home => home.dead(i => 720 <= i <= 1_319))
+    install_t1(on_a + on_wire(:b, [500; 5], day_count) + on_wire(:c, [500; 5], day_count))
     expect report("LOADS") == ["t1/a 3000 6 0", "t1/b 2500 5 0", "t1/c 2500 5 0", "- 0 0 0"]
     expect report("MOVES") == []
   })
 }
 
 // From reading `first` on, the four homes on t1/a draw nothing, at these volts.
-fn add_blown_fuse(first: Int, volts: Str) {
-  now = seconds_now()
-  for home in homes_on("a", 4) {
-    add_series(home, 181, now, i => if i >= first { "{volts} 0" } else { live(home, i, 500) })
-  }
-
-  for home in homes_on("b", 5) + homes_on("c", 5) {
-    add_series(home, 181, now, i => live(home, i, 200))
-  }
-
-  verify_t1()
+fn install_blown_fuse(first: Int, volts: Volts) {
+  on_a = on_wire(:a, [500; 4]).map(home => home.dead(i => i >= first, volts))
+  install_t1(on_a + on_wire(:b, [200; 5]) + on_wire(:c, [200; 5]))
 }
 
 test "load is taken off a heavy wire whose fuse is still blown" {
   with_server(() => {
-    add_blown_fuse(91, "49.99")
+    install_blown_fuse(91, 49.99)
     expect report("LOADS").has("t1/a 2000 4 0")
     expect report("MOVES t1/a") == ["a2 t1/a t1/b 500"]
   })
@@ -1025,7 +899,7 @@ test "load is taken off a heavy wire whose fuse is still blown" {
 
 test "a reading of 50 V counts" {
   with_server(() => {
-    add_blown_fuse(91, "50")
+    install_blown_fuse(91, 50)
     expect report("LOADS").has("t1/a 1004 4 0")
   })
 }
@@ -1043,22 +917,19 @@ test "a blackout is still the first reading for its minute" {
 
 // Three equal wires, whose homes draw five times as much in the last three hours. The meters on
 // t1/a send only their last `count` readings.
-fn add_busy_evening(count: Size) {
-  now = seconds_now()
-  for home in homes_on("a", 4) + homes_on("b", 4) + homes_on("c", 4) {
-    first = if home.starts_with("a") { 1_430 - count } else { 0 }
-    add_series(home, 1_430 - first, now, i => {
-      live(home, first + i, if first + i < 1_250 { 300 } else { 1_500 })
-    })
-  }
+fn install_busy_evening(count: Size) {
+  on_a = busy_homes(:a).map(home => home.only_last(count))
+  install_t1(on_a + busy_homes(:b) + busy_homes(:c))
+}
 
-  verify_t1()
+fn busy_homes(letter: Letter) -> List<Home> {
+  on_wire(letter, [300; 4], day_count).map(home => home.drawing(1_500, i => i >= 1_250))
 }
 
 test "new meters' busy hours aren't set against their neighbors' whole day" {
   count = each(120, 714)
   with_server(() => {
-    add_busy_evening(count)
+    install_busy_evening(count)
     expect report("LOADS") == ["t1/a 0 4 4", "t1/b 1804 4 0", "t1/c 1804 4 0", "- 0 0 0"]
     expect report("MOVES") == []
   })
@@ -1066,27 +937,24 @@ test "new meters' busy hours aren't set against their neighbors' whole day" {
 
 test "half the typical count of readings is enough for a load" {
   with_server(() => {
-    add_busy_evening(715)
+    install_busy_evening(715)
     expect report("LOADS").has("t1/a 2408 4 0")
   })
 }
 
 test "the typical count is the lower middle one, among the homes that have 60" {
   with_server(() => {
-    now = seconds_now()
-    for (home, count, period) in [("p", 60, 7), ("q", 1_430, 11), ("s", 59, 13)] {
-      add_series(home, count, now, i => "{volts_at(i, [Dip { period }])} 500")
-    }
-
+    install([periodic("p", 7, count: 60), periodic("q", 11, count: day_count)])
+    install([periodic("s", 13, count: 59)])
     expect report("LOADS") == ["- 1000 3 1"]
-    add_series("r", 1_430, now, i => "{volts_at(i, [Dip { period: 17 }])} 500")
+    install([periodic("r", 17, count: day_count)])
     expect report("LOADS") == ["- 1000 4 2"]
   })
 }
 
 test "a blackout can leave a home too few readings for a load" {
   with_server(() => {
-    add_blown_fuse(90, "49.99")
+    install_blown_fuse(90, 49.99)
     expect report("LOADS").has("t1/a 0 4 4")
     expect report("MOVES") == []
   })
@@ -1095,16 +963,12 @@ test "a blackout can leave a home too few readings for a load" {
 // ## Stuck meters
 
 test "a meter that has been stuck all day doesn't take a newer home off its wire" {
-  odd_volts = each("127", "127.1")
+  flicker = each(0, 10)
   with_server(() => {
-    now = seconds_now()
-    add_series("a1", 121, now, i => live("a1", i, 500))
-    add_series("a2", 121, now, i => {
-      "{volts_at(i, [wire_dip('a'), Dip { period: 5, centivolts: 40 }])} 500"
-    })
-
-    add_series("x", 1_430, now, i => "{if i % 2 == 1 { odd_volts } else { "127" }} 500")
-    send_all(["VERIFY a1 t1/a"])
+    on_a = on_wire(:a, [500; 2], count: 121)
+    stuck = steady("x", count: day_count).dipping(i => i % 2 == 1, centivolts: -flicker)
+    install([on_a[0], on_a[1].dipping_every(5, centivolts: 40), stuck])
+    verify_first([:a])
     expect report("WIRING") == ["a1 t1/a verified", "a2 t1/a inferred", "x - no_match"]
     send_all(["VERIFY x t1/b"])
     expect report("WIRING") == ["a1 t1/a verified", "a2 t1/a inferred", "x t1/b verified"]
@@ -1113,15 +977,13 @@ test "a meter that has been stuck all day doesn't take a newer home off its wire
 
 test "with a stuck meter verified, a crew's mistake is disputed and the other groups stay" {
   with_server(() => {
-    now = seconds_now()
-    periods = [17, 19, 23, 29, 31, 37, 43, 47]
-    for at, home in homes_on("a", 3) + homes_on("b", 3) + ["c2", "c3"] {
-      dips = [wire_dip(home[0]), Dip { period: periods[at], centivolts: 30 }]
-      add_metered(home, 500, now, i => "{volts_at(i, dips)}")
+    own_periods = [17, 19, 23, 29, 31, 37, 43, 47]
+    for i, home in on_wire(:a, [500; 3]) + on_wire(:b, [500; 3]) + on_wire(:c, [500; 3])[1..] {
+      install([home.dipping_every(own_periods[i], centivolts: 30)])
     }
 
-    add_metered("c1", 500, now, _ => "127")
-    verify_t1()
+    install([steady("c1")])
+    verify_first([:a, :b, :c])
     send_all(["VERIFY a2 t1/b"])
     expect report("GROUPS") == ["disputed a1 a2 a3", "t1/b b1 b2 b3", "unnamed c2 c3"]
     expect report("SUSPECTS") == ["a1 t1/a verified disputed", "a2 t1/b verified disputed"]
@@ -1132,20 +994,16 @@ test "with a stuck meter verified, a crew's mistake is disputed and the other gr
 
 // ## One bad verified home
 
-// t1 sways at every fourth reading, and t2 at every fifth.
-fn add_swaying(home: Str, now: Int) {
-  sway = Dip { period: if home[0] <= 'c' { 4 } else { 5 }, centivolts: 400 }
-  add_metered(home, 500, now, i => "{volts_at(i, [wire_dip(home[0]), sway])}")
+// Two homes. t1 sways by 4 V at every fourth reading, and t2 at every fifth.
+fn swaying(letter: Letter) -> List<Home> {
+  period = if letter.wire.starts_with("t1/") { 4 } else { 5 }
+  on_wire(letter, [500; 2]).map(home => home.dipping_every(period, centivolts: 400))
 }
 
-// Adds two homes on each wire of t1 and t2, apart from c1, and verifies a1, b1, c1 and d1.
-fn add_swaying_around_c1(now: Int) {
-  for home in ["a", "b", "c", "d", "e", "f"].flat_map(letter => homes_on(letter, 2)) {
-    if home != "c1" { add_swaying(home, now) }
-  }
-
-  verify_t1()
-  send_all(["VERIFY d1 t2/a"])
+// Installs the swaying homes of every wire, with this one as c1, and verifies a1, b1, c1 and d1.
+fn install_swaying_with(c1: Home) {
+  install([c1] + Letter.all.flat_map(swaying).filter(home => home.name != "c1"))
+  verify_first([:a, :b, :c, :d])
 }
 
 fn expect_phases_apart() {
@@ -1156,9 +1014,7 @@ fn expect_phases_apart() {
 
 test "a verified meter with a slow clock doesn't merge another transformer's phases" {
   with_server(() => {
-    now = seconds_now()
-    add_swaying("c1", now - 60)
-    add_swaying_around_c1(now)
+    install_swaying_with(swaying(:c)[0].with_slow_clock())
     expect_phases_apart()
     send_all(["VERIFY c2 t1/c"])
     expect_phases_apart()
@@ -1167,10 +1023,7 @@ test "a verified meter with a slow clock doesn't merge another transformer's pha
 
 test "a home from elsewhere that's verified by mistake doesn't merge any phases" {
   with_server(() => {
-    now = seconds_now()
-    dips = [Dip { period: 9, centivolts: 400 }, Dip { period: 29 }]
-    add_metered("c1", 500, now, i => "{volts_at(i, dips)}")
-    add_swaying_around_c1(now)
+    install_swaying_with(periodic("c1", 29).dipping_every(9, centivolts: 400))
     expect_phases_apart()
   })
 }

@@ -2,7 +2,9 @@
 import ./readings { Hundredths, Reading, Volts }
 import ./state { MeterKey }
 
-pub const now = 30_000_000  // This minute is on the hour.
+// The minute in which a scene starts, which is 09:00 UTC on 2027-03-01.
+pub const now = 30_064_860
+
 pub const key: MeterKey = "0123456789abcdef0123456789abcdef"
 
 // One reading a minute, ending now. The readings count from 0.
