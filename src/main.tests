@@ -53,3 +53,15 @@ test "a report on no homes is empty" {
     }
   })
 }
+
+test "a request may end with a carriage return, and a command has to be in capitals" {
+  with_server(() => {
+    expect report("LOADS") == ["- 0 0 0"]
+    expect report("LOADS\r") == ["- 0 0 0"]
+    expect send("LOADS t1") == "ERR args"
+    expect send("MOVED nobody t1/a") == "ERR missing"
+    reply = write_bytes("ana", "loads\n", 1s)
+    expect reply.bytes() == "ERR unknown\n"
+    expect reply.is_closed()
+  })
+}

@@ -29,6 +29,16 @@ test "a blackout is still the first reading for its minute" {
   })
 }
 
+test "a datagram may have 1,400 bytes, and a longer one gets no reply" {
+  with_server(() => {
+    key = add_home("casa")
+    reading = "{seconds_now()} 127 300"
+    room = 1_400 - 64 - " casa ".size  // A signature has 64 digits.
+    expect send_readings("casa", key, reading.pad_end(room + 1)) == ""
+    expect send_readings("casa", key, reading.pad_end(room)) == "OK 1 0 0"
+  })
+}
+
 test "only a home's current key can report for it" {
   with_server(() => {
     old_key = add_home("casa")

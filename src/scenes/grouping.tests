@@ -3,7 +3,9 @@ import server/scenarios { power_loss, start }
 import /src/hillside { Plan }
 import /src/main { with_server }
 import ./clients { add_home, report, send_all, sign_in }
-import ./homes { day_count, Home, install, Letter, on_wire, periodic, steady, verify_first }
+import ./homes {
+  day_count, Home, install, install_street, Letter, on_wire, periodic, steady, verify_first,
+}
 
 with scenarios
 
@@ -66,6 +68,19 @@ test "verified homes that dip together but disagree are listed for a second look
   })
 }
 
+test "SUSPECTS lists the records before the disputes, and a home may be among both" {
+  with_server(() => {
+    install_street()
+    send_all(["RECORD b2 t1/b", "RECORD c2 t1/a", "VERIFY b2 t1/c"])
+    expect report("SUSPECTS") == [
+      "b2 t1/c verified recorded t1/b",
+      "c2 t1/c inferred recorded t1/a",
+      "b1 t1/b verified disputed",
+      "b2 t1/c verified disputed",
+    ]
+  })
+}
+
 // a and b dip at different times, and x and y dip with both.
 test "two neighbors that are as like one verified home as another both stay unassigned" {
   with_server(() => {
@@ -77,6 +92,19 @@ test "two neighbors that are as like one verified home as another both stay unas
     expect report("WIRING") == ["a t1/a verified", "b t1/b verified", "x - tied", "y - tied"]
   })
 }
+
+test "after a silent day the guesses lapse, and the verification stands" {
+  with_server(() => {
+    install_hillside()
+    send_all(["VERIFY h0 t0/a"])
+    scenarios.move_clock(24h)
+    wiring = report("WIRING")
+    expect wiring.size == 9 and wiring[..2] == ["h0 t0/a verified", "h1 - too_few"]
+    expect report("GROUPS") == []
+  })
+}
+
+// ## Homes that a crew has moved
 
 test "a home that was moved doesn't take its old neighbors with it" {
   with_server(() => {
@@ -91,14 +119,25 @@ test "a home that was moved doesn't take its old neighbors with it" {
   })
 }
 
-test "after a silent day the guesses lapse, and the verification stands" {
+test "a moved home keeps its record, and takes its load with it" {
   with_server(() => {
-    install_hillside()
-    send_all(["VERIFY h0 t0/a"])
-    scenarios.move_clock(24h)
-    wiring = report("WIRING")
-    expect wiring.size == 9 and wiring[..2] == ["h0 t0/a verified", "h1 - too_few"]
-    expect report("GROUPS") == []
+    install_street()
+    send_all(["RECORD a2 t1/a", "MOVED a2 t1/b"])
+    expect report("SUSPECTS") == ["a2 t1/b verified recorded t1/a"]
+    expect report("LOADS") == ["t1/a 1500 3 0", "t1/b 1500 3 0", "t1/c 1500 2 0", "- 0 0 0"]
+    expect report("GROUPS") == ["t1/a a1 a3 a4", "t1/b b1 b2", "t1/c c1 c2"]
+  })
+}
+
+test "a mistyped MOVED can't be undone, so the home's old group needs another verification" {
+  with_server(() => {
+    install_street()
+    send_all(["MOVED a1 t1/b", "UNVERIFY a1", "VERIFY a1 t1/a"])
+    expect report("GROUPS") == ["unnamed a2 a3 a4", "t1/b b1 b2", "t1/c c1 c2"]
+    expect report("MOVES") == []
+    send_all(["VERIFY a2 t1/a"])
+    expect report("GROUPS") == ["t1/a a2 a3 a4", "t1/b b1 b2", "t1/c c1 c2"]
+    expect report("MOVES") == ["a1 t1/a t1/b 500"]
   })
 }
 

@@ -1,9 +1,12 @@
 // LOADS, and which loads are known.
 import server/scenarios
 import /src/main { with_server }
-import /src/readings { Volts }
+import /src/readings { Volts, Watts }
 import ./clients { add_home, report, send_all }
-import ./homes { day_count, Home, install, install_t1, Letter, on_wire, periodic, steady }
+import ./homes {
+  day_count, Home, install, install_street, install_t1, Letter, on_wire, periodic, steady,
+  street_move,
+}
 
 with scenarios
 
@@ -13,6 +16,14 @@ test "each wire's load is totaled, along with what couldn't be placed or measure
     _ = add_home("silent")
     send_all(["VERIFY bar t0/a", "VERIFY solar t0/a", "VERIFY silent t0/b"])
     expect report("LOADS") == ["t0/a 700 2 0", "t0/b 0 1 1", "t0/c 0 0 0", "- 70 1 0"]
+  })
+}
+
+test "an average is rounded toward zero" {
+  (first, line) = each((-159, "- -100 1 0"), (-160, "- -101 1 0"))
+  with_server(() => {
+    install([steady("solar", -100, count: 60).drawing(Watts(first), i => i == 0)])
+    expect report("LOADS") == [line]
   })
 }
 
@@ -56,7 +67,48 @@ test "a blackout can leave a home too few readings for a load" {
   })
 }
 
+// y has 91 live readings, which is just half of 181.
+test "a home that's dead in every other minute has a load, but no changes" {
+  with_server(() => {
+    install_street([steady("y", 400).dead(i => i % 2 == 1)])
+    expect report("VISITS")[0] == "y too_few 400 1 0"
+    expect report("MOVES") == [street_move]
+  })
+}
+
+test "with one live reading fewer, that home's load isn't known, and it holds the move back" {
+  with_server(() => {
+    install_street([steady("y", 400).dead(i => i % 2 == 0)])
+    expect report("VISITS")[0] == "y too_few 0 1 1"
+    expect report("MOVES") == []
+  })
+}
+
 // ## New meters
+
+// a5 is like a4, but sends only its last readings.
+fn install_street_with_a5(count: Size) {
+  install_street([periodic("a5", Letter.a.period).only_last(count)])
+}
+
+test "a new meter gets its wire before its load is known" {
+  with_server(() => {
+    install_street_with_a5(90)
+    expect report("GROUPS").has("t1/a a1 a2 a3 a4 a5")
+    expect report("LOADS").has("t1/a 2000 5 1")
+    expect report("VISITS")
+      == ["a2 unchecked 1500 4 1", "c2 unchecked 750 1 0", "b2 unchecked 500 1 0"]
+    expect report("MOVES") == []
+  })
+}
+
+test "with one reading more, that meter's load is known, and a move is suggested" {
+  with_server(() => {
+    install_street_with_a5(91)
+    expect report("LOADS").has("t1/a 2500 5 0")
+    expect report("MOVES") == [street_move]
+  })
+}
 
 // Three equal wires, whose homes draw five times as much in the last three hours. The meters on
 // t1/a send only their last `count` readings.
