@@ -220,7 +220,7 @@ Proved, of the loads (src/survey.stet, src/readings.stet and src/state.stet):
 - No reading under 50 V is among those that a report is worked out from.
 - Going by those readings, a home's load is known just when it has 60, and half the typical count. No load, known or not, affects a home's wire or group.
 
-Proved, of the moves (src/moves.stet and src/moves_help.stet), with or without an argument:
+Proved, of the moves (src/moves.stet and src/moves_proof.stet), with or without an argument:
 - A move starts from its home's wire, shifts that home's own average load, and stays on its transformer. No home is moved twice. By the known loads, the moves together leave no phase heavier than the heaviest was.
 - No move starts from or ends on a wire where a home in a disputed group was verified. A group is disputed whenever two of its homes were verified on different wires.
 - A transformer's moves are worked out from all the homes placed on it, and all the unassigned ones.

@@ -11,9 +11,11 @@ const tolerance_percent = 10
 // The watts on phases a, b and c.
 pub type Totals = [Int; 3]
 
-// The most watts that the totals may leave out, in either direction. The unassigned homes may be on
-// any phase, and `silent` is for each phase's own homes whose load isn't known.
-pub data Doubt { unassigned: Size, silent: [Size; 3] }
+// The most watts that the totals may leave out, in either direction.
+pub data Doubt {
+  unassigned_watts: Size,    // For the unassigned homes, which may be on any phase.
+  unknown_watts: [Size; 3],  // For each phase's own homes whose load isn't known.
+}
 
 pub data Move { home: HomeId, watts: Watts, from: Phase, to: Phase }
 
@@ -110,12 +112,14 @@ fn is_worthwhile(move: Move, totals: Totals, doubt: Doubt) -> Bool {
   before * 100 > average * tolerance_percent and before - after >= min_narrowing
 }
 
-// The allowance leaves out the source's silent homes, which narrow the gap too if they export.
+// The allowance leaves out the source's unknown loads, which narrow the gap too if they're exports.
 fn is_sure_to_help(move: Move, totals: Totals, doubt: Doubt) -> Bool {
-  move.watts < gap(move, totals) - allowance(move, doubt) - doubt.silent[Int(move.from)]
+  move.watts < gap(move, totals) - allowance(move, doubt) - doubt.unknown_watts[Int(move.from)]
 }
 
-fn allowance(move: Move, doubt: Doubt) -> Int { doubt.unassigned + doubt.silent[Int(move.to)] }
+fn allowance(move: Move, doubt: Doubt) -> Int {
+  doubt.unassigned_watts + doubt.unknown_watts[Int(move.to)]
+}
 
 fn gap(move: Move, totals: Totals) -> Int { totals[Int(move.from)] - totals[Int(move.to)] }
 
@@ -133,7 +137,7 @@ spec fn gap_after(start: Totals, earlier: [Move], move: Move) -> Int {
 }
 
 spec fn most_hidden(doubt: Doubt, move: Move) -> Int {
-  doubt.unassigned + doubt.silent[Int(move.from)] + doubt.silent[Int(move.to)]
+  doubt.unassigned_watts + doubt.unknown_watts[Int(move.from)] + doubt.unknown_watts[Int(move.to)]
 }
 
 spec fn is_within(watts: Int, totals: Totals) -> Bool {

@@ -1,3 +1,5 @@
+const no_doubt = Doubt { unassigned_watts: 0, unknown_watts: [0; 3] }
+
 // Returns the totals at the start and after each move, when any home may go to any phase.
 fn steps(homes: [(Phase, Watts)]) -> List<Totals> {
   var totals: Totals = [0, 0, 0], possible = List<Move>()
@@ -9,7 +11,7 @@ fn steps(homes: [(Phase, Watts)]) -> List<Totals> {
   }
 
   var history: List<Totals> = [totals]
-  for move in choose(totals, Doubt { unassigned: 0, silent: [0, 0, 0] }, possible) {
+  for move in choose(totals, no_doubt, possible) {
     totals[Int(move.from)] -= move.watts
     totals[Int(move.to)] += move.watts
     history.push(totals)
@@ -52,6 +54,6 @@ test "a move that's left out neither stops later ones nor counts as made, and a 
   moves = [("too-big", 600), ("first", 200), ("used-up", 100), ("last", 99)].map(
     ((home, watts)) => Move { home: HomeId(home), watts: Watts(watts), from: :a, to: :b }
   )
-  kept = keep_helpful([500, 0, 0], Doubt { unassigned: 0, silent: [0; 3] }, moves)
+  kept = keep_helpful([500, 0, 0], no_doubt, moves)
   expect kept.map(move => move.home[..]) == ["first", "last"]
 }

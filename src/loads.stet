@@ -2,17 +2,17 @@
 import ./names { Phase, Transformer, Wire }
 import ./wiring { Entry }
 
-// `unmeasured` counts the homes whose load isn't known, and so isn't in `watts`.
-pub data Load { watts: Int, homes: Size, unmeasured: Size }
+// `unknown_count` counts the homes whose load isn't known, and so isn't in `watts`.
+pub data Load { watts: Int, homes: Size, unknown_count: Size }
 
 // With no wire, this is the load of the unassigned homes.
 pub fn on(wire: Wire?, entries: [Entry]) -> Load {
-  claim result.watts == known_watts(wire, entries)
-  claim result.unmeasured == silent_count(wire, entries)
+  claim result.watts == net_watts(wire, entries)
+  claim result.unknown_count == unknown_count(wire, entries)
 
   homes = entries.filter(entry => entry.placement.wire() == wire)
-  measured = homes.filter_map(entry => entry.watts)
-  Load { watts: measured.sum(), homes: homes.size, unmeasured: homes.size - measured.size }
+  known = homes.filter_map(entry => entry.watts)
+  Load { watts: known.sum(), homes: homes.size, unknown_count: homes.size - known.size }
 }
 
 // The homes that are placed on each transformer, in the order of the transformers' names.
@@ -50,10 +50,11 @@ pub spec fn placed_on(transformer: Transformer, entries: [Entry]) -> [Entry] {
   entries.filter(entry => entry.placement.wire()?.transformer == transformer)
 }
 
-pub spec fn known_watts(wire: Wire?, entries: [Entry]) -> Int {
+// The known loads with their signs, so that an export takes load off its wire.
+pub spec fn net_watts(wire: Wire?, entries: [Entry]) -> Int {
   entries.sum(entry => if entry.placement.wire() == wire { entry.watts else 0 } else { 0 })
 }
 
-pub spec fn silent_count(wire: Wire?, entries: [Entry]) -> Int {
+pub spec fn unknown_count(wire: Wire?, entries: [Entry]) -> Int {
   entries.count(entry => entry.placement.wire() == wire and entry.watts is none)
 }

@@ -1,5 +1,5 @@
 // Decides which homes may be moved, and to which phases. balance.stet picks among those moves.
-part moves_help
+part moves_proof
 
 import ./balance { Doubt, Move, Totals }
 import ./loads
@@ -173,7 +173,7 @@ fn suggest(transformer: Transformer, homes: [Entry], unassigned: [Entry]) -> Lis
 
   unplaced = find_unplaced(unassigned)
   trusted = loads.wires_of(transformer)
-    .filter(wire => is_load_known(wire, homes, unplaced) and not is_disputed(wire, homes))
+    .filter(wire => is_accounted_for(wire, homes, unplaced) and not is_disputed(wire, homes))
   possible = possible_moves(transformer, homes, trusted.map(wire => wire.phase))
   balance.choose(
     known_totals(transformer, homes),
@@ -184,24 +184,25 @@ fn suggest(transformer: Transformer, homes: [Entry], unassigned: [Entry]) -> Lis
 
 fn known_totals(transformer: Transformer, homes: [Entry]) -> Totals {
   claim every phase: Phase {
-    result[Int(phase)] == loads.known_watts(Wire { transformer, phase }, homes)
+    result[Int(phase)] == loads.net_watts(Wire { transformer, phase }, homes)
   }
 
   for_each_phase(phase => loads.on(Wire { transformer, phase }, homes).watts)
 }
 
 fn find_doubt(transformer: Transformer, homes: [Entry], unassigned: [Entry]) -> Doubt {
-  claim result.unassigned == watts_in_doubt(transformer, unassigned, largest_known_load(homes))
+  claim result.unassigned_watts
+    == watts_in_doubt(transformer, unassigned, largest_known_load(homes))
   claim every phase: Phase {
-    result.silent[Int(phase)]
-      == loads.silent_count(Wire { transformer, phase }, homes) * largest_known_load(homes)
+    result.unknown_watts[Int(phase)]
+      == loads.unknown_count(Wire { transformer, phase }, homes) * largest_known_load(homes)
   }
 
   heaviest = largest_known_load(homes)
   Doubt {
-    unassigned: load_in_doubt(transformer, unassigned, heaviest),
-    silent: for_each_phase(
-      phase => loads.on(Wire { transformer, phase }, homes).unmeasured * heaviest
+    unassigned_watts: load_in_doubt(transformer, unassigned, heaviest),
+    unknown_watts: for_each_phase(
+      phase => loads.on(Wire { transformer, phase }, homes).unknown_count * heaviest
     ),
   }
 }
@@ -256,10 +257,10 @@ fn possible_moves(transformer: Transformer, homes: [Entry], phases: [Phase]) -> 
 }
 
 // A wire may look light only because its homes haven't been found. Moves would then overload it.
-fn is_load_known(wire: Wire, homes: [Entry], unplaced: Unplaced) -> Bool {
+fn is_accounted_for(wire: Wire, homes: [Entry], unplaced: Unplaced) -> Bool {
   if homes.any(home => home.group?.name == :named(wire)) { return true }
   load = loads.on(wire, homes)
-  load.unmeasured == 0 and match unplaced {
+  load.unknown_count == 0 and match unplaced {
     :nobody => true
     :some_homes => load.homes > 0
     :a_whole_group => false

@@ -51,7 +51,7 @@ test "nothing is moved to a phase that may be carrying an unnamed group" {
   expect moves_with([nameless, alone_on(:c, 10)]).is_empty()
 }
 
-test "nothing is moved to a phase whose only meter is silent" {
+test "nothing is moved to a phase whose only home's load isn't known" {
   expect moves_with([alone_on(:b, none)]) == ["bar to c"]
 
   // Here the gap is wide enough to cover the allowance.
@@ -96,7 +96,7 @@ test "the choice among the moves that qualify goes by the whole gap" {
   expect moves_among(homes + [stray_of(400)]) == ["a1 to b"]
 }
 
-test "a silent home on the source only stops a move that its export could make useless" {
+test "an unknown load on the source only stops a move that an export could make useless" {
   homes = homes_on(:a, [500, 500, 500]) + [alone_on(:a, none)] + homes_on(:c, [500, 500])
   expect moves_among(homes + [alone_on(:b, 499)]) == ["a1 to b"]
   expect moves_among(homes + [alone_on(:b, 500)]).is_empty()

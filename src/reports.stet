@@ -121,7 +121,7 @@ fn load_lines(entries: [Entry]) -> List<Text> {
   placed + ["- {describe_load(loads.on(none, entries))}"]
 }
 
-fn describe_load(load: Load) -> Text { "{load.watts} {load.homes} {load.unmeasured}" }
+fn describe_load(load: Load) -> Text { "{load.watts} {load.homes} {load.unknown_count}" }
 
 fn move_lines(advice: Advice) -> List<Text> {
   claim result.size == advice.moves.size

@@ -7,7 +7,7 @@ data RealHome { entry: Entry, wire: Wire, watts: Watts }
 
 const transformers: List<Transformer> = ["t1", "t2"]
 
-// Every guess is right, and every record names the right transformer. A silent home is no heavier
+// Every guess is right, and every record names the right transformer. An unknown load is no heavier
 // than the heaviest that's known on its transformer.
 fn draw_hillside(edit rng: random.Rng) -> List<RealHome> {
   var homes = List<RealHome>()

@@ -55,7 +55,7 @@ fn plan(entries: [Entry], skipped: Set<HomeId>, transformer: Transformer?) -> Li
   }
 
   visits.sorted_by(visit => {
-    (visit.is_skipped, tier(visit.need), -known_watts(visit.counted), visit.home[..])
+    (visit.is_skipped, tier(visit.need), -unsigned_watts(visit.counted), visit.home[..])
   })
 }
 
@@ -149,13 +149,13 @@ fn choices(need: Need, homes: [Entry]) -> List<HomeId> {
 fn is_verified(home: Entry) -> Bool { home.placement is :verified(_) }
 
 // Signs are dropped, so that an export doesn't hide its neighbors' load.
-fn known_watts(homes: [Entry]) -> Int { homes.sum(home => (home.watts else 0).abs()) }
+fn unsigned_watts(homes: [Entry]) -> Int { homes.sum(home => (home.watts else 0).abs()) }
 
 fn describe(visit: Visit) -> Text {
   claim spells(result, visit)
 
   reason = if visit.need is :unassigned(why) { why.name } else { "unchecked" }
-  unknown = visit.counted.count(home => home.watts is none)
+  unknown_count = visit.counted.count(home => home.watts is none)
   mark = if visit.is_skipped { " skipped" } else { "" }
-  "{visit.home} {reason} {known_watts(visit.counted)} {visit.counted.size} {unknown}{mark}"
+  "{visit.home} {reason} {unsigned_watts(visit.counted)} {visit.counted.size} {unknown_count}{mark}"
 }

@@ -27,7 +27,7 @@ spec fn spells(line: [u8], visit: Visit) -> Bool {
   }
 
   watts = visit.counted.sum(home => if home.watts is some(load) { load.abs() } else { 0 })
-  unknown = visit.counted.count(home => home.watts is none)
+  unknown_count = visit.counted.count(home => home.watts is none)
   line
     == visit.home.bytes
       + " "
@@ -37,7 +37,7 @@ spec fn spells(line: [u8], visit: Visit) -> Bool {
       + " "
       + signed_decimal(visit.counted.size)
       + " "
-      + signed_decimal(unknown)
+      + signed_decimal(unknown_count)
       + if visit.is_skipped { " skipped".bytes } else { "".bytes }
 }
 

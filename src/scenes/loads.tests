@@ -10,11 +10,11 @@ import ./homes {
 
 with scenarios
 
-test "each wire's load is totaled, along with what couldn't be placed or measured" {
+test "each wire's load is totaled, along with the unassigned homes and the unknown loads" {
   with_server(() => {
     install([steady("bar", 900, 60), steady("solar", -200, 60), steady("lost", 70, 60)])
-    _ = add_home("silent")
-    send_all(["VERIFY bar t0/a", "VERIFY solar t0/a", "VERIFY silent t0/b"])
+    _ = add_home("new")
+    send_all(["VERIFY bar t0/a", "VERIFY solar t0/a", "VERIFY new t0/b"])
     expect report("LOADS") == ["t0/a 700 2 0", "t0/b 0 1 1", "t0/c 0 0 0", "- 70 1 0"]
   })
 }

@@ -78,7 +78,7 @@ test "a move has to narrow the smaller gap by 100 W, and an export counts as a l
   })
 }
 
-test "a silent home counts as the heaviest, unless it's verified on the third phase" {
+test "an unknown load counts as the heaviest, unless its home is verified on the third phase" {
   with_server(() => {
     install_street()
     _ = add_home("x1")
@@ -99,7 +99,7 @@ test "the allowance comes off the gap that earlier moves leave" {
 }
 
 // If x1 exports 750 W, the move would turn a gap of 250 W into one of 750 W.
-test "nothing is moved off a phase that a silent home's export may already have lightened" {
+test "nothing is moved off a phase that an unknown export may already have lightened" {
   with_server(() => {
     install_street()
     _ = add_home("x1")

@@ -14,7 +14,7 @@ const line_x = "x1 unnamed 451 2 0"
 const line_y = "y no_match 600 1 0"
 const line_z = "z too_few 0 1 1"
 
-// Adds an unnamed pair, a home that matches nobody and a silent one to the street.
+// Adds an unnamed pair, a home that matches nobody and one with no readings to the street.
 fn install_street_with_strays() {
   install_street(branch(200, -251) + [periodic("y", 19, 600)])
   _ = add_home("z")

@@ -1,10 +1,11 @@
-// Proves that the suggested moves help, by the real loads and not just those that the server knows.
+// The proof of rule 6 in NOTES.md: each suggested move helps, by the real loads and not just those
+// that the server knows. None of this file runs.
 part of moves
 
 // What's really so of a home, which the server may not know.
 pub spec data Truth { wire: Wire, watts: Int }
 
-// Wherever the unassigned homes are, and whatever the silent ones draw or export, each move brings
+// Wherever the unassigned homes are, and whatever the unknown loads are, each move brings
 // its two phases closer. The real loads are those of all the homes, on the wires where the crew has
 // left them, and take no notice of the watts that a move names. The crew makes just its scope's
 // moves.
@@ -234,11 +235,11 @@ spec fn smallest_gap(
   from = Wire { transformer, phase: move.from }
   to = Wire { transformer, phase: move.to }
   heaviest = largest_known_load(homes)
-  source = loads.known_watts(from, homes)
-    - loads.silent_count(from, homes) * heaviest
+  source = loads.net_watts(from, homes)
+    - loads.unknown_count(from, homes) * heaviest
     + balance.shifted_onto(move.from, made)
-  destination = loads.known_watts(to, homes)
-    + loads.silent_count(to, homes) * heaviest
+  destination = loads.net_watts(to, homes)
+    + loads.unknown_count(to, homes) * heaviest
     + balance.shifted_onto(move.to, made)
   source - destination - watts_in_doubt(transformer, unassigned, heaviest)
 }
@@ -275,12 +276,12 @@ proof fn doubt_covers(
     >= smallest_gap(move, made, transformer, homes, unassigned)
 
   spec heaviest = largest_known_load(homes)
-  silent_homes_are_covered(from, homes, truth, heaviest)
-  silent_homes_are_covered(to, homes, truth, heaviest)
+  unknown_loads_are_covered(from, homes, truth, heaviest)
+  unknown_loads_are_covered(to, homes, truth, heaviest)
   unassigned_homes_are_covered(from, to, unassigned, truth, heaviest)
 }
 
-proof fn silent_homes_are_covered(
+proof fn unknown_loads_are_covered(
   wire: Wire,
   homes: [Entry],
   truth: fn(Entry) -> Truth,
@@ -291,11 +292,11 @@ proof fn silent_homes_are_covered(
       and is_load_within(home, truth(home), wire.transformer, heaviest)
   }
 
-  claim (real_load(wire, homes, truth) - loads.known_watts(wire, homes)).abs()
-    <= loads.silent_count(wire, homes) * heaviest
+  claim (real_load(wire, homes, truth) - loads.net_watts(wire, homes)).abs()
+    <= loads.unknown_count(wire, homes) * heaviest
 
   if homes.size > 0 {
-    silent_homes_are_covered(wire, homes[..homes.size - 1], truth, heaviest)
+    unknown_loads_are_covered(wire, homes[..homes.size - 1], truth, heaviest)
   }
 }
 
