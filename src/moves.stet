@@ -14,8 +14,8 @@ fn find_unplaced(unassigned: [Entry]) -> Unplaced {
   if unassigned.any(entry => entry.group is not none) { :a_whole_group } else { :some_homes }
 }
 
-// One transformer's moves, in the order in which to make them.
-pub data Advice { transformer: Transformer, moves: List<Move> }
+// One transformer's moves, in the order in which to make them, and the loads that they start from.
+pub data Advice { transformer: Transformer, totals: Totals, doubt: Doubt, moves: List<Move> }
 
 // Where a crew is sent.
 pub type Scope = hillside | transformer(Transformer) | wire(Wire)
@@ -65,43 +65,18 @@ pub fn advise_for(scope: Scope, entries: [Entry]) -> List<Advice> {
   match scope {
     :hillside => all
     :transformer(transformer) => all.filter(advice => advice.transformer == transformer)
-    :wire(wire) => all
-      .filter(advice => advice.transformer == wire.transformer)
-      .map(advice => Advice { ..advice, moves: keep_off_wire(wire, advice.moves, entries) })
+    :wire(wire) => {
+      advice = all.first_where(each => each.transformer == wire.transformer) else return []
+      proof kept_moves_are_safe(wire, advice, entries)
+      [Advice { ..advice, moves: keep_off_wire(wire, advice) }]
+    }
   }
 }
 
 // A move off this wire may help only after one off another, which this crew won't make.
-fn keep_off_wire(wire: Wire, moves: [Move], entries: [Entry]) -> List<Move> {
-  proved require are_safe_among(moves, wire.transformer, entries)
-  claim balance.is_picked_from(result, moves)
-  claim every move in result { move.from == wire.phase }
-  claim are_safe_among(result, wire.transformer, entries)
-  claim if are_safe_among(off(wire, moves), wire.transformer, entries) {
-    result == off(wire, moves)
-  }
-
-  homes = entries.filter(entry => entry.placement.wire()?.transformer == wire.transformer)
-  unassigned = entries.filter(entry => entry.placement is :unassigned(_))
-  prove homes == loads.placed_on(wire.transformer, entries) and unassigned == unassigned_in(entries)
-  totals = known_totals(wire.transformer, homes)
-  doubt = find_doubt(wire.transformer, homes, unassigned)
-  own = moves.filter(move => move.from == wire.phase)
-  kept = balance.keep_helpful(totals, doubt, own)
-  proof balance.picked_from_filtered(kept, moves, move => move.from == wire.phase)
-  prove every move in kept {
-    starts_at_home(move, wire.transformer, homes) and move.watts > 0
-  }
-
-  prove every i in 0..kept.size {
-    kept[i].watts < smallest_gap(kept[i], kept[..i], wire.transformer, homes, unassigned)
-  }
-
-  prove if are_safe(own, wire.transformer, homes, unassigned) {
-    balance.all_fit(totals, doubt, own)
-  }
-
-  kept
+fn keep_off_wire(wire: Wire, advice: Advice) -> List<Move> {
+  own = advice.moves.filter(move => move.from == wire.phase)
+  balance.keep_helpful(advice.totals, advice.doubt, own)
 }
 
 pub fn advise(entries: [Entry]) -> List<Advice> {
@@ -115,21 +90,15 @@ pub fn advise(entries: [Entry]) -> List<Advice> {
 
   // That list is worked out from all of its homes, and all of the unassigned ones.
   claim every advice in result {
-    advice.moves == suggest(
+    advice == suggest(
       advice.transformer,
       loads.placed_on(advice.transformer, entries),
       unassigned_in(entries),
     )
   }
 
-  claim every advice in result {
-    are_safe(
-      advice.moves,
-      advice.transformer,
-      loads.placed_on(advice.transformer, entries),
-      unassigned_in(entries),
-    )
-  }
+  // Its moves are safe, and it holds the loads that they start from.
+  claim every advice in result { is_sound(advice, entries) }
 
   // No move starts from a disputed wire or ends on one.
   claim every advice in result {
@@ -148,38 +117,46 @@ pub fn advise(entries: [Entry]) -> List<Advice> {
   }
 
   unassigned = entries.filter(entry => entry.placement is :unassigned(_))
-  loads.by_transformer(entries).map(((transformer, homes)) => {
-    Advice { transformer, moves: suggest(transformer, homes, unassigned) }
-  })
+  all = loads.by_transformer(entries)
+    .map(((transformer, homes)) => suggest(transformer, homes, unassigned))
+
+  // A home is on one transformer, so two lists have no home in common.
+  prove every advice in all {
+    every move in advice.moves { starts_at_home(move, advice.transformer, entries) }
+  }
+
+  all
 }
 
 // `homes` are those that are placed on the transformer, and `unassigned` those that are placed on
 // none.
-fn suggest(transformer: Transformer, homes: [Entry], unassigned: [Entry]) -> List<Move> {
+fn suggest(transformer: Transformer, homes: [Entry], unassigned: [Entry]) -> Advice {
+  claim result.transformer == transformer and has_loads_of(result, homes, unassigned)
+
   // A move starts from the wire that its home is placed on, and shifts that home's own load. It can
   // only change the phase.
-  claim every move in result { starts_at_home(move, transformer, homes) }
+  claim every move in result.moves { starts_at_home(move, transformer, homes) }
 
   // No home is moved twice.
-  claim result.all_distinct(move => move.home)
+  claim result.moves.all_distinct(move => move.home)
 
   // Neither of a move's wires is disputed.
-  claim every move in result { avoids_disputes(move, transformer, homes) }
+  claim every move in result.moves { avoids_disputes(move, transformer, homes) }
 
   // A move shifts less than the gap that it's made across, at the smallest that the gap could be.
-  claim every i in 0..result.size {
-    0 < result[i].watts < smallest_gap(result[i], result[..i], transformer, homes, unassigned)
+  claim every i in 0..result.moves.size {
+    0
+      < result.moves[i].watts
+      < smallest_gap(result.moves[i], result.moves[..i], transformer, homes, unassigned)
   }
 
   unplaced = find_unplaced(unassigned)
   trusted = loads.wires_of(transformer)
     .filter(wire => is_accounted_for(wire, homes, unplaced) and not is_disputed(wire, homes))
   possible = possible_moves(transformer, homes, trusted.map(wire => wire.phase))
-  balance.choose(
-    known_totals(transformer, homes),
-    find_doubt(transformer, homes, unassigned),
-    possible,
-  )
+  totals = known_totals(transformer, homes)
+  doubt = find_doubt(transformer, homes, unassigned)
+  Advice { transformer, totals, doubt, moves: balance.choose(totals, doubt, possible) }
 }
 
 fn known_totals(transformer: Transformer, homes: [Entry]) -> Totals {
@@ -320,6 +297,23 @@ spec fn are_safe(
 
 spec fn are_safe_among(moves: [Move], transformer: Transformer, entries: [Entry]) -> Bool {
   are_safe(moves, transformer, loads.placed_on(transformer, entries), unassigned_in(entries))
+}
+
+// The advice starts from these entries' loads, and its moves are safe.
+spec fn is_sound(advice: Advice, entries: [Entry]) -> Bool {
+  has_loads_of(advice, loads.placed_on(advice.transformer, entries), unassigned_in(entries))
+    and are_safe_among(advice.moves, advice.transformer, entries)
+}
+
+spec fn has_loads_of(advice: Advice, homes: [Entry], unassigned: [Entry]) -> Bool {
+  heaviest = largest_known_load(homes)
+  advice.doubt.unassigned_watts == watts_in_doubt(advice.transformer, unassigned, heaviest)
+    and every phase: Phase {
+      advice.totals[Int(phase)]
+          == loads.net_watts(Wire { transformer: advice.transformer, phase }, homes)
+        and advice.doubt.unknown_watts[Int(phase)]
+          == loads.unknown_count(Wire { transformer: advice.transformer, phase }, homes) * heaviest
+    }
 }
 
 spec fn off(wire: Wire, moves: [Move]) -> [Move] { moves.filter(move => move.from == wire.phase) }

@@ -20,7 +20,7 @@ fn alone_on(phase: Phase, watts: Watts?) -> Entry {
 fn moves_among(entries: [Entry]) -> List<Text> {
   homes = entries.filter(entry => entry.placement is not :unassigned(_))
   unassigned = entries.filter(entry => entry.placement is :unassigned(_))
-  suggest("t1", homes, unassigned).map(move => "{move.home} to {move.to.name}")
+  suggest("t1", homes, unassigned).moves.map(move => "{move.home} to {move.to.name}")
 }
 
 fn moves_with(others: [Entry]) -> List<Text> { moves_among(crowded_phase() + others) }

@@ -327,3 +327,37 @@ spec fn is_load_within(home: Entry, truth: Truth, transformer: Transformer, heav
     none => truth.wire.transformer != transformer or truth.watts.abs() <= heaviest
   }
 }
+
+// ## Why one wire's moves help without the others'
+
+proof fn kept_moves_are_safe(wire: Wire, advice: Advice, entries: [Entry]) {
+  require entries.size <= Size.max_items()
+  require advice.transformer == wire.transformer and is_sound(advice, entries)
+
+  spec own = off(wire, advice.moves)
+  claim if keep_off_wire(wire, advice) returns kept {
+    balance.is_picked_from(kept, advice.moves)
+      and are_safe_among(kept, wire.transformer, entries)
+      and (if are_safe_among(own, wire.transformer, entries) { kept == own })
+      and every move in kept {
+        move.from == wire.phase and starts_at_home(move, wire.transformer, entries)
+      }
+  }
+
+  spec homes = loads.placed_on(wire.transformer, entries)
+  spec unassigned = unassigned_in(entries)
+  if keep_off_wire(wire, advice) returns kept {
+    balance.picked_from_filtered(kept, advice.moves, move => move.from == wire.phase)
+    prove every move in kept {
+      starts_at_home(move, wire.transformer, homes) and move.watts > 0
+    }
+
+    prove every i in 0..kept.size {
+      kept[i].watts < smallest_gap(kept[i], kept[..i], wire.transformer, homes, unassigned)
+    }
+
+    prove if are_safe(own, wire.transformer, homes, unassigned) {
+      balance.all_fit(advice.totals, advice.doubt, own)
+    }
+  }
+}
