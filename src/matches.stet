@@ -50,35 +50,17 @@ pub fn find(homes: [Trace], verified: [Wire?]) -> List<Match> {
 
   distances = Distances(homes)
   Proposal { groups, reach } = propose(distances, verified)
+  judge = Judge { homes, verified, distances, group_count: groups.size, reach }
   first = List.filled_by(homes.size, home => {
     own = choose(homes[home].change_count, to_each(groups, home, distances), reach)
-    if own is :group(number) and leaves_first(home, groups[number], homes, distances) {
+    if own is :group(number) and judge.may_be_chance(home, groups[number], :first) {
       :no_match
     } else {
       own
     }
   })
 
-  settle(first, homes, groups.size, verified, distances, reach)
-}
-
-// Goes by the home in the group that's most like this one.
-fn may_be_chance(home: Size, group: [Size], homes: [Trace], distances: Distances) -> Bool {
-  other = closest_in(group, home, distances) else return true
-  not traces.is_beyond_chance(homes[home], homes[other])
-}
-
-// A new meter may have seen too little to pass with anyone. It leaves before its older neighbors
-// are tested, or those that it's closest to would fail along with it.
-fn leaves_first(home: Size, cluster: [Size], homes: [Trace], distances: Distances) -> Bool {
-  other = closest_in(cluster, home, distances) else panic("it matched this cluster")
-  homes[home].change_count <= homes[other].change_count
-    and not traces.is_beyond_chance(homes[home], homes[other])
-}
-
-fn closest_in(group: [Size], home: Size, distances: Distances) -> Size? {
-  (nearest, _) = try closest(group.map(other => distances.between(home, other)))
-  group[nearest]
+  judge.settle(first)
 }
 
 data Proposal { groups: List<List<Size>>, reach: Distance }
@@ -93,95 +75,96 @@ fn propose(distances: Distances, verified: [Wire?]) -> Proposal {
   Proposal { groups: clusters.propose(distances, scale), reach: scale.reach }
 }
 
+// What stays the same while the homes are matched, round after round.
+type Judge {
+  homes: [Trace],
+  verified: [Wire?],
+  distances: read Distances,
+  group_count: Size,
+  reach: Distance,
+} where verified.size == homes.size
+
+type Round = first | later
+
+// Goes by the home in the group that's most like this one.
+fn Judge.may_be_chance(self, home: Size, group: [Size], round: Round) -> Bool {
+  (nearest, _) = closest(group.map(other => @distances.between(home, other))) else return true
+  (own, other) = (@homes[home], @homes[group[nearest]])
+
+  // A new meter may have seen too little to pass with anyone. It leaves before its older neighbors
+  // are tested, or those that it's closest to would fail along with it.
+  if round is :first and other.change_count < own.change_count { return false }
+  not traces.is_beyond_chance(own, other)
+}
+
 // The homes that chose a cluster may not be those that it was proposed with. So each is matched
 // again, against the groups as they now stand, until nobody leaves. Nobody joins, so this ends, and
 // a home isn't let in just because its other good match broke up.
-fn settle(
-  first: [Match],
-  homes: [Trace],
-  group_count: Size,
-  verified: [Wire?],
-  distances: Distances,
-  reach: Distance,
-) -> List<Match> {
-  require verified.size == first.size
-  claim every home in 0..first.size { has_no_rival(home, numbers(result), verified, distances) }
-  claim every home in 0..first.size { has_evidence(home, numbers(result), homes, distances) }
+fn Judge.settle(self, first: [Match]) -> List<Match> {
+  require @verified.size == first.size
+  claim every home in 0..first.size { has_no_rival(home, numbers(result), @verified, @distances) }
+  claim every home in 0..first.size { has_evidence(home, numbers(result), @homes, @distances) }
   claim is_thinned(result, first)
-  claim if reach <= 4_000 {
-    every home in 0..first.size { is_clearly_placed(home, numbers(result), distances) }
+  claim if @reach <= 4_000 {
+    every home in 0..first.size { is_clearly_placed(home, numbers(result), @distances) }
   }
 
   var found = copy first
   loop {
-    next = match_again(found, homes, group_count, verified, distances, reach)
+    next = @match_again(found)
     if next == found { return found }
     found = next
   }
 }
 
-fn match_again(
-  found: [Match],
-  homes: [Trace],
-  group_count: Size,
-  verified: [Wire?],
-  distances: Distances,
-  reach: Distance,
-) -> List<Match> {
-  require verified.size == found.size
+fn Judge.match_again(self, found: [Match]) -> List<Match> {
+  require @verified.size == found.size
   claim is_thinned(result, found)
   claim every home in 0..found.size {
-    if result[home] == found[home] { has_no_rival(home, numbers(found), verified, distances) }
+    if result[home] == found[home] { has_no_rival(home, numbers(found), @verified, @distances) }
   }
 
   claim every home in 0..found.size {
-    if result[home] == found[home] { has_evidence(home, numbers(found), homes, distances) }
+    if result[home] == found[home] { has_evidence(home, numbers(found), @homes, @distances) }
   }
 
   claim every home in 0..found.size {
-    if result[home] == found[home] and reach <= 4_000 {
-      is_clearly_placed(home, numbers(found), distances)
+    if result[home] == found[home] and @reach <= 4_000 {
+      is_clearly_placed(home, numbers(found), @distances)
     }
   }
 
-  groups = list_groups(found, group_count)
+  groups = list_groups(found, @group_count)
   List.filled_by(found.size, home => match found[home] {
-    :group(own) if may_be_chance(home, groups[own], homes, distances) => :no_match
-    :group(own) if is_torn(home, own, found, groups[own], verified, distances) => :tied
-    :group(own) => confirm(own, to_each(groups, home, distances), reach)
+    :group(own) if @may_be_chance(home, groups[own], :later) => :no_match
+    :group(own) if @is_torn(home, own, found, groups[own]) => :tied
+    :group(own) => confirm(own, to_each(groups, home, @distances), @reach)
     else => found[home]
   })
 }
 
 // Homes that lie between two wires vouch for each other in a group's average. So each also has to
 // be clearly closer to a verified home in its group than to any outside that's on another wire.
-fn is_torn(
-  home: Size,
-  own: Size,
-  found: [Match],
-  group: [Size],
-  verified: [Wire?],
-  distances: Distances,
-) -> Bool {
-  proved require verified.size == found.size and found.get(home) == :group(own)
+fn Judge.is_torn(self, home: Size, own: Size, found: [Match], group: [Size]) -> Bool {
+  proved require @verified.size == found.size and found.get(home) == :group(own)
   proved require group == members(numbers(found), own)
   claim result
-    or distances.mean_to(home, group) is none
-    or has_no_rival(home, numbers(found), verified, distances)
+    or @distances.mean_to(home, group) is none
+    or has_no_rival(home, numbers(found), @verified, @distances)
 
-  if verified[home] is not none { return false }
-  to_group = distances.average([home], group) else return false
+  if @verified[home] is not none { return false }
+  to_group = @distances.average([home], group) else return false
   anchor = group
-      .filter(other => verified[other] is not none)
-      .min_by(other => distances.between(home, other) else to_group)
+      .filter(other => @verified[other] is not none)
+      .min_by(other => @distances.between(home, other) else to_group)
     else return false
-  to_anchor = distances.between(home, anchor) else to_group
+  to_anchor = @distances.between(home, anchor) else to_group
   any other in 0..found.size {
-    verified[other] is not none
+    @verified[other] is not none
       and found[other] != :group(own)
-      and distances.between(home, other) is some(rival)
+      and @distances.between(home, other) is some(rival)
       and is_as_good(rival, to_anchor)
-      and verified[other] != verified[anchor]
+      and @verified[other] != @verified[anchor]
   }
 }
 
@@ -222,7 +205,7 @@ fn confirm(own: Size, to_groups: [Distance?], reach: Distance) -> Match {
   }
 
   if to_groups[own] is none { return :no_match }
-  again = choose(min_changes, to_groups, reach)
+  again = find_winner(to_groups, reach)
   if again is :group(other) and other != own { :tied } else { again }
 }
 
@@ -243,7 +226,10 @@ fn choose(change_count: Size, to_groups: [Distance?], reach: Distance) -> Match 
       }
   }
 
-  if change_count < min_changes { return :too_few }
+  if change_count < min_changes { :too_few } else { find_winner(to_groups, reach) }
+}
+
+fn find_winner(to_groups: [Distance?], reach: Distance) -> Match {
   (best, own) = closest(to_groups) else return :no_match
   if own > reach { return :no_match }
   for other, distance in to_groups {
@@ -256,23 +242,22 @@ fn choose(change_count: Size, to_groups: [Distance?], reach: Distance) -> Match 
 // The lead is a ratio, because a swaying grid shrinks all the distances alike.
 fn is_as_good(rival: Int, best: Int) -> Bool { rival <= best + max(best / 2, min_lead) }
 
-fn closest(to_groups: [Distance?]) -> (Size, Distance)? {
+// Returns the position of the least distance that's known, and that distance.
+fn closest(apart: [Distance?]) -> (Size, Distance)? {
   claim match result {
-    some((best, own)) => best < to_groups.size
-      and to_groups[best] == own
-      and every distance in to_groups {
-        if distance is some(other) { own <= other }
-      }
-    none => every distance in to_groups { distance is none }
+    some((best, own)) => best < apart.size and apart[best] == own and every distance in apart {
+      if distance is some(other) { own <= other }
+    }
+    none => every distance in apart { distance is none }
   }
 
-  best = try to_groups.find_min_by(distance => if distance is some(known) {
+  best = try apart.find_min_by(distance => if distance is some(known) {
     Int(known)
   } else {
     Int.max_value()
   })
 
-  (best, try to_groups[best])
+  (best, try apart[best])
 }
 
 spec fn wins_clearly(to_groups: [Distance?], group: Int, reach: Int) -> Bool {
