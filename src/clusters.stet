@@ -1,22 +1,42 @@
 // Proposes groups of homes that dip together. This is a heuristic, so matches.stet decides whether
 // each home really belongs in one.
 import ./distances { Distances }
-import ./traces { Distance }
+import ./phase_gap { PhaseGap }
+import ./traces { Distance, max_reach, min_reach }
 
-// Homes are never alike below a correlation of 0.6, and always are from 0.999.
-pub const max_reach = 4_000
-const min_reach = 10
+// These are rules of thumb. The tests on simulated hillsides show what a change to one costs.
+
+// If the usual nearest neighbor is this much of the gap between phases away, it's a stranger.
+const lone_percent = 50
+
+// The reach ends this far along the way from a neighbor to a stranger, since a wrong guess does
+// more harm than none.
+const reach_percent = 25
+
+// Half of all homes are further than usual from their neighbors, so the reach is at least this much
+// of that usual distance.
+const min_reach_percent = 150
+
+// A step that's this much of the gap between phases is too short to lead to another. Without this,
+// the uneven steps along a long wire would split it.
+const small_step_percent = 4
+
+// A link that's over this much of a wire's usual step is a leap.
+const leap_percent = 250
+
+// A cluster gets a finer scale if its neighbors are nearer than this much of the usual.
+const unusually_near_percent = 50
+
+// Real neighbors are usually nearer than this, which is a correlation of 0.9.
+const max_usual_near = 1_000
+
+// In a smaller cluster, two meters in one building would set the median.
+const min_homes_for_own_scale = 4
 
 pub data Scale {
   near: Distance,        // The usual distance from a home to its nearest neighbor.
   small_step: Distance,  // No link this short is taken for a leap to another wire.
   reach: Distance,       // The greatest distance at which homes count as being on one wire.
-}
-
-// How far apart two phases of a transformer are.
-pub data PhaseGap {
-  usual: Distance,     // One bad verified home can make this far too wide, but not too narrow.
-  at_least: Distance,  // It can make this too narrow, but not too wide.
 }
 
 // No fixed reach would do, because where the grid itself sways, every home correlates well with
@@ -31,15 +51,17 @@ pub fn measure_scale(distances: Distances, phase_gap: PhaseGap?) -> Scale {
     else return Scale { near: 0, small_step: min_reach, reach: min_reach }
 
   // Most homes are alone on their wires, so `near` says nothing about how close neighbors are.
-  if phase_gap is some(gap) and 2 * near >= gap.usual {
-    reach = Distance((gap.usual / 4).clamp(min_reach, max_reach))
+  if phase_gap is some(gap) and 100 * near >= lone_percent * Int(gap.usual) {
+    reach = Distance(percent_of(gap.usual, reach_percent).clamp(min_reach, max_reach))
     return Scale { near: Distance(near), small_step: reach, reach }
   }
 
   strangers = distances.upper_quartile() else panic("some pair was compared")
   far: Int = min(strangers, phase_gap?.usual else strangers)
-  reach = max(near * 3 / 2, near + (far - near) / 4).clamp(min_reach, max_reach)
-  small_step = max(leap_after(near), Int(phase_gap?.at_least else 0) / 25).clamp(min_reach, reach)
+  toward_strangers = near + percent_of(far - near, reach_percent)
+  reach = max(percent_of(near, min_reach_percent), toward_strangers).clamp(min_reach, max_reach)
+  within_gap = percent_of(phase_gap?.at_least else 0, small_step_percent)
+  small_step = max(leap_after(near), within_gap).clamp(min_reach, reach)
   Scale { near: Distance(near), small_step: Distance(small_step), reach: Distance(reach) }
 }
 
@@ -48,12 +70,14 @@ pub fn measure_scale(distances: Distances, phase_gap: PhaseGap?) -> Scale {
 // this shrinks the scale by as much.
 fn Scale.for_cluster(self, near: Distance) -> Scale {
   // If most homes are alone on their wires, @near is a distance between strangers.
-  usual: Int = min(@near, max_reach / 4)
-  if 2 * Int(near) >= usual { return self }
+  usual: Int = min(@near, max_usual_near)
+  if 100 * Int(near) >= unusually_near_percent * usual { return self }
   reach = (max_reach * Int(near) / usual).clamp(min_reach, @reach)
   small_step = (Int(@small_step) * near / usual).clamp(min_reach, reach)
   Scale { near, small_step: Distance(small_step), reach: Distance(reach) }
 }
+
+fn percent_of(distance: Int, percent: Int) -> Int { distance * percent / 100 }
 
 fn median(values: [Distance]) -> Distance? { values.sorted().get(values.size / 2) }
 
@@ -67,8 +91,7 @@ pub fn propose(distances: Distances, scale: Scale) -> List<List<Size>> {
   links = shortest_links(comparable, distances).sorted_by(link => link.distance)
   var scales = List.filled(distances.home_count(), scale)
   for cluster in join_closest(distances, links, scales) {
-    // In a smaller cluster, two meters in one building would set the median.
-    if cluster.size < 4 { continue }
+    if cluster.size < min_homes_for_own_scale { continue }
     near = median(cluster.filter_map(home => nearest[home])) else panic("they have links")
     for home in cluster { scales[home] = scale.for_cluster(near) }
   }
@@ -110,7 +133,7 @@ fn is_leap(link: Link, a: Cluster, b: Cluster, scale: Scale) -> Bool {
     and link.distance > leap_after(max(a.longest_link, b.longest_link))
 }
 
-fn leap_after(usual_step: Int) -> Int { usual_step * 5 / 2 }
+fn leap_after(usual_step: Int) -> Int { percent_of(usual_step, leap_percent) }
 
 data Link { from: Size, to: Size, distance: Distance }
 

@@ -1,11 +1,17 @@
 // Measures how far apart a transformer's phases are, from the homes that crews have verified.
-import ./clusters { max_reach, PhaseGap }
 import ./distances { Distances }
 import ./names { Wire }
-import ./traces { Distance }
+import ./traces { Distance, max_reach }
 
-// With fewer than three pairs, one crew's mistake could set the scale for the whole hillside.
+// One home is in two pairs at most, so this many can't all be wide on its account. With fewer, one
+// crew's mistake could set the scale for the whole hillside.
 const min_pairs = 3
+
+// How far apart two phases of a transformer are.
+pub data PhaseGap {
+  usual: Distance,     // One bad verified home can make this far too wide, but not too narrow.
+  at_least: Distance,  // It can make this too narrow, but not too wide.
+}
 
 // Pairs the wires that share a transformer.
 pub fn measure(verified: [Wire?], distances: Distances) -> PhaseGap? {
@@ -21,9 +27,7 @@ pub fn measure(verified: [Wire?], distances: Distances) -> PhaseGap? {
   if apart.size < min_pairs { return none }
   apart.sort()
   usual = apart[apart.size / 2]
-
-  // One home is in two pairs at most, so the third widest can't be wide on its account.
-  PhaseGap { usual, at_least: min(usual, apart[apart.size - 3]) }
+  PhaseGap { usual, at_least: min(usual, apart[apart.size - min_pairs]) }
 }
 
 // Takes each wire's first verified home that's like some other home, since a faulty meter is like

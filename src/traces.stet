@@ -22,6 +22,10 @@ const spare_minutes = 2
 pub type Distance = u16 where it <= max_distance
 pub const max_distance = 20_000
 
+// Homes are never alike below a correlation of 0.6, and always are from 0.999.
+pub const max_reach = 4_000
+pub const min_reach = 10
+
 // Each list has an item for every minute of the window. Where the change isn't known, both are 0.
 pub type Trace {
   changes: List<F32>,
