@@ -39,34 +39,45 @@ pub fn Trace.new(recent: [Reading], now: Minute) -> Trace {
   claim result.change_count <= max(recent.size - 1, 0)
 
   var changes = List.filled(window_minutes, F32(0)), weights = List.filled(window_minutes, F32(0))
-  var change_count = 0, still_from = 0, still_count = 0
+  var change_count = 0
   for i in 1..recent.size {
     change = relative_change(recent[i - 1], recent[i]) else continue
-    slot = recent[i].minute - window_start(now)
+    slot = slot_of(recent[i], now)
     changes[slot] = F32(change.clamp(-max_change, max_change))
     weights[slot] = 1
     change_count += 1
-    if (recent[i].volts - recent[i - 1].volts).abs() > max_flicker {
-      still_from = slot + 1
-      still_count = 0
-    } else {
-      still_count += 1
-    }
   }
 
-  is_stuck = still_count == change_count or still_count >= min_changes
-  Trace {
-    changes,
-    weights,
-    change_count,
-    stuck_from: if is_stuck { still_from } else { window_minutes },
+  Trace { changes, weights, change_count, stuck_from: find_stuck_from(recent, now) }
+}
+
+fn slot_of(reading: Reading, now: Minute) -> Int { reading.minute - window_start(now) }
+
+// A meter seems stuck since its last real change, if it has had `min_changes` flickers since then.
+// One that has never had a real change is stuck throughout.
+fn find_stuck_from(recent: [Reading], now: Minute) -> Int {
+  var flickers = 0
+  for i in reverse 1..recent.size {
+    if not shows_change(recent[i - 1], recent[i]) { continue }
+    if (recent[i].volts - recent[i - 1].volts).abs() > max_flicker {
+      return if flickers >= min_changes { slot_of(recent[i], now) + 1 } else { window_minutes }
+    }
+
+    flickers += 1
   }
+
+  0
+}
+
+// The state has already dropped the blackouts from a report's readings. But a Trace can be made
+// from any readings, and a change from 0 V would be a division by zero.
+fn shows_change(before: Reading, after: Reading) -> Bool {
+  after.minute == before.minute + 1 and not before.is_blackout() and not after.is_blackout()
 }
 
 // A fraction of the voltage, so that 127 V and 220 V supplies are treated alike.
 fn relative_change(before: Reading, after: Reading) -> F64? {
-  if after.minute != before.minute + 1 { return none }
-  if before.is_blackout() or after.is_blackout() { return none }
+  if not shows_change(before, after) { return none }
   F64(after.volts.units - before.volts.units) / F64(before.volts.units)
 }
 
